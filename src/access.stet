@@ -1,0 +1,14 @@
+// Who may do what. Everyone in the studio sees the same data, so this is only about changing it.
+import server/saved_state
+import server/verbs
+
+// Each role may do all that the lower ones may. The rank is what's saved with a member.
+pub table Role | rank: Int {
+  programmer   | 0
+  lead         | 1
+  admin        | 2
+}
+
+pub type Lead = verbs.HasRole<Text, 1>
+
+pub fn is_lead(tx: saved_state.Tx) -> Bool { tx.role >= Role.lead.rank }

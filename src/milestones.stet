@@ -1,0 +1,47 @@
+// The studio's calendar.
+import error
+import json { Json }
+import time { Date }
+import server/http { Request, Response, SignedIn }
+import server/verbs { Verbs }
+import ./access { Lead }
+import ./name { Name }
+import ./state { database }
+
+const max_milestones = 10_000
+
+pub data Milestone { date: Date, is_release: Bool }
+
+pub fn add_routes(edit router: http.Router<Text>) {
+  router.read("GET /milestones", list)
+  router.write("PUT /milestones/:name", set)
+}
+
+data MilestoneView is Json { name: Text, date: Date, is_release: Bool }
+data Milestones is Json { milestones: List<MilestoneView> }
+
+fn Milestone.view(self, name: Str) -> MilestoneView {
+  MilestoneView { name, date: @date, is_release: @is_release }
+}
+
+fn list(_: SignedIn<Text>, request: Request) -> Milestones {
+  database.read(request, state => {
+    views = state.milestones.all().to_list().map(((name, milestone)) => milestone.view(name))
+    Milestones { milestones: views.sorted_by(view => view.date) }
+  })
+}
+
+data Plan is Json { date: Date, is_release: Bool }
+
+fn set(lead: Lead, request: Request, name: Name, plan: Plan) -> Response {
+  database.write(request, lead.caller, (state, tx) => {
+    error.check(plan.date > time.date(tx.now), "the date must be after today", code: "past_date")
+    milestone = Milestone { date: plan.date, is_release: plan.is_release }
+    state.milestones.put(name, milestone)
+    if state.milestones.size() > max_milestones {
+      fail error.conflict("there may be {max_milestones} milestones at most", code: "quota")
+    }
+
+    http.json_of(200, milestone.view(name))
+  })
+}

@@ -1,0 +1,26 @@
+// The stored data, and the rules that every change to it has to pass.
+import server/saved_state { Tx }
+import server/store
+import ./access
+import ./milestones { Milestone }
+
+pub type State { pub milestones: store.Table<Text, Milestone> = store.Table() }
+
+pub State is store.Tables
+
+pub const database = saved_state.Database<State>.new()
+
+pub State is saved_state.Stored {
+  keeps_members = true
+
+  fn rules(before: State, after: State, edit tx: Tx) {
+    // A new table won't compile until it's listed here.
+    State { milestones } = after
+
+    by_lead = access.is_lead(tx)
+    tx.guard_rule(
+      "only a lead sets a milestone",
+      milestones.all_changes(before.milestones, (_, _, _) => by_lead),
+    )
+  }
+}

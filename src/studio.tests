@@ -1,0 +1,18 @@
+// Helpers for the tests that run the real server on a simulated network, disk and clock. Each
+// begins on 2027-03-01, just after 09:00 UTC.
+import json
+import server/scenarios { TestClient, anonymous, as_user }
+import ./main
+
+pub fn with_server(scene: fn()) {
+  scenarios.run(main.main, settings: ["ADMIN_NAME=root", "ADMIN_PASSWORD=root password"], scene)
+}
+
+pub fn log_in(name: Str) -> TestClient {
+  as_user(name)
+    .with_login(anonymous().post("/login", "name={name}&password={name}+password", :form))
+}
+
+pub fn set_release(lead: TestClient, name: Str, date: Str) -> scenarios.Reply {
+  lead.put("/milestones/{name}", json.object().put("date", date).put("is_release", true).finish())
+}

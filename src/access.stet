@@ -1,4 +1,6 @@
 // Who may do what. Everyone in the studio sees the same data, so this is only about changing it.
+import json
+import server/http
 import server/saved_state
 import server/verbs
 
@@ -9,6 +11,9 @@ pub table Role | rank: Int {
   admin        | 2
 }
 
+pub Role is json.Json
+
 pub type Lead = verbs.HasRole<Text, 1>
+pub type Admin = http.Staff<Text>
 
 pub fn is_lead(tx: saved_state.Tx) -> Bool { tx.role >= Role.lead.rank }

@@ -16,3 +16,13 @@ pub fn log_in(name: Str) -> TestClient {
 pub fn set_release(lead: TestClient, name: Str, date: Str) -> scenarios.Reply {
   lead.put("/milestones/{name}", json.object().put("date", date).put("is_release", true).finish())
 }
+
+pub fn add_member(admin: TestClient, name: Str, role: Str) -> scenarios.Reply {
+  member = json.object().put("name", name).put("password", "{name} password").put("role", role)
+  admin.post("/members", member.finish())
+}
+
+pub fn hire(admin: TestClient, name: Str, role: Str) -> TestClient {
+  expect add_member(admin, name, role).status() == 201
+  log_in(name)
+}

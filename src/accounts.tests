@@ -1,0 +1,39 @@
+import server/scenarios { anonymous }
+import ./studio { add_member, hire, set_release, with_server }
+
+test "only an admin adds people" with scenarios {
+  with_server(() => {
+    root = studio.log_in("root")
+    lee = hire(root, "lee", "lead")
+    expect add_member(lee, "pat", "programmer").status() == 403
+    expect add_member(anonymous(), "pat", "programmer").status() == 401
+    expect add_member(root, "lee", "programmer").status() == 409
+    expect lee.get("/members").text_at("members.1.role") == "lead"
+  })
+}
+
+test "a change of access applies to a session that has begun" with scenarios {
+  with_server(() => {
+    root = studio.log_in("root")
+    path = "/members/{add_member(root, "pat", "programmer").text_at("id")}"
+    pat = studio.log_in("pat")
+    expect set_release(pat, "beta", "2027-04-01").status() == 403
+    expect pat.put(path, `{"role":"lead","is_disabled":false}`).status() == 403
+
+    expect root.put(path, `{"role":"lead","is_disabled":false}`).status() == 200
+    expect set_release(pat, "beta", "2027-04-01").status() == 200
+
+    expect root.put(path, `{"role":"lead","is_disabled":true}`).status() == 200
+    expect pat.get("/milestones").status() == 401
+  })
+}
+
+test "a member replaces the password that the admin gave them" with scenarios {
+  with_server(() => {
+    pat = hire(studio.log_in("root"), "pat", "programmer")
+    changed = pat.post("/password", `{"password":"pat password","new_password":"only mine now"}`)
+    expect changed.status() == 200
+    expect anonymous().post("/login", "name=pat&password=pat+password", :form).status() == 401
+    expect anonymous().post("/login", "name=pat&password=only+mine+now", :form).status() == 200
+  })
+}

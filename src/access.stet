@@ -16,4 +16,7 @@ pub Role is json.Json
 pub type Lead = verbs.HasRole<Text, 1>
 pub type Admin = http.Staff<Text>
 
+// An admin, in the form that server/api_keys takes.
+pub type KeyMaker = verbs.HasRole<Text, 2>
+
 pub fn is_lead(tx: saved_state.Tx) -> Bool { tx.role >= Role.lead.rank }

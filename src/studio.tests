@@ -26,3 +26,7 @@ pub fn hire(admin: TestClient, name: Str, role: Str) -> TestClient {
   expect add_member(admin, name, role).status() == 201
   log_in(name)
 }
+
+pub fn add_machine(admin: TestClient) -> TestClient {
+  as_user("machine").with_login(admin.post("/machines", `{"label":"farm"}`), token_at: "key")
+}

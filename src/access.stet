@@ -20,3 +20,4 @@ pub type Admin = http.Staff<Text>
 pub type KeyMaker = verbs.HasRole<Text, 2>
 
 pub fn is_lead(tx: saved_state.Tx) -> Bool { tx.role >= Role.lead.rank }
+pub fn is_admin(tx: saved_state.Tx) -> Bool { tx.role >= Role.admin.rank }

@@ -13,12 +13,14 @@ import ./access { Role }
 import ./accounts
 import ./machines
 import ./milestones
+import ./policy
 import ./state { database }
 
 fn add_routes(edit router: http.Router<Text>) {
   accounts.add_routes(edit router)
   machines.add_routes(edit router)
   milestones.add_routes(edit router)
+  policy.add_routes(edit router)
   router.health("/healthz", () => true)
 }
 

@@ -3,8 +3,12 @@ import server/saved_state { Tx }
 import server/store
 import ./access
 import ./milestones { Milestone }
+import ./policy { Policy }
 
-pub type State { pub milestones: store.Table<Text, Milestone> = store.Table() }
+pub type State {
+  pub policy: Policy = policy.initial,
+  pub milestones: store.Table<Text, Milestone> = store.Table(),
+}
 
 pub State is store.Tables
 
@@ -15,7 +19,12 @@ pub State is saved_state.Stored {
 
   fn rules(before: State, after: State, edit tx: Tx) {
     // A new table won't compile until it's listed here.
-    State { milestones } = after
+    State { policy: _, milestones } = after
+
+    tx.guard_rule(
+      "only an admin sets the policy",
+      after.policy == before.policy or access.is_admin(tx),
+    )
 
     by_lead = access.is_lead(tx)
     tx.guard_rule(

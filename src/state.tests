@@ -22,3 +22,9 @@ test "only a lead sets a milestone" {
   expect broken_rule("pat", :programmer, state => state.milestones.put("beta", beta))
     == "only a lead sets a milestone"
 }
+
+test "only an admin sets the policy" {
+  expect broken_rule("root", :admin, state => state.policy.tolerance = 1.0) == ""
+  expect broken_rule("lee", :lead, state => state.policy.tolerance = 1.0)
+    == "only an admin sets the policy"
+}

@@ -19,5 +19,10 @@ pub type Admin = http.Staff<Text>
 // An admin, in the form that server/api_keys takes.
 pub type KeyMaker = verbs.HasRole<Text, 2>
 
+// A route is for people unless it says otherwise. No person may report a score, since made-up
+// passes would hide a defect without any waiver.
+pub const machines_only = http.Options { caller_kinds: ["team_key"] }
+pub const people_and_machines = http.Options { caller_kinds: ["_", "team_key"] }
+
 pub fn is_lead(tx: saved_state.Tx) -> Bool { tx.role >= Role.lead.rank }
 pub fn is_admin(tx: saved_state.Tx) -> Bool { tx.role >= Role.admin.rank }

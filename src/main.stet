@@ -14,6 +14,8 @@ import ./accounts
 import ./machines
 import ./milestones
 import ./policy
+import ./reports
+import ./results
 import ./state { database }
 
 fn add_routes(edit router: http.Router<Text>) {
@@ -21,6 +23,13 @@ fn add_routes(edit router: http.Router<Text>) {
   machines.add_routes(edit router)
   milestones.add_routes(edit router)
   policy.add_routes(edit router)
+  reports.add_routes(edit router)
+
+  // These take up to 1,000 combinations at a time.
+  router.with(http.Options { max_body: 1 << 20, cpu: 1s }, group => {
+    results.add_routes(edit group)
+  })
+
   router.health("/healthz", () => true)
 }
 

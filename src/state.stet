@@ -2,12 +2,15 @@
 import server/saved_state { Tx }
 import server/store
 import ./access
+import ./combination { Combination, Record }
 import ./milestones { Milestone }
 import ./policy { Policy }
 
 pub type State {
   pub policy: Policy = policy.initial,
   pub milestones: store.Table<Text, Milestone> = store.Table(),
+  pub builds: store.Table<Text, Int> = store.Table(),  // Each build's number, by its name.
+  pub records: store.Table<Combination, Record> = store.Table(),
 }
 
 pub State is store.Tables
@@ -19,7 +22,7 @@ pub State is saved_state.Stored {
 
   fn rules(before: State, after: State, edit tx: Tx) {
     // A new table won't compile until it's listed here.
-    State { policy: _, milestones } = after
+    State { policy: _, milestones, builds: _, records: _ } = after
 
     tx.guard_rule(
       "only an admin sets the policy",

@@ -2,6 +2,7 @@
 // begins on 2027-03-01, just after 09:00 UTC.
 import json
 import server/scenarios { TestClient, anonymous, as_user }
+import ./combination { Combination }
 import ./main
 
 pub fn with_server(scene: fn()) {
@@ -29,4 +30,21 @@ pub fn hire(admin: TestClient, name: Str, role: Str) -> TestClient {
 
 pub fn add_machine(admin: TestClient) -> TestClient {
   as_user("machine").with_login(admin.post("/machines", `{"label":"farm"}`), token_at: "key")
+}
+
+// The tests' combinations differ only in their scenes.
+pub fn on_rtx(scene: Str) -> Combination {
+  Combination { scene, gpu: "rtx", driver: "551.23", quality: "high" }
+}
+
+data Scored is json.Json { combination: Combination, score: F64 }
+
+pub fn report(machine: TestClient, build: Int, scores: [(Str, F64)]) -> scenarios.Reply {
+  results = scores.map(((scene, score)) => Scored { combination: on_rtx(scene), score })
+  machine.post("/builds/{build}/results", json.object().put("results", results).finish())
+}
+
+// One field of what the server says about a combination, as JSON.
+pub fn standing(client: TestClient, scene: Str, field: Str) -> Text {
+  client.get("/combinations?scene={scene}").json_at("items.0.{field}")
 }

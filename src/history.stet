@@ -1,0 +1,60 @@
+// A combination's most recent results, which say whether it's failing and whether it has recovered.
+import server/store
+import ./policy { RunLength, Score, longest_run }
+
+// Builds are numbered in the order that the server first heard of them.
+pub data Outcome { build: Int, score: Score, passed: Bool }
+
+pub type History { pub readonly outcomes: List<Outcome> = [] }
+  // Newest first, and one for each build, so that a retry can't count as another pass.
+  claim every i in 1..@outcomes.size { @outcomes[i - 1].build > @outcomes[i].build }
+
+pub History is store.Row
+
+pub fn History.new() -> History { History {} }
+
+// Results may arrive late or twice. A build that reports twice keeps its worse result.
+pub fn History.record(edit self, outcome: Outcome) {
+  // A result for the newest build always shows, and is never made to look better than it was.
+  claim if (old @outcomes).all(earlier => earlier.build <= outcome.build) {
+    @outcomes.first() is some(latest)
+      and latest.build == outcome.build
+      and latest.score >= outcome.score
+      and (outcome.passed or not latest.passed)
+  }
+
+  // Only a later build can clear a failure or lower its score.
+  claim if (old @outcomes).first() is some(was) and outcome.build <= was.build {
+    @outcomes.first() is some(latest)
+      and latest.score >= was.score
+      and (was.passed or not latest.passed)
+  }
+
+  at = @outcomes.find_where(known => known.build <= outcome.build) else @outcomes.size
+  if at < @outcomes.size and @outcomes[at].build == outcome.build {
+    if outcome.score > @outcomes[at].score { @outcomes[at].score = outcome.score }
+    if not outcome.passed { @outcomes[at].passed = false }
+  } else {
+    @outcomes.insert(at, outcome)
+    @outcomes.truncate(longest_run)
+  }
+}
+
+// The latest score, if it was a failure.
+pub fn History.failing_score(self) -> Score? {
+  latest = try @outcomes.first()
+  if latest.passed { none } else { latest.score }
+}
+
+pub fn History.consecutive_passes(self) -> Int {
+  @outcomes.find_where(outcome => not outcome.passed) else @outcomes.size
+}
+
+pub fn History.has_recovered(self, required: RunLength) -> Bool {
+  claim result == (@outcomes.size >= required and every i in 0..required { @outcomes[i].passed })
+
+  // What is failing now has never recovered.
+  claim if result { @failing_score() is none }
+
+  @consecutive_passes() >= required
+}

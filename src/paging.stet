@@ -1,0 +1,8 @@
+import json { Json }
+
+pub type PageSize = Int where 1 <= it <= 1_000
+pub const usual_size = 100
+
+// A client passes `next` as `?from=` to get the following page.
+pub data Page<T> { items: List<T>, next: Text? }
+pub Page<T: Json> is Json { writes_null = true }

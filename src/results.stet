@@ -1,0 +1,56 @@
+// Build machines report their difference scores here.
+import error
+import json { Json }
+import server/http { Request, Response, SignedIn }
+import server/verbs { Verbs }
+import ./access
+import ./combination { Combination, Record }
+import ./history { Outcome }
+import ./name { Name }
+import ./policy { Score }
+import ./state { State, database }
+
+const max_combinations = 200_000
+
+pub fn add_routes(edit router: http.Router<Text>) {
+  // allow(mass-assignment): a Combination is only a key, and the sender chooses all of it.
+  router.with(access.machines_only, group => group.write("POST /builds/:name/results", submit))
+}
+
+data Result is Json { combination: Combination, score: Score }
+type Batch = List<Result> where 1 <= it.size <= 1_000
+data Submission is Json { results: Batch }
+
+// `superseded` counts the results that a later build had already overtaken. It's how a machine that
+// reuses an old build's name finds out.
+data Receipt is Json { passed: Int = 0, failed: Int = 0, superseded: Int = 0 }
+
+fn submit(machine: SignedIn<Text>, request: Request, name: Name, sent: Submission) -> Response {
+  database.write(request, machine, (state, _) => {
+    build = build_number(edit state, name)
+    var receipt = Receipt {}
+    for result in sent.results {
+      passed = result.score <= state.policy.tolerance
+      var record = state.records.get(result.combination) else Record {}
+      record.history.record(Outcome { build, score: result.score, passed })
+      state.records.put(result.combination, record)
+      if passed { receipt.passed += 1 } else { receipt.failed += 1 }
+      if record.history.outcomes[0].build > build { receipt.superseded += 1 }
+    }
+
+    if state.records.size() > max_combinations {
+      fail error.conflict("there may be {max_combinations} combinations at most", code: "quota")
+    }
+
+    http.json_of(200, receipt)
+  })
+}
+
+// The server numbers builds itself. If machines did, one mistyped number could stay the newest
+// forever, and hide every failure after it.
+fn build_number(edit state: State, name: Str) -> Int {
+  if state.builds.get(name) is some(number) { return number }
+  next = state.builds.size()
+  state.builds.insert(name, next)
+  next
+}

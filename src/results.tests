@@ -1,0 +1,46 @@
+import server/scenarios
+import ./studio { add_machine, log_in, report, standing, with_server }
+
+test "a score at the tolerance passes, and one above it fails" with scenarios {
+  with_server(() => {
+    machine = add_machine(log_in("root"))
+    receipt = report(machine, 1, [("fog", 0.01), ("water", 0.010001), ("sky", 0.0)])
+    expect receipt.int_at("passed") == 2 and receipt.int_at("failed") == 1
+    expect standing(machine, "fog", "consecutive_passes") == "1"
+    expect standing(machine, "water", "consecutive_passes") == "0"
+    expect report(machine, 2, [("fog", -1.0)]).status() == 400
+  })
+}
+
+test "builds are ordered by when they first reported, and not by name" with scenarios {
+  with_server(() => {
+    machine = add_machine(log_in("root"))
+    _ = report(machine, 999_999, [("fog", 0.0)])
+    _ = report(machine, 2, [("fog", 0.5), ("water", 0.5)])
+    expect report(machine, 999_999, [("water", 0.0)]).int_at("superseded") == 1
+    for scene in ["fog", "water"] { expect standing(machine, scene, "score") == "0.5" }
+  })
+}
+
+test "only a machine with a live key reports scores" with scenarios {
+  with_server(() => {
+    root = log_in("root")
+    machine = add_machine(root)
+    expect report(root, 1, [("fog", 0.0)]).status() == 401
+    _ = root.delete("/machines/{root.get("/machines").text_at("machines.0.id")}")
+    expect report(machine, 1, [("fog", 0.0)]).status() == 401
+  })
+}
+
+test "combinations are filtered and paged" with scenarios {
+  with_server(() => {
+    machine = add_machine(log_in("root"))
+    _ = report(machine, 1, [("water", 0.0), ("fog", 0.0)])
+    expect machine.get("/combinations?gpu=arc").int_at("items.size") == 0
+    first = machine.get("/combinations?gpu=rtx&driver=551.23&quality=high&limit=1")
+    expect first.text_at("items.0.combination.scene") == "fog"
+    second = machine.get("/combinations?limit=1&from={first.text_at("next")}")
+    expect second.text_at("items.0.combination.scene") == "water"
+      and second.json_at("next") == "null"
+  })
+}

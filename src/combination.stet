@@ -1,9 +1,29 @@
 // One image test on one kind of hardware, and what's remembered about it.
 import json { Json }
+import time { DayNumber }
 import ./history { History }
 import ./name { Name }
+import ./policy { Score }
+import ./tally { Tally }
+import ./terms { Terms, Verdict, judge }
 
 pub data Combination { scene: Name, gpu: Name, driver: Name, quality: Name }
 pub Combination is Json, Ordered
 
-pub data Record { history: History = History() }
+pub data Record { history: History = History(), tally: Tally }
+
+// The latest score, if it was a failure.
+pub fn Record.failing_score(self) -> Score? { @history.failing_score() }
+
+pub fn Record.is_failing(self) -> Bool { @failing_score() is not none }
+
+pub fn Record.tally_on(self, day: DayNumber, waivers: [Terms]) -> Tally {
+  @tally.as_of(day, @failing_score(), waivers)
+}
+
+// Why the combination blocks on that day, or none if it doesn't.
+pub fn Record.blocking_reason(self, day: DayNumber, waivers: [Terms]) -> Verdict? {
+  score = try @failing_score()
+  verdict = judge(waivers, score, day, @tally_on(day, waivers).days_before)
+  if verdict is :excused { none } else { verdict }
+}

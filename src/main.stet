@@ -17,6 +17,7 @@ import ./policy
 import ./reports
 import ./results
 import ./state { database }
+import ./waiver_routes
 
 fn add_routes(edit router: http.Router<Text>) {
   accounts.add_routes(edit router)
@@ -28,6 +29,7 @@ fn add_routes(edit router: http.Router<Text>) {
   // These take up to 1,000 combinations at a time.
   router.with(http.Options { max_body: 1 << 20, cpu: 1s }, group => {
     results.add_routes(edit group)
+    waiver_routes.add_routes(edit group)
   })
 
   router.health("/healthz", () => true)

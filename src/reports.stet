@@ -1,27 +1,16 @@
 // How each combination stands.
-import json { Json }
 import server/http { Request, SignedIn }
 import server/verbs { Verbs }
 import ./access
 import ./combination { Combination, Record }
+import ./ledger { day_of }
 import ./name { Name }
 import ./paging { Page, PageSize }
-import ./policy { Score }
+import ./standing { Standing }
 import ./state { database }
 
 pub fn add_routes(edit router: http.Router<Text>) {
   router.with(access.people_and_machines, group => { group.read("GET /combinations", list) })
-}
-
-data Standing { combination: Combination, score: Score?, consecutive_passes: Int }
-Standing is Json { writes_null = true }
-
-fn standing(combination: Combination, record: Record) -> Standing {
-  Standing {
-    combination,
-    score: record.history.outcomes.first()?.score,
-    consecutive_passes: record.history.consecutive_passes(),
-  }
 }
 
 data Search is http.Query {
@@ -41,9 +30,14 @@ fn Search.matches(self, combination: Combination) -> Bool {
 }
 
 fn list(_: SignedIn<Text>, request: Request, search: Search) -> Page<Standing> {
+  today = day_of(Clock.now())
   database.read(request, state => {
     page = state.records.all().page(search.from, search.limit, (combination, record) => {
-      if search.matches(combination) { some(standing(combination, record)) } else { none }
+      if search.matches(combination) {
+        some(standing.of(state, combination, record, today))
+      } else {
+        none
+      }
     })
 
     Page { items: page.items, next: page.next }

@@ -6,6 +6,7 @@ import server/verbs { Verbs }
 import ./access
 import ./combination { Combination, Record }
 import ./history { Outcome }
+import ./ledger
 import ./name { Name }
 import ./policy { Score }
 import ./state { State, database }
@@ -26,16 +27,16 @@ data Submission is Json { results: Batch }
 data Receipt is Json { passed: Int = 0, failed: Int = 0, superseded: Int = 0 }
 
 fn submit(machine: SignedIn<Text>, request: Request, name: Name, sent: Submission) -> Response {
-  database.write(request, machine, (state, _) => {
+  database.write(request, machine, (state, tx) => {
+    today = ledger.day_of(tx.now)
     build = build_number(edit state, name)
     var receipt = Receipt {}
     for result in sent.results {
       passed = result.score <= state.policy.tolerance
-      var record = state.records.get(result.combination) else Record {}
-      record.history.record(Outcome { build, score: result.score, passed })
-      state.records.put(result.combination, record)
+      outcome = Outcome { build, score: result.score, passed }
+      history = ledger.add_outcome(edit state, result.combination, outcome, today)
       if passed { receipt.passed += 1 } else { receipt.failed += 1 }
-      if record.history.outcomes[0].build > build { receipt.superseded += 1 }
+      if history.outcomes[0].build > build { receipt.superseded += 1 }
     }
 
     if state.records.size() > max_combinations {

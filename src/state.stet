@@ -5,12 +5,15 @@ import ./access
 import ./combination { Combination, Record }
 import ./milestones { Milestone }
 import ./policy { Policy }
+import ./waiver { Hold, HoldIndexes, Waiver, WaiverIndexes }
 
 pub type State {
   pub policy: Policy = policy.initial,
   pub milestones: store.Table<Text, Milestone> = store.Table(),
   pub builds: store.Table<Text, Int> = store.Table(),  // Each build's number, by its name.
   pub records: store.Table<Combination, Record> = store.Table(),
+  pub waivers: store.Table<Text, Waiver, store.InMemory, WaiverIndexes> = store.Table(),
+  pub holds: store.Table<(Text, Combination), Hold, store.InMemory, HoldIndexes> = store.Table(),
 }
 
 pub State is store.Tables
@@ -22,7 +25,7 @@ pub State is saved_state.Stored {
 
   fn rules(before: State, after: State, edit tx: Tx) {
     // A new table won't compile until it's listed here.
-    State { policy: _, milestones, builds: _, records: _ } = after
+    State { policy: _, milestones, builds: _, records: _, waivers: _, holds: _ } = after
 
     tx.guard_rule(
       "only an admin sets the policy",

@@ -48,3 +48,42 @@ pub fn report(machine: TestClient, build: Int, scores: [(Str, F64)]) -> scenario
 pub fn standing(client: TestClient, scene: Str, field: Str) -> Text {
   client.get("/combinations?scene={scene}").json_at("items.0.{field}")
 }
+
+// Why a combination blocks, or its status if it doesn't.
+pub fn status(client: TestClient, scene: Str) -> Text {
+  reply = client.get("/combinations?scene={scene}")
+  shown = reply.text_at("items.0.status")
+  if shown == "blocking" { reply.text_at("items.0.reason") } else { shown }
+}
+
+// Lee is a lead, and Pat is a programmer.
+pub data Team { root: TestClient, lee: TestClient, pat: TestClient, machine: TestClient }
+
+// Runs a scene in which fog and water have failed build 1, with a score of 0.1.
+pub fn with_failures(scene: fn(Team)) {
+  with_server(() => {
+    root = log_in("root")
+    (lee, pat) = (hire(root, "lee", "lead"), hire(root, "pat", "programmer"))
+    machine = add_machine(root)
+    expect report(machine, 1, [("fog", 0.1), ("water", 0.1)]).status() == 200
+    scene(Team { root, lee, pat, machine })
+  })
+}
+
+pub fn choice(scenes: [Str]) -> Text { json.encode(scenes.map(scene => on_rtx(scene))) }
+
+// `until` is JSON.
+pub fn request_waiver(
+  by: TestClient,
+  scenes: [Str],
+  until: Str,
+  limit: F64 = 0.2,
+) -> scenarios.Reply {
+  terms = "\"limit\":{limit},\"until\":{until}"
+  by.post("/waivers", "\{\"title\":\"Banding\",{terms},\"combinations\":{choice(scenes)}}")
+}
+
+// Makes a waiver, and returns its id.
+pub fn waive(by: TestClient, scenes: [Str], date: Str, limit: F64 = 0.2) -> Text {
+  request_waiver(by, scenes, json.object().put("date", date).finish(), limit).text_at("id")
+}

@@ -1,0 +1,48 @@
+// Joins each combination's record to the waivers that hold it.
+import time { DayNumber }
+import ./combination { Combination, Record }
+import ./history { History, Outcome }
+import ./state { State }
+import ./tally { Tally }
+import ./terms { Terms }
+
+// Days are UTC's.
+pub fn day_of(moment: Moment) -> DayNumber { time.date(moment).day_number() }
+
+pub fn waivers_holding(state: State, combination: Combination) -> List<Text> {
+  state.holds.all_with_key(it => it.held, combination).keys().map(((id, _)) => id)
+}
+
+pub fn terms_of(state: State, ids: [Text]) -> List<Terms> {
+  ids.map(id => state.waivers.read(id, waiver => waiver.terms) else panic("a hold has its waiver"))
+}
+
+pub fn record_of(state: State, combination: Combination) -> Record {
+  state.records.get(combination) else panic("a combination that has been reported keeps its record")
+}
+
+// Saves the days that a combination has been excused so far. Call this before changing its score,
+// its waivers or their terms, or the change would apply to the past as well.
+pub fn settle(edit state: State, combination: Combination, today: DayNumber) {
+  var record = record_of(state, combination)
+  record.tally = tally_on(state, combination, record, today)
+  state.records.put(combination, record)
+}
+
+// Saves a result, and returns the combination's history with it.
+pub fn add_outcome(
+  edit state: State,
+  combination: Combination,
+  outcome: Outcome,
+  today: DayNumber,
+) -> History {
+  var record = state.records.get(combination) else Record { tally: Tally(today) }
+  record.tally = tally_on(state, combination, record, today)
+  record.history.record(outcome)
+  state.records.put(combination, record)
+  record.history
+}
+
+fn tally_on(state: State, combination: Combination, record: Record, day: DayNumber) -> Tally {
+  record.tally_on(day, terms_of(state, waivers_holding(state, combination)))
+}

@@ -1,0 +1,62 @@
+import server/scenarios { day, wait }
+import ./studio { report, request_waiver, standing, status, waive, with_failures }
+
+test "a waiver excuses the chosen combinations, up to its limit" with scenarios {
+  with_failures(team => {
+    id = waive(team.pat, ["fog"], "2027-03-10")
+    expect status(team.pat, "fog") == "excused" and status(team.pat, "water") == "no_waiver"
+
+    _ = report(team.machine, 2, [("fog", 0.2)])
+    expect status(team.pat, "fog") == "excused"
+    _ = report(team.machine, 3, [("fog", 0.2000001)])
+    expect team.lee.get("/waivers/{id}").text_at("combinations.0.reason") == "over_limit"
+  })
+}
+
+test "days count once, and only while a combination is excused" with scenarios {
+  with_failures(team => {
+    wait(2 * day)
+    for _ in 0..2 { _ = waive(team.pat, ["fog"], "2027-03-20") }
+    expect standing(team.pat, "fog", "excused_days") == "1"
+
+    wait(2 * day)
+    _ = report(team.machine, 2, [("fog", 0.9)])
+    wait(3 * day)
+    _ = report(team.machine, 3, [("fog", 0.1)])
+    expect standing(team.pat, "fog", "excused_days") == "4"
+  })
+}
+
+test "overlapping waivers can't outlast the free days" with scenarios {
+  with_failures(team => {
+    _ = waive(team.pat, ["fog"], "2027-03-11")
+    wait(9 * day)
+    _ = waive(team.lee, ["fog", "water"], "9999-12-31")
+    wait(4 * day)
+    expect status(team.pat, "fog") == "excused"
+    wait(day)
+    expect status(team.pat, "fog") == "out_of_days" and status(team.pat, "water") == "excused"
+    expect standing(team.pat, "fog", "excused_days") == "14"
+    expect team.pat.get("/waivers?status=open").int_at("items.size") == 1
+  })
+}
+
+test "a waiver needs known combinations and an end that's to come" with scenarios {
+  with_failures(team => {
+    soon = `{"date":"2027-03-02"}`
+    expect request_waiver(team.pat, ["fog", "typo"], soon).text_at("error") == "unknown_combination"
+    expect request_waiver(team.pat, [], soon).status() == 400
+    expect request_waiver(team.pat, ["fog"], `{"date":"2027-03-01"}`).text_at("error")
+      == "past_date"
+    expect request_waiver(team.pat, ["fog"], `{"milestone":"x"}`).text_at("error")
+      == "unknown_milestone"
+    expect request_waiver(team.machine, ["fog"], soon).status() == 401
+    expect status(team.pat, "fog") == "no_waiver"
+
+    for _ in 0..10 {
+      expect request_waiver(team.pat, ["fog", "fog"], soon).status() == 201
+    }
+
+    expect request_waiver(team.pat, ["fog"], soon).text_at("error") == "quota"
+  })
+}

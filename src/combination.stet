@@ -1,6 +1,7 @@
 // One image test on one kind of hardware, and what's remembered about it.
 import json { Json }
 import time { DayNumber }
+import server/store
 import ./history { History }
 import ./name { Name }
 import ./policy { Score }
@@ -11,6 +12,14 @@ pub data Combination { scene: Name, gpu: Name, driver: Name, quality: Name }
 pub Combination is Json, Ordered
 
 pub data Record { history: History = History(), tally: Tally }
+
+pub data RecordIndexes { is_failing: store.Index<Bool> }
+
+pub RecordIndexes is store.Indexes<Combination, Record> {
+  fn add_keys(edit self, _combination: Combination, record: Record) {
+    if record.is_failing() { @is_failing.add(true) }
+  }
+}
 
 // The latest score, if it was a failure.
 pub fn Record.failing_score(self) -> Score? { @history.failing_score() }

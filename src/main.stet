@@ -11,6 +11,7 @@ import server/members
 import server/saved_state
 import ./access { Role }
 import ./accounts
+import ./blockers
 import ./machines
 import ./milestones
 import ./policy
@@ -21,6 +22,7 @@ import ./waiver_routes
 
 fn add_routes(edit router: http.Router<Text>) {
   accounts.add_routes(edit router)
+  blockers.add_routes(edit router)
   machines.add_routes(edit router)
   milestones.add_routes(edit router)
   policy.add_routes(edit router)

@@ -1,16 +1,25 @@
 // The studio's calendar.
 import error
 import json { Json }
-import time { Date }
+import time { Date, DayNumber }
 import server/http { Request, Response, SignedIn }
 import server/verbs { Verbs }
 import ./access { Lead }
 import ./name { Name }
-import ./state { database }
+import ./state { State, database }
 
 const max_milestones = 10_000
 
 pub data Milestone { date: Date, is_release: Bool }
+
+// The earliest release that's today or later, with its name. Of two on one day, it's the first by
+// name.
+pub fn next_release(state: State, today: DayNumber) -> (Text, Milestone)? {
+  state.milestones.all()
+    .to_list()
+    .filter(((_, milestone)) => milestone.is_release and milestone.date.day_number() >= today)
+    .min_by(((_, milestone)) => milestone.date)
+}
 
 pub fn add_routes(edit router: http.Router<Text>) {
   router.read("GET /milestones", list)

@@ -2,7 +2,7 @@
 import server/saved_state { Tx }
 import server/store
 import ./access
-import ./combination { Combination, Record }
+import ./combination { Combination, Record, RecordIndexes }
 import ./milestones { Milestone }
 import ./policy { Policy }
 import ./waiver { Hold, HoldIndexes, Waiver, WaiverIndexes }
@@ -11,7 +11,7 @@ pub type State {
   pub policy: Policy = policy.initial,
   pub milestones: store.Table<Text, Milestone> = store.Table(),
   pub builds: store.Table<Text, Int> = store.Table(),  // Each build's number, by its name.
-  pub records: store.Table<Combination, Record> = store.Table(),
+  pub records: store.Table<Combination, Record, store.InMemory, RecordIndexes> = store.Table(),
   pub waivers: store.Table<Text, Waiver, store.InMemory, WaiverIndexes> = store.Table(),
   pub holds: store.Table<(Text, Combination), Hold, store.InMemory, HoldIndexes> = store.Table(),
 }

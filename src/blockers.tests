@@ -1,0 +1,57 @@
+import server/scenarios { day, wait }
+import ./studio { report, request_waiver, set_release, waive, with_failures }
+
+test "today's blockers are the failures that nothing excuses" with scenarios {
+  with_failures(team => {
+    first = team.machine.get("/blockers/today?limit=1")
+    expect first.int_at("blocking") == 2 and first.int_at("items.size") == 1
+    second = team.machine.get("/blockers/today?from={first.text_at("next")}")
+    expect second.text_at("items.0.combination.scene") == "water"
+
+    _ = waive(team.pat, ["fog"], "2027-03-02")
+    _ = report(team.machine, 2, [("water", 0.0)])
+    clear = team.machine.get("/blockers/today")
+    expect clear.json_at("is_blocked") == "false" and clear.int_at("excused") == 1
+
+    wait(day)
+    expect team.machine.get("/blockers/today").json_at("is_blocked") == "true"
+  })
+}
+
+test "a release is blocked by the waivers that expire by its day" with scenarios {
+  with_failures(team => {
+    _ = set_release(team.lee, "beta", "2027-03-10")
+    expect request_waiver(team.pat, ["fog"], `{"milestone":"beta"}`).status() == 201
+    _ = waive(team.pat, ["water"], "2027-03-11")
+    expect team.pat.get("/blockers/today").int_at("blocking") == 0
+
+    forecast = team.pat.get("/blockers/release")
+    expect forecast.int_at("blocking") == 1 and forecast.int_at("excused") == 1
+    expect forecast.text_at("items.0.reason") == "waiver_expired"
+    expect forecast.int_at("items.0.excused_days") == 9
+  })
+}
+
+test "a release is blocked by what will have run out of days" with scenarios {
+  with_failures(team => {
+    _ = waive(team.pat, ["fog", "water"], "2028-01-01")
+    _ = set_release(team.lee, "beta", "2027-03-14")
+    expect team.pat.get("/blockers/release").int_at("blocking") == 0
+    _ = set_release(team.lee, "beta", "2027-03-15")
+    expect team.pat.get("/blockers/release").text_at("items.1.reason") == "out_of_days"
+  })
+}
+
+test "the next release is the earliest that hasn't passed" with scenarios {
+  with_failures(team => {
+    _ = team.lee.put("/milestones/art-lock", `{"date":"2027-03-02","is_release":false}`)
+    expect team.pat.get("/blockers/release").text_at("error") == "no_release"
+
+    _ = set_release(team.lee, "gold", "2027-04-01")
+    _ = set_release(team.lee, "preview", "2027-03-03")
+    wait(2 * day)
+    expect team.pat.get("/blockers/release").text_at("release") == "preview"
+    wait(day)
+    expect team.pat.get("/blockers/release").text_at("release") == "gold"
+  })
+}

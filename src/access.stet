@@ -26,3 +26,5 @@ pub const people_and_machines = http.Options { caller_kinds: ["_", "team_key"] }
 
 pub fn is_lead(tx: saved_state.Tx) -> Bool { tx.role >= Role.lead.rank }
 pub fn is_admin(tx: saved_state.Tx) -> Bool { tx.role >= Role.admin.rank }
+
+pub fn may_manage(tx: saved_state.Tx, owner: Str) -> Bool { tx.user_id == owner or is_lead(tx) }

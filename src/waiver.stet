@@ -1,7 +1,8 @@
 // Waivers, and the combinations that they hold.
 import error
 import json { Json }
-import time { DayNumber }
+import time { Date, DayNumber }
+import server/saved_state { Tx }
 import server/store
 import ./combination { Combination }
 import ./ledger
@@ -14,7 +15,7 @@ const max_overlap = 10
 pub type Title = Text where 1 <= it.char_count() <= 200
 pub type Choice = List<Combination> where 1 <= it.size <= 1_000
 
-pub type Status = open | expired
+pub type Status = open | expired | withdrawn
 pub Status is Json
 
 pub data Waiver { title: Title, owner: Text, terms: Terms, status: Status = :open }
@@ -24,10 +25,15 @@ pub fn Waiver.status_on(self, day: DayNumber) -> Status {
   if @status is :open and day >= @terms.expires_on { :expired } else { @status }
 }
 
-pub data WaiverIndexes { status: store.Index<Text> }
+pub data WaiverIndexes { status: store.Index<Text>, expires: store.Due }
 
 pub WaiverIndexes is store.Indexes<Text, Waiver> {
-  fn add_keys(edit self, _id: Text, waiver: Waiver) { @status.add(waiver.status.name) }
+  fn add_keys(edit self, _id: Text, waiver: Waiver) {
+    @status.add(waiver.status.name)
+    if waiver.status is :open {
+      @expires.add(Date.from_day_number(waiver.terms.expires_on).start_of_day())
+    }
+  }
 }
 
 // One combination's place in one waiver. It's released when the waiver ends.
@@ -63,4 +69,35 @@ fn insert(edit state: State, id: Str, waiver: Waiver) {
   }
 
   state.waivers.insert(id, waiver)
+}
+
+// Fails unless there's such a waiver, and it's still in force.
+pub fn find_open(state: State, id: Str, today: DayNumber) -> Waiver {
+  waiver = error.found(state.waivers.get(id))
+  if waiver.status_on(today) is not :open {
+    fail error.conflict("the waiver has ended", code: "waiver_ended")
+  }
+
+  waiver
+}
+
+pub fn held_by(state: State, id: Str) -> List<Combination> {
+  state.holds.all().under(id).to_list().filter_map((((_, combination), hold)) => {
+    if hold is :held { some(combination) } else { none }
+  })
+}
+
+pub fn close(edit state: State, id: Str, ending: Status, today: DayNumber) {
+  for combination in held_by(state, id) {
+    ledger.settle(edit state, combination, today)
+    state.holds.put((id, combination), :released)
+  }
+
+  _ = state.waivers.update(id, waiver => { waiver.status = ending })
+}
+
+// A waiver stops excusing on time whether or not this has run. Saving that makes it final, even if
+// the clock is set back.
+pub fn expire(edit state: State, edit tx: Tx, id: Str) {
+  close(edit state, id, :expired, ledger.day_of(tx.now))
 }

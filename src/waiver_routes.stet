@@ -4,7 +4,10 @@ import format
 import json { Json }
 import time { Date, DayNumber }
 import server/http { Created, Request, Response, SignedIn }
+import server/jobs
+import server/saved_state { Tx }
 import server/verbs { Verbs }
+import ./access
 import ./ledger { day_of }
 import ./paging { Page, PageSize }
 import ./policy { Score }
@@ -20,6 +23,11 @@ pub fn add_routes(edit router: http.Router<Text>) {
 
   // allow(mass-assignment): a Combination is only a key, and the sender chooses all of it.
   router.write("POST /waivers", create)
+  router.write("DELETE /waivers/:id", withdraw)
+
+  router.background(() => {
+    jobs.when_due(database, state => state.waivers.times(it => it.expires), waiver.expire)
+  })
 }
 
 data Entry is Json { hold: Hold, standing: format.Flat<Standing> }
@@ -86,5 +94,23 @@ fn create(caller: SignedIn<Text>, request: Request, new: NewWaiver) -> Response 
     row = Waiver { title: new.title, owner: tx.user_id, terms }
     waiver.open(edit state, id, row, new.combinations, today)
     Created(details(state, id, today)).respond()
+  })
+}
+
+// Fails unless the waiver is in force, and the caller may change it.
+pub fn find_to_manage(state: State, tx: Tx, id: Str) -> Waiver {
+  row = waiver.find_open(state, id, day_of(tx.now))
+  if not access.may_manage(tx, row.owner) {
+    fail error.forbidden("only its owner or a lead may change a waiver", code: "not_owner")
+  }
+
+  row
+}
+
+fn withdraw(caller: SignedIn<Text>, request: Request, id: Str) -> Response {
+  database.write(request, caller, (state, tx) => {
+    _ = find_to_manage(state, tx, id)
+    waiver.close(edit state, id, :withdrawn, day_of(tx.now))
+    http.empty(204)
   })
 }

@@ -1,4 +1,4 @@
-import server/scenarios { day, wait }
+import server/scenarios { day, kill, move_clock, start, wait }
 import ./studio { report, request_waiver, standing, status, waive, with_failures }
 
 test "a waiver excuses the chosen combinations, up to its limit" with scenarios {
@@ -58,5 +58,44 @@ test "a waiver needs known combinations and an end that's to come" with scenario
     }
 
     expect request_waiver(team.pat, ["fog"], soon).text_at("error") == "quota"
+  })
+}
+
+test "withdrawing a waiver and making another keeps the count" with scenarios {
+  with_failures(team => {
+    id = waive(team.pat, ["fog"], "2027-03-20")
+    wait(3 * day)
+    expect studio.hire(team.root, "sam", "programmer").delete("/waivers/{id}").status() == 403
+    expect team.lee.delete("/waivers/{id}").status() == 204
+    expect team.pat.delete("/waivers/{id}").text_at("error") == "waiver_ended"
+    expect status(team.pat, "fog") == "no_waiver"
+
+    wait(3 * day)
+    _ = waive(team.pat, ["fog"], "2027-03-20")
+    expect standing(team.pat, "fog", "excused_days") == "5"
+  })
+}
+
+test "days count and waivers expire while the server is down" with scenarios {
+  with_failures(team => {
+    id = waive(team.pat, ["fog"], "2027-03-05")
+    kill()
+    wait(9 * day)
+    start([])
+    expect team.pat.get("/waivers/{id}").text_at("status") == "expired"
+    expect standing(team.pat, "fog", "excused_days") == "4"
+  })
+}
+
+test "setting the clock back doesn't revive a waiver or lower a count" with scenarios {
+  with_failures(team => {
+    id = waive(team.pat, ["fog"], "2027-03-05")
+    wait(4 * day)
+    move_clock(-3 * day)
+    shown = team.pat.get("/waivers/{id}")
+    expect shown.text_at("status") == "expired"
+      and shown.text_at("combinations.0.hold") == "released"
+    expect status(team.pat, "fog") == "no_waiver"
+    expect standing(team.pat, "fog", "excused_days") == "4"
   })
 }

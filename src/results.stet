@@ -10,6 +10,7 @@ import ./ledger
 import ./name { Name }
 import ./policy { Score }
 import ./state { State, database }
+import ./waiver
 
 const max_combinations = 200_000
 
@@ -24,7 +25,12 @@ data Submission is Json { results: Batch }
 
 // `superseded` counts the results that a later build had already overtaken. It's how a machine that
 // reuses an old build's name finds out.
-data Receipt is Json { passed: Int = 0, failed: Int = 0, superseded: Int = 0 }
+data Receipt is Json {
+  passed: Int = 0,
+  failed: Int = 0,
+  superseded: Int = 0,
+  trimmed: List<Combination> = [],
+}
 
 fn submit(machine: SignedIn<Text>, request: Request, name: Name, sent: Submission) -> Response {
   database.write(request, machine, (state, tx) => {
@@ -41,6 +47,13 @@ fn submit(machine: SignedIn<Text>, request: Request, name: Name, sent: Submissio
 
     if state.records.size() > max_combinations {
       fail error.conflict("there may be {max_combinations} combinations at most", code: "quota")
+    }
+
+    // This waits for the whole batch, which may name a combination twice.
+    for result in sent.results {
+      if waiver.trim_if_recovered(edit state, result.combination, today) {
+        receipt.trimmed.push(result.combination)
+      }
     }
 
     http.json_of(200, receipt)

@@ -1,5 +1,5 @@
 import server/scenarios
-import ./studio { add_machine, log_in, report, standing, with_server }
+import ./studio { add_machine, log_in, report, standing, status, waive, with_failures, with_server }
 
 test "a score at the tolerance passes, and one above it fails" with scenarios {
   with_server(() => {
@@ -42,5 +42,38 @@ test "combinations are filtered and paged" with scenarios {
     second = machine.get("/combinations?limit=1&from={first.text_at("next")}")
     expect second.text_at("items.0.combination.scene") == "water"
       and second.json_at("next") == "null"
+  })
+}
+
+test "three passes in a row trim a combination from every waiver, and leave the others"
+    with scenarios {
+  with_failures(team => {
+    both = waive(team.pat, ["fog", "water"], "2027-03-20")
+    only_fog = waive(team.pat, ["fog"], "2027-03-20")
+    for at, score in [0.0, 0.0, 0.1, 0.0, 0.0] {
+      expect report(team.machine, 2 + at, [("fog", score)]).int_at("trimmed.size") == 0
+    }
+
+    receipt = report(team.machine, 7, [("fog", 0.0), ("water", 0.0)])
+    expect receipt.json_at("trimmed") == studio.choice(["fog"])
+    expect team.pat.get("/waivers/{only_fog}").text_at("status") == "recovered"
+    shown = team.pat.get("/waivers/{both}")
+    expect shown.text_at("status") == "open"
+    expect shown.text_at("combinations.0.hold") == "trimmed"
+    expect shown.text_at("combinations.1.hold") == "held"
+
+    // A relapse blocks at once, and the earlier days still count.
+    _ = report(team.machine, 8, [("fog", 0.1)])
+    expect status(team.pat, "fog") == "no_waiver"
+    expect standing(team.pat, "fog", "excused_days") == "1"
+  })
+}
+
+test "repeats of one build, or a build that also failed, trim nothing" with scenarios {
+  with_failures(team => {
+    _ = waive(team.pat, ["fog"], "2027-03-20")
+    for build in [2, 3, 3, 3] { _ = report(team.machine, build, [("fog", 0.0)]) }
+    _ = report(team.machine, 4, [("fog", 0.0), ("fog", 0.1)])
+    expect status(team.pat, "fog") == "excused"
   })
 }

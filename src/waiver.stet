@@ -15,7 +15,7 @@ const max_overlap = 10
 pub type Title = Text where 1 <= it.char_count() <= 200
 pub type Choice = List<Combination> where 1 <= it.size <= 1_000
 
-pub type Status = open | expired | withdrawn
+pub type Status = open | expired | withdrawn | recovered
 pub Status is Json
 
 pub data Waiver { title: Title, owner: Text, terms: Terms, status: Status = :open }
@@ -36,15 +36,19 @@ pub WaiverIndexes is store.Indexes<Text, Waiver> {
   }
 }
 
-// One combination's place in one waiver. It's released when the waiver ends.
-pub type Hold = held | released
+// One combination's place in one waiver. It's trimmed if the test recovers, and otherwise released
+// when the waiver ends.
+pub type Hold = held | trimmed | released
 pub Hold is Json
 
-pub data HoldIndexes { held: store.Index<Combination> }
+pub data HoldIndexes { held: store.Index<Combination>, held_by: store.Index<Text> }
 
 pub HoldIndexes is store.Indexes<(Text, Combination), Hold> {
   fn add_keys(edit self, key: (Text, Combination), hold: Hold) {
-    if hold is :held { @held.add(key.1) }
+    if hold is :held {
+      @held.add(key.1)
+      @held_by.add(key.0)
+    }
   }
 }
 
@@ -82,9 +86,7 @@ pub fn find_open(state: State, id: Str, today: DayNumber) -> Waiver {
 }
 
 pub fn held_by(state: State, id: Str) -> List<Combination> {
-  state.holds.all().under(id).to_list().filter_map((((_, combination), hold)) => {
-    if hold is :held { some(combination) } else { none }
-  })
+  state.holds.all_with_key(it => it.held_by, id).keys().map(((_, combination)) => combination)
 }
 
 pub fn close(edit state: State, id: Str, ending: Status, today: DayNumber) {
@@ -100,4 +102,23 @@ pub fn close(edit state: State, id: Str, ending: Status, today: DayNumber) {
 // the clock is set back.
 pub fn expire(edit state: State, edit tx: Tx, id: Str) {
   close(edit state, id, :expired, ledger.day_of(tx.now))
+}
+
+// Takes a combination out of its waivers if it has the run of passes that the policy requires.
+// Returns whether any waiver lost it.
+pub fn trim_if_recovered(edit state: State, combination: Combination, today: DayNumber) -> Bool {
+  history = ledger.record_of(state, combination).history
+  if not history.has_recovered(state.policy.passes_to_trim) { return false }
+
+  var was_trimmed = false
+  for id in ledger.waivers_holding(state, combination) {
+    if state.waivers.read(id, waiver => waiver.status_on(today)) != some(:open) { continue }
+    state.holds.put((id, combination), :trimmed)
+    was_trimmed = true
+    if state.holds.count_by(it => it.held_by, id) == 0 {
+      _ = state.waivers.update(id, waiver => { waiver.status = :recovered })
+    }
+  }
+
+  was_trimmed
 }

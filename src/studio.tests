@@ -87,3 +87,8 @@ pub fn request_waiver(
 pub fn waive(by: TestClient, scenes: [Str], date: Str, limit: F64 = 0.2) -> Text {
   request_waiver(by, scenes, json.object().put("date", date).finish(), limit).text_at("id")
 }
+
+pub fn split(by: TestClient, id: Str, scenes: [Str]) -> scenarios.Reply {
+  part = json.object().put("title", "Part").put("combinations", scenes.map(scene => on_rtx(scene)))
+  by.post("/waivers/{id}/split", part.finish())
+}

@@ -18,7 +18,13 @@ pub type Choice = List<Combination> where 1 <= it.size <= 1_000
 pub type Status = open | expired | withdrawn | recovered
 pub Status is Json
 
-pub data Waiver { title: Title, owner: Text, terms: Terms, status: Status = :open }
+pub data Waiver {
+  title: Title,
+  owner: Text,
+  terms: Terms,
+  status: Status = :open,
+  split_from: Text? = none,
+}
 
 // A waiver ends when its day comes, even if that hasn't been saved yet.
 pub fn Waiver.status_on(self, day: DayNumber) -> Status {
@@ -87,6 +93,26 @@ pub fn find_open(state: State, id: Str, today: DayNumber) -> Waiver {
 
 pub fn held_by(state: State, id: Str) -> List<Combination> {
   state.holds.all_with_key(it => it.held_by, id).keys().map(((_, combination)) => combination)
+}
+
+// Moves some of a waiver's combinations to a new one. The terms stay the same, so no count changes.
+pub fn split(edit state: State, id: Str, new_id: Str, title: Title, moved: [Combination]) {
+  original = error.found(state.waivers.get(id))
+  for at, combination in moved {
+    if state.holds.get((id, combination)) != some(:held) {
+      fail error.conflict("the waiver doesn't hold combinations[{at}]", code: "not_held")
+    }
+  }
+
+  insert(edit state, new_id, Waiver { ..original, title, split_from: id })
+  for combination in moved {
+    state.holds.remove((id, combination))
+    state.holds.put((new_id, combination), :held)
+  }
+
+  if state.holds.count_by(it => it.held_by, id) == 0 {
+    fail error.conflict("a split has to leave a combination behind", code: "nothing_left")
+  }
 }
 
 pub fn close(edit state: State, id: Str, ending: Status, today: DayNumber) {

@@ -23,6 +23,10 @@ pub fn add_routes(edit router: http.Router<Text>) {
 
   // allow(mass-assignment): a Combination is only a key, and the sender chooses all of it.
   router.write("POST /waivers", create)
+
+  // allow(mass-assignment): as above.
+  router.write("POST /waivers/:id/split", split)
+  router.write("PATCH /waivers/:id", rename)
   router.write("DELETE /waivers/:id", withdraw)
 
   router.background(() => {
@@ -40,6 +44,7 @@ data WaiverView is Json {
   limit: Score,
   expires_on: Date,
   allowed_days: Int,
+  split_from: Text?,
   combinations: List<Entry>? = none,  // Lists leave these out.
 }
 
@@ -52,6 +57,7 @@ fn summary(id: Str, row: Waiver, today: DayNumber) -> WaiverView {
     limit: row.terms.limit,
     expires_on: Date.from_day_number(row.terms.expires_on),
     allowed_days: row.terms.allowance,
+    split_from: row.split_from,
   }
 }
 
@@ -112,5 +118,25 @@ fn withdraw(caller: SignedIn<Text>, request: Request, id: Str) -> Response {
     _ = find_to_manage(state, tx, id)
     waiver.close(edit state, id, :withdrawn, day_of(tx.now))
     http.empty(204)
+  })
+}
+
+data NewTitle is Json { title: Title }
+
+fn rename(caller: SignedIn<Text>, request: Request, id: Str, new: NewTitle) -> Response {
+  database.write(request, caller, (state, tx) => {
+    state.waivers.put(id, Waiver { ..find_to_manage(state, tx, id), title: new.title })
+    http.json_of(200, details(state, id, day_of(tx.now)))
+  })
+}
+
+data Part is Json { title: Title, combinations: Choice }
+
+fn split(caller: SignedIn<Text>, request: Request, id: Str, part: Part) -> Response {
+  database.write(request, caller, (state, tx) => {
+    _ = find_to_manage(state, tx, id)
+    new_id = tx.new_id()
+    waiver.split(edit state, id, new_id, part.title, part.combinations)
+    Created(details(state, new_id, day_of(tx.now))).respond()
   })
 }

@@ -99,3 +99,31 @@ test "setting the clock back doesn't revive a waiver or lower a count" with scen
     expect standing(team.pat, "fog", "excused_days") == "4"
   })
 }
+
+test "renaming and splitting keep the count and the terms" with scenarios {
+  with_failures(team => {
+    id = waive(team.pat, ["fog", "water"], "2027-06-01")
+    wait(13 * day)
+    expect team.pat.patch("/waivers/{id}", `{"title":"All new"}`).text_at("title") == "All new"
+    expect team.pat.patch("/waivers/{id}", `{"title":"Looser","limit":9}`).status() == 400
+
+    part = studio.split(team.pat, id, ["fog"])
+    expect part.text_at("expires_on") == "2027-06-01" and part.json_at("limit") == "0.2"
+    expect part.int_at("combinations.0.excused_days") == 14
+    expect team.pat.get("/waivers/{id}").int_at("combinations.size") == 1
+
+    wait(day)
+    for scene in ["fog", "water"] { expect status(team.pat, scene) == "out_of_days" }
+  })
+}
+
+test "a split moves some of what's held, and not all of it" with scenarios {
+  with_failures(team => {
+    id = waive(team.lee, ["fog"], "2027-06-01")
+    expect studio.split(team.pat, id, ["fog"]).status() == 403
+    expect team.pat.patch("/waivers/{id}", `{"title":"Mine"}`).status() == 403
+    expect studio.split(team.lee, id, ["water"]).text_at("error") == "not_held"
+    expect studio.split(team.lee, id, ["fog"]).text_at("error") == "nothing_left"
+    expect team.lee.get("/waivers").int_at("items.size") == 1
+  })
+}

@@ -5,8 +5,10 @@ import time { Date, DayNumber }
 import server/http { Request, Response, SignedIn }
 import server/verbs { Verbs }
 import ./access { Lead }
+import ./ledger { day_of }
 import ./name { Name }
 import ./state { State, database }
+import ./waiver
 
 const max_milestones = 10_000
 
@@ -44,13 +46,15 @@ data Plan is Json { date: Date, is_release: Bool }
 
 fn set(lead: Lead, request: Request, name: Name, plan: Plan) -> Response {
   database.write(request, lead.caller, (state, tx) => {
-    error.check(plan.date > time.date(tx.now), "the date must be after today", code: "past_date")
+    (day, today) = (plan.date.day_number(), day_of(tx.now))
+    error.check(day > today, "the date must be after today", code: "past_date")
     milestone = Milestone { date: plan.date, is_release: plan.is_release }
     state.milestones.put(name, milestone)
     if state.milestones.size() > max_milestones {
       fail error.conflict("there may be {max_milestones} milestones at most", code: "quota")
     }
 
+    waiver.follow_milestone(edit state, name, day, today)
     http.json_of(200, milestone.view(name))
   })
 }

@@ -19,3 +19,7 @@ pub fn Until.expiry(self, state: State, today: DayNumber) -> DayNumber {
   error.check(end.day_number() > today, "until must be after today", code: "past_date")
   end.day_number()
 }
+
+pub fn Until.milestone_name(self) -> Text? {
+  if self is :milestone(name) { name } else { none }
+}

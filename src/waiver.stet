@@ -22,6 +22,7 @@ pub data Waiver {
   title: Title,
   owner: Text,
   terms: Terms,
+  milestone: Text?,  // If it has one, its expiry follows that date.
   status: Status = :open,
   split_from: Text? = none,
 }
@@ -31,13 +32,14 @@ pub fn Waiver.status_on(self, day: DayNumber) -> Status {
   if @status is :open and day >= @terms.expires_on { :expired } else { @status }
 }
 
-pub data WaiverIndexes { status: store.Index<Text>, expires: store.Due }
+pub data WaiverIndexes { status: store.Index<Text>, expires: store.Due, follows: store.Index<Text> }
 
 pub WaiverIndexes is store.Indexes<Text, Waiver> {
   fn add_keys(edit self, _id: Text, waiver: Waiver) {
     @status.add(waiver.status.name)
     if waiver.status is :open {
       @expires.add(Date.from_day_number(waiver.terms.expires_on).start_of_day())
+      if waiver.milestone is some(name) { @follows.add(name) }
     }
   }
 }
@@ -112,6 +114,17 @@ pub fn split(edit state: State, id: Str, new_id: Str, title: Title, moved: [Comb
 
   if state.holds.count_by(it => it.held_by, id) == 0 {
     fail error.conflict("a split has to leave a combination behind", code: "nothing_left")
+  }
+}
+
+// Gives a milestone's waivers its new date. Those that have expired stay so.
+pub fn follow_milestone(edit state: State, name: Str, expires_on: DayNumber, today: DayNumber) {
+  require expires_on > today  // So only days to come are affected, and no count needs settling.
+
+  for id in state.waivers.all_with_key(it => it.follows, name).keys() {
+    _ = state.waivers.update(id, waiver => {
+      if waiver.status_on(today) is :open { waiver.terms.expires_on = expires_on }
+    })
   }
 }
 

@@ -43,6 +43,7 @@ data WaiverView is Json {
   status: Status,
   limit: Score,
   expires_on: Date,
+  milestone: Text?,
   allowed_days: Int,
   split_from: Text?,
   combinations: List<Entry>? = none,  // Lists leave these out.
@@ -56,6 +57,7 @@ fn summary(id: Str, row: Waiver, today: DayNumber) -> WaiverView {
     status: row.status_on(today),
     limit: row.terms.limit,
     expires_on: Date.from_day_number(row.terms.expires_on),
+    milestone: row.milestone,
     allowed_days: row.terms.allowance,
     split_from: row.split_from,
   }
@@ -97,7 +99,13 @@ fn create(caller: SignedIn<Text>, request: Request, new: NewWaiver) -> Response 
     (id, today) = (tx.new_id(), day_of(tx.now))
     expires_on = new.until.expiry(state, today)
     terms = Terms { limit: new.limit, expires_on, allowance: state.policy.free_days }
-    row = Waiver { title: new.title, owner: tx.user_id, terms }
+    row = Waiver {
+      title: new.title,
+      owner: tx.user_id,
+      terms,
+      milestone: new.until.milestone_name(),
+    }
+
     waiver.open(edit state, id, row, new.combinations, today)
     Created(details(state, id, today)).respond()
   })

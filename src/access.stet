@@ -28,3 +28,7 @@ pub fn is_lead(tx: saved_state.Tx) -> Bool { tx.role >= Role.lead.rank }
 pub fn is_admin(tx: saved_state.Tx) -> Bool { tx.role >= Role.admin.rank }
 
 pub fn may_manage(tx: saved_state.Tx, owner: Str) -> Bool { tx.user_id == owner or is_lead(tx) }
+
+pub fn may_approve(tx: saved_state.Tx, requested_by: Str) -> Bool {
+  is_lead(tx) and tx.user_id != requested_by
+}

@@ -12,6 +12,7 @@ import server/saved_state
 import ./access { Role }
 import ./accounts
 import ./blockers
+import ./extensions
 import ./machines
 import ./milestones
 import ./policy
@@ -28,8 +29,9 @@ fn add_routes(edit router: http.Router<Text>) {
   policy.add_routes(edit router)
   reports.add_routes(edit router)
 
-  // These take up to 1,000 combinations at a time.
+  // These handle up to 1,000 combinations at a time.
   router.with(http.Options { max_body: 1 << 20, cpu: 1s }, group => {
+    extensions.add_routes(edit group)
     results.add_routes(edit group)
     waiver_routes.add_routes(edit group)
   })

@@ -3,6 +3,7 @@ import server/saved_state { Tx }
 import server/store
 import ./access
 import ./combination { Combination, Record, RecordIndexes }
+import ./extensions { Extension, ExtensionIndexes }
 import ./milestones { Milestone }
 import ./policy { Policy }
 import ./waiver { Hold, HoldIndexes, Waiver, WaiverIndexes }
@@ -14,6 +15,7 @@ pub type State {
   pub records: store.Table<Combination, Record, store.InMemory, RecordIndexes> = store.Table(),
   pub waivers: store.Table<Text, Waiver, store.InMemory, WaiverIndexes> = store.Table(),
   pub holds: store.Table<(Text, Combination), Hold, store.InMemory, HoldIndexes> = store.Table(),
+  pub extensions: store.Table<Text, Extension, store.InMemory, ExtensionIndexes> = store.Table(),
 }
 
 pub State is store.Tables
@@ -25,7 +27,8 @@ pub State is saved_state.Stored {
 
   fn rules(before: State, after: State, edit tx: Tx) {
     // A new table won't compile until it's listed here.
-    State { policy: _, milestones, builds: _, records: _, waivers: _, holds: _ } = after
+    State { policy: _, milestones, builds: _, records: _, waivers: _, holds: _, extensions: _ } =
+      after
 
     tx.guard_rule(
       "only an admin sets the policy",

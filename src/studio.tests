@@ -92,3 +92,10 @@ pub fn split(by: TestClient, id: Str, scenes: [Str]) -> scenarios.Reply {
   part = json.object().put("title", "Part").put("combinations", scenes.map(scene => on_rtx(scene)))
   by.post("/waivers/{id}/split", part.finish())
 }
+
+pub fn ask_to_extend(by: TestClient, id: Str, date: Str) -> scenarios.Reply {
+  wanted = json.object()
+    .put("reason", "Driver fix is late")
+    .object("until", json.object().put("date", date))
+  by.post("/waivers/{id}/extensions", wanted.finish())
+}

@@ -83,6 +83,10 @@ fn insert(edit state: State, id: Str, waiver: Waiver) {
   state.waivers.insert(id, waiver)
 }
 
+pub fn is_open(state: State, id: Str, today: DayNumber) -> Bool {
+  state.waivers.read(id, waiver => waiver.status_on(today)) == some(:open)
+}
+
 // Fails unless there's such a waiver, and it's still in force.
 pub fn find_open(state: State, id: Str, today: DayNumber) -> Waiver {
   waiver = error.found(state.waivers.get(id))
@@ -151,7 +155,7 @@ pub fn trim_if_recovered(edit state: State, combination: Combination, today: Day
 
   var was_trimmed = false
   for id in ledger.waivers_holding(state, combination) {
-    if state.waivers.read(id, waiver => waiver.status_on(today)) != some(:open) { continue }
+    if not is_open(state, id, today) { continue }
     state.holds.put((id, combination), :trimmed)
     was_trimmed = true
     if state.holds.count_by(it => it.held_by, id) == 0 {

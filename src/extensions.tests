@@ -1,0 +1,68 @@
+import tasks
+import server/scenarios { day, wait }
+import ./studio { ask_to_extend, standing, status, waive, with_failures }
+
+test "an approved extension goes past the free days, as far as the maximum" with scenarios {
+  with_failures(team => {
+    _ = team.root.put("/policy", `{"tolerance":0,"passes_to_trim":3,"free_days":2,"max_days":5}`)
+    id = waive(team.pat, ["fog"], "2027-03-10")
+    asked = ask_to_extend(team.pat, id, "2027-06-01").text_at("id")
+    wait(4 * day)
+    expect status(team.pat, "fog") == "out_of_days"
+    expect team.lee.get("/extensions?status=pending").text_at("items.0.id") == asked
+
+    // The two days on which it was blocking aren't counted afterward.
+    expect team.lee.post("/extensions/{asked}/approve", "").text_at("status") == "approved"
+    expect status(team.pat, "fog") == "excused" and standing(team.pat, "fog", "excused_days") == "3"
+    expect team.pat.get("/waivers/{id}").text_at("expires_on") == "2027-06-01"
+
+    wait(3 * day)
+    again = ask_to_extend(team.pat, id, "2028-06-01").text_at("id")
+    expect team.lee.post("/extensions/{again}/approve", "").status() == 200
+    expect status(team.pat, "fog") == "out_of_days"
+  })
+}
+
+test "an extension needs a lead who didn't ask for it" with scenarios {
+  with_failures(team => {
+    id = waive(team.lee, ["fog"], "2027-03-10")
+    expect ask_to_extend(team.pat, id, "2027-04-01").status() == 403
+    asked = ask_to_extend(team.lee, id, "2027-04-01").text_at("id")
+    expect team.pat.post("/extensions/{asked}/approve", "").status() == 403
+    expect team.lee.post("/extensions/{asked}/approve", "").text_at("error") == "own_extension"
+    expect team.root.post("/extensions/{asked}/approve", "").status() == 200
+  })
+}
+
+test "a denied or lapsed request changes nothing" with scenarios {
+  with_failures(team => {
+    id = waive(team.pat, ["fog"], "2027-03-03")
+    expect ask_to_extend(team.pat, id, "2027-03-02").text_at("error") == "ends_sooner"
+    denied = ask_to_extend(team.pat, id, "2027-04-01").text_at("id")
+    expect ask_to_extend(team.pat, id, "2027-05-01").text_at("error") == "already_pending"
+    expect team.lee.post("/extensions/{denied}/deny", "").text_at("status") == "denied"
+    expect team.lee.post("/extensions/{denied}/approve", "").text_at("error") == "already_decided"
+
+    late = ask_to_extend(team.pat, id, "2027-04-01").text_at("id")
+    wait(2 * day)
+    expect team.lee.post("/extensions/{late}/approve", "").text_at("error") == "waiver_ended"
+    expect team.lee.get("/extensions?status=lapsed").text_at("items.0.id") == late
+    expect status(team.pat, "fog") == "no_waiver"
+  })
+}
+
+test "when two leads decide at once, one decision stands" with scenarios {
+  with_failures(team => {
+    id = waive(team.pat, ["fog"], "2027-03-03")
+    asked = ask_to_extend(team.pat, id, "2027-04-01").text_at("id")
+    calls = [
+      team.lee.new_request("POST", "/extensions/{asked}/approve", ""),
+      team.root.new_request("POST", "/extensions/{asked}/deny", ""),
+    ]
+
+    statuses = simulate(only: [], () => tasks.map_index(2, i => calls[i].send().status()))
+    expect statuses.has(200) and statuses.has(409)
+    expected = if statuses[0] == 200 { "2027-04-01" } else { "2027-03-03" }
+    expect team.pat.get("/waivers/{id}").text_at("expires_on") == expected
+  })
+}

@@ -19,4 +19,5 @@
 4. No defect hides forever. A waiver excuses nothing once it has expired, or once the combination
    has had all the days that the waiver allows.
 5. Only a lead can give a waiver more time, and nobody approves their own extension.
-6. Every failing combination that no waiver excuses is reported as blocking.
+6. Every failing combination that no waiver excuses is reported as blocking, unless a lead has
+   retired it since its last result.

@@ -11,7 +11,8 @@ import ./terms { Terms, Verdict, judge }
 pub data Combination { scene: Name, gpu: Name, driver: Name, quality: Name }
 pub Combination is Json, Ordered
 
-pub data Record { history: History = History(), tally: Tally }
+// A record is never removed. One that's retired isn't tested any more, but keeps its count.
+pub data Record { history: History = History(), tally: Tally, is_retired: Bool = false }
 
 pub data RecordIndexes { is_failing: store.Index<Bool> }
 
@@ -21,8 +22,10 @@ pub RecordIndexes is store.Indexes<Combination, Record> {
   }
 }
 
-// The latest score, if it was a failure.
-pub fn Record.failing_score(self) -> Score? { @history.failing_score() }
+// The latest score, if it was a failure and the combination is still tested.
+pub fn Record.failing_score(self) -> Score? {
+  if @is_retired { none } else { @history.failing_score() }
+}
 
 pub fn Record.is_failing(self) -> Bool { @failing_score() is not none }
 

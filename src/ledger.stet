@@ -1,4 +1,5 @@
 // Joins each combination's record to the waivers that hold it.
+import error
 import time { DayNumber }
 import ./combination { Combination, Record }
 import ./history { History, Outcome }
@@ -21,6 +22,13 @@ pub fn record_of(state: State, combination: Combination) -> Record {
   state.records.get(combination) else panic("a combination that has been reported keeps its record")
 }
 
+// Fails unless a build has reported each of these, so that a misspelling doesn't go unnoticed.
+pub fn check_reported(state: State, chosen: [Combination]) {
+  if chosen.find_where(combination => not state.records.has(combination)) is some(at) {
+    fail error.conflict("no build has reported combinations[{at}]", code: "unknown_combination")
+  }
+}
+
 // Saves the days that a combination has been excused so far. Call this before changing its score,
 // its waivers or their terms, or the change would apply to the past as well.
 pub fn settle(edit state: State, combination: Combination, today: DayNumber) {
@@ -39,8 +47,14 @@ pub fn add_outcome(
   var record = state.records.get(combination) else Record { tally: Tally(today) }
   record.tally = tally_on(state, combination, record, today)
   record.history.record(outcome)
+  record.is_retired = false
   state.records.put(combination, record)
   record.history
+}
+
+pub fn retire(edit state: State, combination: Combination, today: DayNumber) {
+  settle(edit state, combination, today)
+  _ = state.records.update(combination, record => { record.is_retired = true })
 }
 
 fn tally_on(state: State, combination: Combination, record: Record, day: DayNumber) -> Tally {

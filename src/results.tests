@@ -77,3 +77,21 @@ test "repeats of one build, or a build that also failed, trim nothing" with scen
     expect status(team.pat, "fog") == "excused"
   })
 }
+
+test "a retired combination doesn't block until it's reported again, and keeps its count"
+    with scenarios {
+  with_failures(team => {
+    _ = waive(team.pat, ["fog"], "2027-03-05")
+    scenarios.wait(scenarios.day)
+    both = "\{\"combinations\":{studio.choice(["fog", "water"])}}"
+    expect team.pat.post("/combinations/retire", both).status() == 403
+    expect team.lee.post("/combinations/retire", both).status() == 204
+    expect status(team.pat, "water") == "retired"
+    expect team.pat.get("/blockers/today").int_at("blocking") == 0
+
+    scenarios.wait(5 * scenarios.day)
+    _ = report(team.machine, 2, [("fog", 0.1)])
+    expect status(team.pat, "fog") == "no_waiver"
+    expect standing(team.pat, "fog", "excused_days") == "2"
+  })
+}

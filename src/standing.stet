@@ -7,7 +7,7 @@ import ./policy { Score }
 import ./state { State }
 import ./terms { Verdict }
 
-pub type Status = passing | excused | blocking
+pub type Status = passing | excused | blocking | retired
 
 pub data Standing {
   combination: Combination,
@@ -32,6 +32,8 @@ pub fn of(state: State, combination: Combination, record: Record, day: DayNumber
       :blocking
     } else if record.is_failing() {
       :excused
+    } else if record.is_retired {
+      :retired
     } else {
       :passing
     },

@@ -61,12 +61,9 @@ pub HoldIndexes is store.Indexes<(Text, Combination), Hold> {
 }
 
 pub fn open(edit state: State, id: Str, waiver: Waiver, chosen: [Combination], today: DayNumber) {
+  ledger.check_reported(state, chosen)
   insert(edit state, id, waiver)
   for at, combination in chosen {
-    if not state.records.has(combination) {
-      fail error.conflict("no build has reported combinations[{at}]", code: "unknown_combination")
-    }
-
     ledger.settle(edit state, combination, today)
     state.holds.put((id, combination), :held)
     if state.holds.count_by(it => it.held, combination) > max_overlap {

@@ -139,10 +139,7 @@ fn approve(lead: Lead, request: Request, id: Str) -> Response {
 
     current = waiver.find_open(state, extension.waiver, today)
     expires_on = new_expiry(state, current, extension.until, today)
-    for combination in waiver.held_by(state, extension.waiver) {
-      ledger.settle(edit state, combination, today)
-    }
-
+    ledger.settle(edit state, waiver.held_by(state, extension.waiver), today)
     state.waivers.put(extension.waiver, Waiver {
       ..current,
       terms: Terms { ..current.terms, expires_on, allowance: state.policy.max_days },

@@ -29,12 +29,16 @@ pub fn check_reported(state: State, chosen: [Combination]) {
   }
 }
 
-// Saves the days that a combination has been excused so far. Call this before changing its score,
-// its waivers or their terms, or the change would apply to the past as well.
-pub fn settle(edit state: State, combination: Combination, today: DayNumber) {
-  var record = record_of(state, combination)
-  record.tally = tally_on(state, combination, record, today)
-  state.records.put(combination, record)
+// Saves the days that these combinations have been excused so far. Call this before changing their
+// waivers or those waivers' terms, or the change would apply to the past as well.
+pub fn settle(edit state: State, chosen: [Combination], today: DayNumber) {
+  for combination in chosen {
+    invariant keeps_counts(old state, state)
+
+    var record = record_of(state, combination)
+    record.tally = tally_on(state, combination, record, today)
+    state.records.put(combination, record)
+  }
 }
 
 // Saves a result, and returns the combination's history with it.
@@ -52,11 +56,24 @@ pub fn add_outcome(
   record.history
 }
 
-pub fn retire(edit state: State, combination: Combination, today: DayNumber) {
-  settle(edit state, combination, today)
-  _ = state.records.update(combination, record => { record.is_retired = true })
+pub fn retire(edit state: State, chosen: [Combination], today: DayNumber) {
+  settle(edit state, chosen, today)
+  for combination in chosen {
+    invariant keeps_counts(old state, state)
+
+    _ = state.records.update(combination, record => { record.is_retired = true })
+  }
 }
 
-fn tally_on(state: State, combination: Combination, record: Record, day: DayNumber) -> Tally {
+pub fn tally_on(state: State, combination: Combination, record: Record, day: DayNumber) -> Tally {
   record.tally_on(day, terms_of(state, waivers_holding(state, combination)))
+}
+
+// Every combination still has its record, and a count that's at least what it was.
+pub spec fn keeps_counts(before: State, after: State) -> Bool {
+  every key: Combination {
+    if before.records.row(key) is some(earlier) {
+      after.records.row(key) is some(later) and later.tally.total() >= earlier.tally.total()
+    }
+  }
 }

@@ -1,6 +1,7 @@
 // Build machines report their difference scores here, and leads say what is no longer tested.
 import error
 import json { Json }
+import time
 import server/http { Request, Response, SignedIn }
 import server/verbs { Verbs }
 import ./access
@@ -39,28 +40,30 @@ fn submit(machine: SignedIn<Text>, request: Request, name: Name, sent: Submissio
   database.write(request, machine, (state, tx) => {
     today = ledger.day_of(tx.now)
     build = build_number(edit state, name)
-    var receipt = Receipt {}
-    for result in sent.results {
-      passed = result.score <= state.policy.tolerance
-      outcome = Outcome { build, score: result.score, passed }
-      history = ledger.add_outcome(edit state, result.combination, outcome, today)
-      if passed { receipt.passed += 1 } else { receipt.failed += 1 }
-      if history.outcomes[0].build > build { receipt.superseded += 1 }
-    }
-
+    var receipt = save(edit state, build, sent.results, today)
     if state.records.size() > max_combinations {
       fail error.conflict("there may be {max_combinations} combinations at most", code: "quota")
     }
 
     // This waits for the whole batch, which may name a combination twice.
-    for result in sent.results {
-      if waiver.trim_if_recovered(edit state, result.combination, today) {
-        receipt.trimmed.push(result.combination)
-      }
-    }
-
+    receipt.trimmed = waiver.trim(edit state, sent.results.map(result => result.combination), today)
     http.json_of(200, receipt)
   })
+}
+
+fn save(edit state: State, build: Int, results: [Result], today: time.DayNumber) -> Receipt {
+  var receipt = Receipt {}
+  for result in results {
+    invariant ledger.keeps_counts(old state, state)
+
+    passed = result.score <= state.policy.tolerance
+    outcome = Outcome { build, score: result.score, passed }
+    history = ledger.add_outcome(edit state, result.combination, outcome, today)
+    if passed { receipt.passed += 1 } else { receipt.failed += 1 }
+    if history.outcomes[0].build > build { receipt.superseded += 1 }
+  }
+
+  receipt
 }
 
 // The server numbers builds itself. If machines did, one mistyped number could stay the newest
@@ -79,7 +82,7 @@ data Retirement is Json { combinations: waiver.Choice }
 fn retire(lead: access.Lead, request: Request, sent: Retirement) -> Response {
   database.write(request, lead.caller, (state, tx) => {
     ledger.check_reported(state, sent.combinations)
-    for each in sent.combinations { ledger.retire(edit state, each, ledger.day_of(tx.now)) }
+    ledger.retire(edit state, sent.combinations, ledger.day_of(tx.now))
     http.empty(204)
   })
 }

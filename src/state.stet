@@ -1,12 +1,14 @@
 // The stored data, and the rules that every change to it has to pass.
+import time { DayNumber }
 import server/saved_state { Tx }
 import server/store
 import ./access
 import ./combination { Combination, Record, RecordIndexes }
 import ./extensions { Extension, ExtensionIndexes }
+import ./ledger { day_of }
 import ./milestones { Milestone }
 import ./policy { Policy }
-import ./waiver { Hold, HoldIndexes, Waiver, WaiverIndexes }
+import ./waiver { Hold, HoldIndexes, Waiver, WaiverIndexes, held_by }
 
 pub type State {
   pub policy: Policy = policy.initial,
@@ -27,7 +29,7 @@ pub State is saved_state.Stored {
 
   fn rules(before: State, after: State, edit tx: Tx) {
     // A new table won't compile until it's listed here.
-    State { policy: _, milestones, builds: _, records: _, waivers: _, holds: _, extensions: _ } =
+    State { policy: _, milestones, builds: _, records, waivers, holds, extensions: requests } =
       after
 
     tx.guard_rule(
@@ -40,5 +42,98 @@ pub State is saved_state.Stored {
       "only a lead sets a milestone",
       milestones.all_changes(before.milestones, (_, _, _) => by_lead),
     )
+
+    counts_stay = records.all_changes(before.records, (_, was, now) => {
+      earlier = was else return true
+      now is some(later) and later.tally.total() >= earlier.tally.total()
+    })
+
+    kept_counts = tx.keeps_rule("a saved count never goes down", counts_stay)
+    proved require kept_counts
+
+    tx.guard_rule("no change rewrites past days", keeps_the_past(before, after, day_of(tx.now)))
+
+    limits_stay = waivers.all_changes(before.waivers, (_, was, now) => {
+      earlier = was else return true
+      now is some(later) and later.terms.limit == earlier.terms.limit
+    })
+
+    kept_limits = tx.keeps_rule("a waiver keeps its stated limit", limits_stay)
+    proved require kept_limits
+
+    only_recovered = holds.all_changes(before.holds, ((_, combination), was, now) => {
+      now != some(:trimmed)
+        or was == now
+        or (records.get(combination) is some(record)
+          and record.history.has_recovered(after.policy.passes_to_trim))
+    })
+
+    kept_trimming = tx.keeps_rule("only what has recovered is trimmed", only_recovered)
+    proved require kept_trimming
+
+    tx.guard_rule(
+      "a waiver that has ended stays as it is",
+      waivers.all_old_rows(before.waivers, waiver => waiver.status is :open),
+    )
+
+    tx.guard_rule(
+      "only a lead grants more time",
+      by_lead or waivers.all_changes(before.waivers, (id, _, now) => {
+        now is some(waiver) and not grants_more_time(before, id, waiver)
+      }),
+    )
+
+    second_opinion = requests.all_changes(before.extensions, (_, was, now) => {
+      request = now else return true
+      was == now
+        or request.decision is not :approved(_)
+        or (by_lead and tx.user_id != request.requested_by)
+    })
+
+    tx.guard_rule("another lead approves an extension", second_opinion)
   }
+}
+
+// Compares a waiver with what it was, or with the one that it's split from, or else with the
+// policy.
+fn grants_more_time(before: State, id: Str, waiver: Waiver) -> Bool {
+  source = before.waivers.get(id) else before.waivers.get(waiver.split_from else id)
+  earlier = source else return waiver.terms.allowance > before.policy.free_days
+  waiver.terms.expires_on > earlier.terms.expires_on
+    or waiver.terms.allowance > earlier.terms.allowance
+}
+
+// The days since a count was saved are worked out from the current score and waivers. This catches
+// a change that edits those without `ledger.settle`, and so would lose days or invent them.
+fn keeps_the_past(before: State, after: State, today: DayNumber) -> Bool {
+  touched_combinations(before, after, today).all(combination => {
+    earlier = before.records.get(combination) else return true
+    later = after.records.get(combination) else return false
+    was = ledger.tally_on(before, combination, earlier, today)
+    now = ledger.tally_on(after, combination, later, today)
+    now.days_before == was.days_before and now.total() >= was.total()
+  })
+}
+
+fn touched_combinations(before: State, after: State, today: DayNumber) -> Set<Combination> {
+  var touched = Set<Combination>()
+  _ = after.records.all_changes(before.records, (combination, _, _) => {
+    touched.add(combination)
+    true
+  })
+
+  _ = after.holds.all_changes(before.holds, ((_, combination), _, _) => {
+    touched.add(combination)
+    true
+  })
+
+  _ = after.waivers.all_changes(before.waivers, (id, was, now) => {
+    is_alike = was is some(earlier)
+      and now is some(later)
+      and earlier.terms.is_same_through(later.terms, today)
+    if not is_alike { touched.extend(held_by(after, id)) }
+    true
+  })
+
+  touched
 }

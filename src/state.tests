@@ -2,15 +2,39 @@
 // would notice if a rule were weakened or removed.
 import time
 import ./access { Role }
+import ./history { Outcome }
+import ./terms { Terms }
+import ./tally
 
 fn day(number: Int) -> time.Date { time.Date.from_day_number(number) }
 
-fn sample() -> State { State {} }
+const fog = Combination { scene: "fog", gpu: "rtx", driver: "1", quality: "high" }
+const today = 5
+
+const pats = Waiver {
+  title: "Banding",
+  owner: "pat",
+  terms: Terms { limit: 0.2, expires_on: 10, allowance: 14 },
+  milestone: none,
+}
+
+// Fog has failed under the waiver "open" since day 0, and its count was last saved on day 2.
+fn sample() -> State {
+  var state = State {}
+  _ = ledger.add_outcome(edit state, fog, Outcome { build: 0, score: 0.1, passed: false }, 0)
+  state.waivers.put("open", pats)
+  state.waivers.put("ended", Waiver { ..pats, status: :withdrawn })
+  state.holds.put(("open", fog), :held)
+  ledger.settle(edit state, [fog], 2)
+  asked = Extension { waiver: "open", until: :date(day(20)), reason: "Late", requested_by: "lee" }
+  state.extensions.put("asked", asked)
+  state
+}
 
 // Returns the name of the rule that stops this member from making this edit to the sample, or "".
 fn broken_rule(member: Str, role: Role, make_edit: fn(edit State)) -> Text {
   before = sample()
-  var after = copy before, tx = saved_state.fake_tx(member, Moment.epoch(), role.rank)
+  var after = copy before, tx = saved_state.fake_tx(member, day(today).start_of_day(), role.rank)
   make_edit(edit after)
   saved_state.run_rules(before, after, edit tx)
   tx.broken_rule.map(rule => "{rule.text()}") else ""
@@ -27,4 +51,74 @@ test "only an admin sets the policy" {
   expect broken_rule("root", :admin, state => state.policy.tolerance = 1.0) == ""
   expect broken_rule("lee", :lead, state => state.policy.tolerance = 1.0)
     == "only an admin sets the policy"
+}
+
+test "a saved count never goes down" {
+  rule = "a saved count never goes down"
+  expect broken_rule("root", :admin, state => state.records.remove(fog)) == rule
+  expect broken_rule("root", :admin, state => state.records.put(fog, Record {
+    tally: tally.Tally(today),
+  })) == rule
+}
+
+test "days that aren't saved yet can't be lost" {
+  rule = "no change rewrites past days"
+  expect broken_rule("pat", :programmer, state => state.holds.put(("open", fog), :released)) == rule
+  shortened = Waiver { ..pats, terms: Terms { ..pats.terms, expires_on: today } }
+  expect broken_rule("pat", :programmer, state => state.waivers.put("open", shortened)) == rule
+
+  settled_first = broken_rule("pat", :programmer, state => {
+    ledger.settle(edit state, [fog], today)
+    state.holds.put(("open", fog), :released)
+  })
+
+  expect settled_first == ""
+}
+
+test "a waiver keeps its limit, and isn't reopened" {
+  looser = Waiver { ..pats, terms: Terms { ..pats.terms, limit: 0.3 } }
+  expect broken_rule("lee", :lead, state => state.waivers.put("open", looser))
+    == "a waiver keeps its stated limit"
+  expect broken_rule("lee", :lead, state => state.waivers.put("ended", pats))
+    == "a waiver that has ended stays as it is"
+}
+
+test "only what has recovered is trimmed" {
+  passes = each(2, 3)
+  broken = broken_rule("key:1", :programmer, state => {
+    for build in 1..=passes {
+      _ = ledger.add_outcome(edit state, fog, Outcome { build, score: 0.0, passed: true }, today)
+    }
+
+    state.holds.put(("open", fog), :trimmed)
+  })
+
+  expect broken == if passes == 3 { "" } else { "only what has recovered is trimmed" }
+}
+
+test "only a lead grants more time" {
+  later = Waiver { ..pats, terms: Terms { ..pats.terms, expires_on: 11 } }
+  longer = Waiver { ..pats, terms: Terms { ..pats.terms, allowance: 15 } }
+  for (id, waiver) in [
+    ("open", later),
+    ("open", longer),
+    ("new", longer),
+    ("new", Waiver { ..later, split_from: "open" }),
+  ] {
+    expect broken_rule("lee", :lead, state => state.waivers.put(id, waiver)) == ""
+    expect broken_rule("pat", :programmer, state => state.waivers.put(id, waiver))
+      == "only a lead grants more time"
+  }
+}
+
+fn approve_as(member: Str, role: Role) -> Text {
+  broken_rule(member, role, state => {
+    _ = state.extensions.update("asked", request => { request.decision = :approved(member) })
+  })
+}
+
+test "another lead approves an extension" {
+  expect approve_as("kim", :lead) == ""
+  expect approve_as("lee", :lead) == "another lead approves an extension"
+  expect approve_as("pat", :programmer) == "another lead approves an extension"
 }

@@ -9,6 +9,13 @@ pub data Terms {
   allowance: Allowance,   // It stops once a combination has had this many days, under any waivers.
 }
 
+// Whether the two could only be told apart after that day.
+pub fn Terms.is_same_through(self, other: Terms, day: DayNumber) -> Bool {
+  @limit == other.limit
+    and @allowance == other.allowance
+    and min(@expires_on, day + 1) == min(other.expires_on, day + 1)
+}
+
 pub type Verdict = excused | out_of_days | waiver_expired | over_limit | no_waiver
 pub Verdict is Json
 

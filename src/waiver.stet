@@ -63,8 +63,10 @@ pub HoldIndexes is store.Indexes<(Text, Combination), Hold> {
 pub fn open(edit state: State, id: Str, waiver: Waiver, chosen: [Combination], today: DayNumber) {
   ledger.check_reported(state, chosen)
   insert(edit state, id, waiver)
+  ledger.settle(edit state, chosen, today)
   for at, combination in chosen {
-    ledger.settle(edit state, combination, today)
+    invariant trims_only_recovered(old state, state)
+
     state.holds.put((id, combination), :held)
     if state.holds.count_by(it => it.held, combination) > max_overlap {
       fail error.conflict("combinations[{at}] is in {max_overlap} waivers already", code: "quota")
@@ -109,6 +111,8 @@ pub fn split(edit state: State, id: Str, new_id: Str, title: Title, moved: [Comb
 
   insert(edit state, new_id, Waiver { ..original, title, split_from: id })
   for combination in moved {
+    invariant trims_only_recovered(old state, state)
+
     state.holds.remove((id, combination))
     state.holds.put((new_id, combination), :held)
   }
@@ -130,8 +134,11 @@ pub fn follow_milestone(edit state: State, name: Str, expires_on: DayNumber, tod
 }
 
 pub fn close(edit state: State, id: Str, ending: Status, today: DayNumber) {
-  for combination in held_by(state, id) {
-    ledger.settle(edit state, combination, today)
+  held = held_by(state, id)
+  ledger.settle(edit state, held, today)
+  for combination in held {
+    invariant trims_only_recovered(old state, state)
+
     state.holds.put((id, combination), :released)
   }
 
@@ -144,21 +151,36 @@ pub fn expire(edit state: State, edit tx: Tx, id: Str) {
   close(edit state, id, :expired, ledger.day_of(tx.now))
 }
 
-// Takes a combination out of its waivers if it has the run of passes that the policy requires.
-// Returns whether any waiver lost it.
-pub fn trim_if_recovered(edit state: State, combination: Combination, today: DayNumber) -> Bool {
-  history = ledger.record_of(state, combination).history
-  if not history.has_recovered(state.policy.passes_to_trim) { return false }
+// Takes each candidate out of its waivers if it has the run of passes that the policy requires.
+// Returns those that some waiver lost. Their counts have to be settled.
+pub fn trim(edit state: State, candidates: [Combination], today: DayNumber) -> List<Combination> {
+  var trimmed = Set<Combination>()
+  for combination in candidates {
+    invariant trims_only_recovered(old state, state)
 
-  var was_trimmed = false
-  for id in ledger.waivers_holding(state, combination) {
-    if not is_open(state, id, today) { continue }
-    state.holds.put((id, combination), :trimmed)
-    was_trimmed = true
-    if state.holds.count_by(it => it.held_by, id) == 0 {
-      _ = state.waivers.update(id, waiver => { waiver.status = :recovered })
+    history = ledger.record_of(state, combination).history
+    if not history.has_recovered(state.policy.passes_to_trim) { continue }
+
+    for id in ledger.waivers_holding(state, combination) {
+      invariant trims_only_recovered(old state, state)
+
+      if not is_open(state, id, today) { continue }
+      state.holds.put((id, combination), :trimmed)
+      trimmed.add(combination)
+      if state.holds.count_by(it => it.held_by, id) == 0 {
+        _ = state.waivers.update(id, waiver => { waiver.status = :recovered })
+      }
     }
   }
 
-  was_trimmed
+  trimmed.keys()
+}
+
+spec fn trims_only_recovered(before: State, after: State) -> Bool {
+  every key: (Text, Combination) {
+    if after.holds.row(key) == some(:trimmed) and before.holds.row(key) != some(:trimmed) {
+      after.records.row(key.1) is some(record)
+        and record.history.has_recovered(after.policy.passes_to_trim)
+    }
+  }
 }

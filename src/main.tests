@@ -1,0 +1,80 @@
+// Tests of the whole server: faults, races, access and generated requests.
+import json
+import tasks
+import server/access_test { Customer }
+import server/request_search
+import server/scenarios { Reply, day, wait }
+import ./studio { Team, report, standing, waive, with_failures, with_server }
+
+fn act(team: Team, id: Str, turn: Int) -> Reply {
+  pat = team.pat.with_header("idempotency-key", "key-{turn}")
+  match turn {
+    0 => studio.split(pat, id, ["fog"])
+    1 => studio.request_waiver(pat, ["fog"], `{"date":"2027-04-01"}`)
+    else => report(team.machine, 2, [("fog", 0.15), ("water", 0.0)])
+  }
+}
+
+test "whatever fails or races, retries leave one of each change and the same count" with scenarios {
+  set_time_limit(5m)
+  with_failures(team => {
+    id = waive(team.pat, ["fog", "water"], "2027-03-20")
+    wait(2 * day)
+    replies = simulate(() => tasks.map_index(3, turn => act(team, id, turn)))
+    saved = team.pat.get("/waivers")
+    for reply in replies {
+      if reply.end is :status(201) { expect saved.contains(reply.text_at("id")) }
+    }
+
+    expect tasks.map_index(3, turn => act(team, id, turn).status()) == [201, 201, 200]
+    expect team.pat.get("/waivers").int_at("items.size") == 3
+    expect standing(team.pat, "water", "consecutive_passes") == "1"
+    for scene in ["fog", "water"] { expect standing(team.pat, scene, "excused_days") == "3" }
+  })
+}
+
+// Some people of the one studio, who have used each route that needs a well-formed request.
+fn set_up_team(name: Str) -> Customer {
+  root = studio.log_in("root")
+  (lead, programmer) =
+    (studio.hire(root, "{name}-lead", "lead"), studio.hire(root, name, "programmer"))
+  spare_id = studio.add_member(root, "{name}-spare", "lead").text_at("id")
+  password = "{name}-spare password"
+  unchanged = json.object().put("password", password).put("new_password", password)
+  _ = studio.log_in("{name}-spare").post("/password", unchanged.finish())
+  machine = studio.add_machine(root)
+
+  (fog, water, old_scene) = ("{name}-fog", "{name}-water", "{name}-old")
+  _ = studio.set_release(lead, "{name}-beta", "2027-04-01")
+  _ = report(machine, 1, [(fog, 0.1), (water, 0.1), (old_scene, 0.1)])
+  _ = lead.post("/combinations/retire", "\{\"combinations\":{studio.choice([old_scene])}}")
+  id = waive(programmer, [fog, water], "2027-03-03")
+  part = studio.split(programmer, id, [fog]).text_at("id")
+  asked = studio.ask_to_extend(programmer, id, "2027-03-09").text_at("id")
+  _ = lead.post("/extensions/{asked}/approve", "")
+  _ = studio.ask_to_extend(programmer, part, "2027-03-09")
+
+  dismissal = root.new_request("PUT", "/members/{spare_id}", `{"role":"lead","is_disabled":true}`)
+  Customer {
+    people: [root, lead, programmer, machine],
+    refused: [
+      (root, "POST /builds/*"),
+      (lead, "/machines/*"),
+      (lead, "POST PUT /members/*"),
+      (lead, "PUT /policy"),
+      (programmer, "POST PUT DELETE /* except /waivers/* /login /logout /password"),
+      (machine, "/* except /builds/* /blockers/* /combinations /login /healthz"),
+    ],
+    leavers: [(studio.log_in("{name}-spare"), dismissal)],
+  }
+}
+
+test "strangers see nothing, and each role is kept to its own routes" with scenarios {
+  set_time_limit(5m)
+  access_test.run(with_server, set_up_team, [:shared("/*")])
+}
+
+test "no sequence of requests breaks a rule" (seed: request_search.Seed) with scenarios {
+  set_time_limit(5m)
+  request_search.run(with_server, seed, set_up_team)
+}

@@ -23,11 +23,15 @@ import ./waiver_routes
 
 fn add_routes(edit router: http.Router<Text>) {
   accounts.add_routes(edit router)
-  blockers.add_routes(edit router)
   machines.add_routes(edit router)
   milestones.add_routes(edit router)
   policy.add_routes(edit router)
-  reports.add_routes(edit router)
+
+  // These may walk every combination, which takes longer than a request's usual share of a core.
+  router.with(http.Options { slow: :finish }, group => {
+    blockers.add_routes(edit group)
+    reports.add_routes(edit group)
+  })
 
   // These handle up to 1,000 combinations at a time.
   router.with(http.Options { max_body: 1 << 20, cpu: 1s }, group => {

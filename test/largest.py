@@ -1,0 +1,105 @@
+#!/usr/bin/env python3
+"""Fills each quota of the built server, with the longest names, and then kills and restarts it."""
+import json
+import os
+import subprocess
+import time
+import urllib.error
+import urllib.request
+
+PASSWORD = "a long password"
+slowest = {}
+
+
+def start():
+    settings = dict(os.environ, ADMIN_NAME="root", ADMIN_PASSWORD=PASSWORD)
+    server = subprocess.Popen([os.environ["PROGRAM"]], env=settings, stdout=subprocess.PIPE)
+    assert server.stdout.readline(), "the server didn't start"
+    return server
+
+
+def call(token, route, body=None, at="", status=200):
+    """Sends a request, with `at` in place of the route's `*`."""
+    method, path = route.replace("*", at).split()
+    headers = {"content-type": "application/json"}
+    if token:
+        headers["authorization"] = f"Bearer {token}"
+    data = None if body is None else json.dumps(body).encode()
+    request = urllib.request.Request(os.environ["URL"] + path, data, headers, method=method)
+    began = time.monotonic()
+    try:
+        reply = urllib.request.build_opener(urllib.request.ProxyHandler({})).open(request, timeout=60)
+    except urllib.error.HTTPError as refusal:
+        reply = refusal
+    text = reply.read()
+    slowest[route] = max(slowest.get(route, 0), time.monotonic() - began)
+    assert reply.status == status, (route, reply.status, text[:200])
+    return json.loads(text) if text else None
+
+
+def batch(gpu):
+    """The 1,000 combinations on one graphics card."""
+    return [
+        {"scene": f"{scene:064}", "gpu": f"{gpu:064}", "driver": "d" * 64, "quality": "q" * 64}
+        for scene in range(1000)
+    ]
+
+
+def report(build, gpu, score, status=200):
+    results = [{"combination": each, "score": score} for each in batch(gpu)]
+    return call(machine, "POST /builds/*/results", {"results": results}, str(build), status)
+
+
+def waive(combinations, status=201):
+    waiver = {"title": "t" * 200, "limit": 0.2, "until": {"milestone": "gold"}}
+    return call(pat, "POST /waivers", dict(waiver, combinations=combinations), status=status)
+
+
+server = start()
+try:
+    root = call(None, "POST /login", {"name": "root", "password": PASSWORD})["token"]
+    login = {"name": "pat", "password": PASSWORD}
+    call(root, "POST /members", dict(login, role="programmer"), status=201)
+    pat = call(None, "POST /login", login)["token"]
+    machine = call(root, "POST /machines", {"label": "farm"}, status=201)["key"]
+    call(root, "PUT /milestones/gold", {"date": "9999-01-01", "is_release": True})
+
+    # 200,000 failing combinations.
+    for gpu in range(200):
+        report(1, gpu, 0.1)
+    assert report(1, 200, 0.1, status=409)["error"] == "quota"
+
+    # The largest waivers at the deepest overlap, and then small ones up to 5,000.
+    large = [waive(batch(gpu))["id"] for gpu in range(3) for _ in range(10)]
+    part = {"title": "part", "combinations": batch(0)[1:]}
+    call(pat, "POST /waivers/*/split", part, large[0], 201)
+    call(pat, "PATCH /waivers/*", {"title": "renamed"}, large[1])
+    wanted = {"until": {"date": "9999-12-31"}, "reason": "r" * 2000}
+    asked = call(pat, "POST /waivers/*/extensions", wanted, large[1], 201)
+    call(root, "POST /extensions/*/approve", at=asked["id"])
+    call(pat, "DELETE /waivers/*", at=large[2], status=204)
+    for combination in [each for gpu in range(3, 8) for each in batch(gpu)][:4970]:
+        waive([combination])
+    assert waive(batch(9), status=409)["error"] == "quota"
+    call(root, "PUT /milestones/gold", {"date": "9999-02-01", "is_release": True})
+
+    # One batch trims 10,000 holds.
+    assert [len(report(build, 1, 0)["trimmed"]) for build in (2, 3, 4)] == [0, 0, 1000]
+    call(root, "POST /combinations/retire", {"combinations": batch(2)}, status=204)
+
+    server.kill()
+    server.wait()
+    server = start()
+    today = call(machine, "GET /blockers/today?limit=1000")
+    assert (today["blocking"], today["excused"]) == (192_030, 5_970), today["blocking"]
+    assert call(machine, "GET /blockers/release?limit=1000")["blocking"] == 198_000
+    assert call(pat, "GET /combinations?gpu=none")["items"] == []
+    assert len(call(pat, "GET /waivers?status=recovered")["items"]) == 10
+    assert len(call(pat, "GET /waivers/*", at=large[1])["combinations"]) == 1000
+
+    server.terminate()
+    assert server.wait(60) == 0, "the server didn't stop cleanly"
+finally:
+    server.kill()
+    for route, seconds in slowest.items():
+        print(f"{seconds:6.2f} s  {route}")

@@ -6,7 +6,7 @@ import ./history { History }
 import ./name { Name }
 import ./policy { Score }
 import ./tally { Tally }
-import ./terms { Terms, Verdict, judge }
+import ./terms { Terms, Verdict, is_excused, judge }
 
 pub data Combination { scene: Name, gpu: Name, driver: Name, quality: Name }
 pub Combination is Json, Ordered
@@ -35,6 +35,16 @@ pub fn Record.tally_on(self, day: DayNumber, waivers: [Terms]) -> Tally {
 
 // Why the combination blocks on that day, or none if it doesn't.
 pub fn Record.blocking_reason(self, day: DayNumber, waivers: [Terms]) -> Verdict? {
+  // **Nothing is hidden,** and nothing blocks without cause.
+  claim (result is not none)
+    == (not @is_retired
+      and @history.outcomes.first() is some(latest)
+      and not latest.passed
+      and not is_excused(waivers, latest.score, day, @tally_on(day, waivers).days_before))
+
+  // A failure is never let through on a day that isn't counted.
+  claim if result is none and @is_failing() { @tally_on(day, waivers).counts_day }
+
   score = try @failing_score()
   verdict = judge(waivers, score, day, @tally_on(day, waivers).days_before)
   if verdict is :excused { none } else { verdict }

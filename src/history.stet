@@ -30,6 +30,14 @@ pub fn History.record(edit self, outcome: Outcome) {
       and (was.passed or not latest.passed)
   }
 
+  // No pass is made up: each was there before, or is this result.
+  claim every kept in @outcomes {
+    if kept.passed {
+      (kept.build != outcome.build or outcome.passed)
+        and (kept.build == outcome.build or (old @outcomes).has(kept))
+    }
+  }
+
   at = @outcomes.find_where(known => known.build <= outcome.build) else @outcomes.size
   if at < @outcomes.size and @outcomes[at].build == outcome.build {
     if outcome.score > @outcomes[at].score { @outcomes[at].score = outcome.score }

@@ -21,3 +21,30 @@
 5. Only a lead can give a waiver more time, and nobody approves their own extension.
 6. Every failing combination that no waiver excuses is reported as blocking, unless a lead has
    retired it since its last result.
+
+## Other rules that a user would notice
+- A name is 1 to 64 of `a-z 0-9 . _ -`, and begins with a letter or a digit. Others are refused, so
+  that one combination can't have two spellings.
+- A score is any number from 0 up. One that equals the tolerance passes.
+- Builds are ordered by when their first result arrived, whatever their names, so there's one line
+  of builds and no branches. A late result takes its build's place, and the receipt counts it as
+  `superseded` if the combination has a newer one.
+- If a build reports a combination twice, the worse result stands. A build that skips a combination
+  neither adds to its run of passes nor breaks it. The latest result stands however old it is.
+- A waiver can only name combinations that a build has reported. One for a combination that has no
+  days left is accepted, so that an extension can be asked for, but excuses nothing until then.
+- A trimmed combination that fails again needs a new waiver, even if that failure just arrived late.
+  A waiver with nothing left ends as `recovered`.
+- A waiver that has ended can't be changed or extended, and its pending extension lapses. What it
+  held then blocks as `no_waiver`, so `waiver_expired` mostly shows in the release's forecast.
+- A waiver has one pending extension at most, which can't end sooner than the waiver does. After a
+  split, it applies only to what was left behind.
+- A milestone can only be set to a day after today. Its open waivers follow it, earlier or later.
+- The next release is the earliest that's today or later. With none, its forecast gets 409.
+- A retired combination keeps its count and its waivers, and its next result brings it back.
+- A change of policy applies to later results, waivers and approvals, and not to earlier ones.
+- If the clock is set back, counts stay as they were saved, and the repeated days count again.
+- A disabled member's waivers stay in force. An admin can't change an admin's access.
+- The quotas are 200,000 combinations, 1,000 in a request or a page, 5,000 open waivers, 10 of them
+  on one combination, 10,000 milestones and 1,000 machines. `passes_to_trim` is 20 at most. Ended
+  waivers and builds' names are kept for good.

@@ -30,18 +30,18 @@ pub fn check_reported(state: State, chosen: [Combination]) {
 }
 
 // Saves the days that these combinations have been excused so far. Call this before changing their
-// waivers or those waivers' terms, or the change would apply to the past as well.
+// scores, their waivers or those waivers' terms, or the change would apply to the past as well.
 pub fn settle(edit state: State, chosen: [Combination], today: DayNumber) {
   for combination in chosen {
     invariant keeps_counts(old state, state)
 
-    var record = record_of(state, combination)
+    var record = state.records.get(combination) else continue
     record.tally = tally_on(state, combination, record, today)
     state.records.put(combination, record)
   }
 }
 
-// Saves a result, and returns the combination's history with it.
+// Saves a result, and returns the combination's history with it. Its count has to be settled.
 pub fn add_outcome(
   edit state: State,
   combination: Combination,
@@ -49,7 +49,6 @@ pub fn add_outcome(
   today: DayNumber,
 ) -> History {
   var record = state.records.get(combination) else Record { tally: Tally(today) }
-  record.tally = tally_on(state, combination, record, today)
   record.history.record(outcome)
   record.is_retired = false
   state.records.put(combination, record)

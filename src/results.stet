@@ -52,6 +52,10 @@ fn submit(machine: SignedIn<Text>, request: Request, name: Name, sent: Submissio
 }
 
 fn save(edit state: State, build: Int, results: [Result], today: time.DayNumber) -> Receipt {
+  // This is done once for the batch. If it were done for each result, a score that a later one in
+  // the batch overrules could count as an excused day.
+  ledger.settle(edit state, results.map(result => result.combination), today)
+
   var receipt = Receipt {}
   for result in results {
     invariant ledger.keeps_counts(old state, state)

@@ -95,3 +95,14 @@ test "a retired combination doesn't block until it's reported again, and keeps i
     expect standing(team.pat, "fog", "excused_days") == "2"
   })
 }
+
+test "a score that its own batch overrules doesn't use up a day" with scenarios {
+  with_failures(team => {
+    _ = report(team.machine, 2, [("fog", 0.9)])
+    _ = waive(team.pat, ["fog"], "2027-03-20")
+    (first, second) = each((0.1, 0.9), (0.9, 0.1))
+    expect report(team.machine, 3, [("fog", first), ("fog", second)]).status() == 200
+    expect status(team.pat, "fog") == "over_limit"
+    expect standing(team.pat, "fog", "excused_days") == "0"
+  })
+}

@@ -8,6 +8,7 @@ import ./extensions { Extension, ExtensionIndexes }
 import ./ledger { day_of }
 import ./milestones { Milestone }
 import ./policy { Policy }
+import ./tally { Tally }
 import ./waiver { Hold, HoldIndexes, Waiver, WaiverIndexes, held_by }
 
 pub type State {
@@ -51,7 +52,8 @@ pub State is saved_state.Stored {
     kept_counts = tx.keeps_rule("a saved count never goes down", counts_stay)
     proved require kept_counts
 
-    tx.guard_rule("no change rewrites past days", keeps_the_past(before, after, day_of(tx.now)))
+    today = day_of(tx.now)
+    tx.guard_rule("no change loses or invents a day", counts_exactly(before, after, today))
 
     limits_stay = waivers.all_changes(before.waivers, (_, was, now) => {
       earlier = was else return true
@@ -104,14 +106,20 @@ fn grants_more_time(before: State, id: Str, waiver: Waiver) -> Bool {
 }
 
 // The days since a count was saved are worked out from the current score and waivers. This catches
-// a change that edits those without `ledger.settle`, and so would lose days or invent them.
-fn keeps_the_past(before: State, after: State, today: DayNumber) -> Bool {
+// a change that edits those without `ledger.settle`, or that settles halfway through its edits.
+fn counts_exactly(before: State, after: State, today: DayNumber) -> Bool {
   touched_combinations(before, after, today).all(combination => {
-    earlier = before.records.get(combination) else return true
+    earlier = before.records.get(combination) else Record { tally: Tally(today) }
     later = after.records.get(combination) else return false
-    was = ledger.tally_on(before, combination, earlier, today)
-    now = ledger.tally_on(after, combination, later, today)
-    now.days_before == was.days_before and now.total() >= was.total()
+
+    // A count that was dated later would stand still until then.
+    if later.tally != earlier.tally and later.tally.day != today { return false }
+
+    terms = ledger.terms_of(after, ledger.waivers_holding(after, combination))
+    (was, now) =
+      (ledger.tally_on(before, combination, earlier, today), later.tally_on(today, terms))
+    is_excused = later.is_failing() and later.blocking_reason(today, terms) is none
+    now.days_before == was.days_before and now.counts_day == (was.counts_day or is_excused)
   })
 }
 

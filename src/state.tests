@@ -4,11 +4,11 @@ import time
 import ./access { Role }
 import ./history { Outcome }
 import ./terms { Terms }
-import ./tally
 
 fn day(number: Int) -> time.Date { time.Date.from_day_number(number) }
 
 const fog = Combination { scene: "fog", gpu: "rtx", driver: "1", quality: "high" }
+const sky = Combination { ..fog, scene: "sky" }
 const today = 5
 
 const pats = Waiver {
@@ -18,13 +18,25 @@ const pats = Waiver {
   milestone: none,
 }
 
-// Fog has failed under the waiver "open" since day 0, and its count was last saved on day 2.
+fn report(edit state: State, combination: Combination, build: Int, score: F64, on: Int = today) {
+  ledger.settle(edit state, [combination], on)
+  _ = ledger.add_outcome(
+    edit state,
+    combination,
+    Outcome { build, score, passed: score == 0.0 },
+    on,
+  )
+}
+
+// Fog has failed under the waiver "open" since day 0, and its count was last saved on day 2. That
+// waiver also holds sky, which is over its limit.
 fn sample() -> State {
   var state = State {}
-  _ = ledger.add_outcome(edit state, fog, Outcome { build: 0, score: 0.1, passed: false }, 0)
+  report(edit state, fog, 0, 0.1, on: 0)
+  report(edit state, sky, 0, 0.9, on: 0)
   state.waivers.put("open", pats)
   state.waivers.put("ended", Waiver { ..pats, status: :withdrawn })
-  state.holds.put(("open", fog), :held)
+  for combination in [fog, sky] { state.holds.put(("open", combination), :held) }
   ledger.settle(edit state, [fog], 2)
   asked = Extension { waiver: "open", until: :date(day(20)), reason: "Late", requested_by: "lee" }
   state.extensions.put("asked", asked)
@@ -57,12 +69,12 @@ test "a saved count never goes down" {
   rule = "a saved count never goes down"
   expect broken_rule("root", :admin, state => state.records.remove(fog)) == rule
   expect broken_rule("root", :admin, state => state.records.put(fog, Record {
-    tally: tally.Tally(today),
+    tally: Tally(today),
   })) == rule
 }
 
 test "days that aren't saved yet can't be lost" {
-  rule = "no change rewrites past days"
+  rule = "no change loses or invents a day"
   expect broken_rule("pat", :programmer, state => state.holds.put(("open", fog), :released)) == rule
   shortened = Waiver { ..pats, terms: Terms { ..pats.terms, expires_on: today } }
   expect broken_rule("pat", :programmer, state => state.waivers.put("open", shortened)) == rule
@@ -73,6 +85,23 @@ test "days that aren't saved yet can't be lost" {
   })
 
   expect settled_first == ""
+}
+
+test "today isn't counted unless it's excused before the change or after it" {
+  rule = "no change loses or invents a day"
+  expect broken_rule("key:1", :programmer, state => report(edit state, sky, 1, 0.1)) == ""
+  expect broken_rule("key:1", :programmer, state => {
+    for score in [0.1, 0.9] { report(edit state, sky, 1, score) }
+  }) == rule
+}
+
+test "a count begins at 0, and isn't dated in the future" {
+  rule = "no change loses or invents a day"
+  rain = Combination { ..fog, scene: "rain" }
+  head_start = Record { tally: Tally(0).as_of(today, 0.1, [pats.terms]) }
+  expect broken_rule("key:1", :programmer, state => report(edit state, rain, 1, 0.1)) == ""
+  expect broken_rule("key:1", :programmer, state => state.records.put(rain, head_start)) == rule
+  expect broken_rule("pat", :programmer, state => ledger.settle(edit state, [sky], 99)) == rule
 }
 
 test "a waiver keeps its limit, and isn't reopened" {
@@ -86,10 +115,7 @@ test "a waiver keeps its limit, and isn't reopened" {
 test "only what has recovered is trimmed" {
   passes = each(2, 3)
   broken = broken_rule("key:1", :programmer, state => {
-    for build in 1..=passes {
-      _ = ledger.add_outcome(edit state, fog, Outcome { build, score: 0.0, passed: true }, today)
-    }
-
+    for build in 1..=passes { report(edit state, fog, build, 0.0) }
     state.holds.put(("open", fog), :trimmed)
   })
 

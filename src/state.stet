@@ -3,6 +3,7 @@ import time { DayNumber }
 import server/saved_state { Tx }
 import server/store
 import ./access
+import ./changes
 import ./combination { Combination, Record, RecordIndexes }
 import ./extensions { Extension, ExtensionIndexes }
 import ./ledger { day_of }
@@ -53,7 +54,7 @@ pub State is saved_state.Stored {
     proved require kept_counts
 
     today = day_of(tx.now)
-    tx.guard_rule("no change loses or invents a day", counts_exactly(before, after, today))
+    tx.guard_rule("no change loses or invents a day", changes.counts_exactly(before, after, today))
 
     limits_stay = waivers.all_changes(before.waivers, (_, was, now) => {
       earlier = was else return true
@@ -81,7 +82,7 @@ pub State is saved_state.Stored {
     tx.guard_rule(
       "only a lead grants more time",
       by_lead or waivers.all_changes(before.waivers, (id, _, now) => {
-        now is some(waiver) and not grants_more_time(before, id, waiver)
+        now is some(waiver) and not changes.grants_more_time(before, id, waiver)
       }),
     )
 
@@ -94,54 +95,4 @@ pub State is saved_state.Stored {
 
     tx.guard_rule("another lead approves an extension", second_opinion)
   }
-}
-
-// Compares a waiver with what it was, or with the one that it's split from, or else with the
-// policy.
-fn grants_more_time(before: State, id: Str, waiver: Waiver) -> Bool {
-  source = before.waivers.get(id) else before.waivers.get(waiver.split_from else id)
-  earlier = source else return waiver.terms.allowance > before.policy.free_days
-  waiver.terms.expires_on > earlier.terms.expires_on
-    or waiver.terms.allowance > earlier.terms.allowance
-}
-
-// The days since a count was saved are worked out from the current score and waivers. This catches
-// a change that edits those without `ledger.settle`, or that settles halfway through its edits.
-fn counts_exactly(before: State, after: State, today: DayNumber) -> Bool {
-  touched_combinations(before, after, today).all(combination => {
-    earlier = before.records.get(combination) else Record { tally: Tally(today) }
-    later = after.records.get(combination) else return false
-
-    // A count that was dated later would stand still until then.
-    if later.tally != earlier.tally and later.tally.day != today { return false }
-
-    terms = ledger.terms_of(after, ledger.waivers_holding(after, combination))
-    (was, now) =
-      (ledger.tally_on(before, combination, earlier, today), later.tally_on(today, terms))
-    is_excused = later.is_failing() and later.blocking_reason(today, terms) is none
-    now.days_before == was.days_before and now.counts_day == (was.counts_day or is_excused)
-  })
-}
-
-fn touched_combinations(before: State, after: State, today: DayNumber) -> Set<Combination> {
-  var touched = Set<Combination>()
-  _ = after.records.all_changes(before.records, (combination, _, _) => {
-    touched.add(combination)
-    true
-  })
-
-  _ = after.holds.all_changes(before.holds, ((_, combination), _, _) => {
-    touched.add(combination)
-    true
-  })
-
-  _ = after.waivers.all_changes(before.waivers, (id, was, now) => {
-    is_alike = was is some(earlier)
-      and now is some(later)
-      and earlier.terms.is_same_through(later.terms, today)
-    if not is_alike { touched.extend(held_by(after, id)) }
-    true
-  })
-
-  touched
 }

@@ -7,6 +7,18 @@ import ./state { State }
 import ./tally { Tally }
 import ./waiver { Waiver, held_by }
 
+// Whether a combination that the waiver held is still there, or was trimmed, or was released as the
+// waiver expired or was withdrawn, or has moved to a part that's just been split from it.
+pub fn is_accounted_for(before: State, after: State, id: Str, combination: Combination) -> Bool {
+  match after.holds.get((id, combination)) {
+    some(:held) | some(:trimmed) => true
+    some(:released) => after.waivers.get(id)?.status is some(:expired) | some(:withdrawn)
+    none => ledger.waivers_holding(after, combination).any(part => {
+      not before.waivers.has(part) and after.waivers.get(part)?.split_from == id
+    })
+  }
+}
+
 // Compares a waiver with what it was, or with the one that it's split from, or else with the
 // policy.
 pub fn grants_more_time(before: State, id: Str, waiver: Waiver) -> Bool {

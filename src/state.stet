@@ -74,6 +74,30 @@ pub State is saved_state.Stored {
     kept_trimming = tx.keeps_rule("only what has recovered is trimmed", only_recovered)
     proved require kept_trimming
 
+    holds_stay = holds.all_changes(before.holds, ((id, combination), was, _) => {
+      was != some(:held) or changes.is_accounted_for(before, after, id, combination)
+    })
+
+    tx.guard_rule("an open waiver only loses what's trimmed or split off", holds_stay)
+
+    ends_for_cause = waivers.all_changes(before.waivers, (_, _, now) => {
+      later = now else return true
+      match later.status {
+        :open | :recovered => true  // The rules on holds see that all of it was trimmed.
+        :expired => today >= later.terms.expires_on
+        :withdrawn => by_lead or tx.user_id == later.owner
+      }
+    })
+
+    tx.guard_rule("only its owner or a lead ends a waiver early", ends_for_cause)
+
+    // A combination's waivers are found by their holds, so one that kept a hold would still excuse.
+    ends_empty = waivers.all_changes(before.waivers, (id, _, now) => {
+      now?.status == some(:open) or holds.count_by(it => it.held_by, id) == 0
+    })
+
+    tx.guard_rule("a waiver that has ended holds nothing", ends_empty)
+
     tx.guard_rule(
       "a waiver that has ended stays as it is",
       waivers.all_old_rows(before.waivers, waiver => waiver.status is :open),

@@ -28,6 +28,10 @@ fn report(edit state: State, combination: Combination, build: Int, score: F64, o
   )
 }
 
+fn close(edit state: State, ending: waiver.Status, on: Int = today) {
+  waiver.close(edit state, "open", ending, on)
+}
+
 // Fog has failed under the waiver "open" since day 0, and its count was last saved on day 2. That
 // waiver also holds sky, which is over its limit.
 fn sample() -> State {
@@ -44,9 +48,9 @@ fn sample() -> State {
 }
 
 // Returns the name of the rule that stops this member from making this edit to the sample, or "".
-fn broken_rule(member: Str, role: Role, make_edit: fn(edit State)) -> Text {
+fn broken_rule(member: Str, role: Role, make_edit: fn(edit State), on: Int = today) -> Text {
   before = sample()
-  var after = copy before, tx = saved_state.fake_tx(member, day(today).start_of_day(), role.rank)
+  var after = copy before, tx = saved_state.fake_tx(member, day(on).start_of_day(), role.rank)
   make_edit(edit after)
   saved_state.run_rules(before, after, edit tx)
   tx.broken_rule.map(rule => "{rule.text()}") else ""
@@ -79,12 +83,8 @@ test "days that aren't saved yet can't be lost" {
   shortened = Waiver { ..pats, terms: Terms { ..pats.terms, expires_on: today } }
   expect broken_rule("pat", :programmer, state => state.waivers.put("open", shortened)) == rule
 
-  settled_first = broken_rule("pat", :programmer, state => {
-    ledger.settle(edit state, [fog], today)
-    state.holds.put(("open", fog), :released)
-  })
-
-  expect settled_first == ""
+  // This settles them first.
+  expect broken_rule("pat", :programmer, state => close(edit state, :withdrawn)) == ""
 }
 
 test "today isn't counted unless it's excused before the change or after it" {
@@ -120,6 +120,36 @@ test "only what has recovered is trimmed" {
   })
 
   expect broken == if passes == 3 { "" } else { "only what has recovered is trimmed" }
+}
+
+test "an open waiver only loses what's trimmed or split off" {
+  rule = "an open waiver only loses what's trimmed or split off"
+  expect broken_rule("lee", :lead, state => state.holds.remove(("open", sky))) == rule
+  expect broken_rule("lee", :lead, state => state.holds.put(("open", sky), :released)) == rule
+  expect broken_rule("lee", :lead, state => close(edit state, :recovered)) == rule
+
+  moved_to_a_stranger = broken_rule("lee", :lead, state => {
+    waiver.open(edit state, "new", pats, [sky], today)
+    state.holds.remove(("open", sky))
+  })
+
+  expect moved_to_a_stranger == rule
+  expect broken_rule("lee", :lead, state => waiver.split(edit state, "open", "new", "Sky", [sky]))
+    == ""
+}
+
+test "only its owner or a lead ends a waiver early" {
+  rule = "only its owner or a lead ends a waiver early"
+  expect broken_rule("lee", :lead, state => close(edit state, :withdrawn)) == ""
+  expect broken_rule("sam", :programmer, state => close(edit state, :withdrawn)) == rule
+  expect broken_rule("", :programmer, state => close(edit state, :expired, on: 10), on: 10) == ""
+  expect broken_rule("", :programmer, state => close(edit state, :expired, on: 9), on: 9) == rule
+}
+
+test "a waiver that has ended holds nothing" {
+  ended = Waiver { ..pats, status: each(:withdrawn, :recovered) }
+  expect broken_rule("lee", :lead, state => state.waivers.put("open", ended))
+    == "a waiver that has ended holds nothing"
 }
 
 test "only a lead grants more time" {

@@ -5,6 +5,7 @@ import ./combination { Combination, Record }
 import ./ledger
 import ./state { State }
 import ./tally { Tally }
+import ./until { Until }
 import ./waiver { Waiver, held_by }
 
 // Whether a combination that the waiver held is still there, or was trimmed, or was released as the
@@ -17,6 +18,62 @@ pub fn is_accounted_for(before: State, after: State, id: Str, combination: Combi
       not before.waivers.has(part) and after.waivers.get(part)?.split_from == id
     })
   }
+}
+
+// Only a new waiver takes on a combination, and a part that's split off takes it from its source.
+pub fn may_take_on(before: State, after: State, id: Str, combination: Combination) -> Bool {
+  if before.waivers.has(id) { return false }
+  taker = after.waivers.get(id) else return false
+  source = taker.split_from else return true
+  before.holds.get((source, combination)) == some(:held)
+    and not after.holds.has((source, combination))
+}
+
+// A new waiver has the free days at most, unless it's split from one in force, whose terms it
+// keeps.
+pub fn starts_fairly(before: State, new: Waiver, today: DayNumber) -> Bool {
+  source_id = new.split_from else return new.terms.allowance <= before.policy.free_days
+  source = before.waivers.get(source_id) else return false
+  source.status_on(today) is :open
+    and new.terms == source.terms
+    and new.milestone == source.milestone
+}
+
+// Whether the waiver's terms are as they were, or are what its milestone's date or an extension
+// that's just been approved gives it. Neither can revive a waiver whose day has come.
+pub fn is_granted(
+  before: State,
+  after: State,
+  id: Str,
+  earlier: Waiver,
+  later: Waiver,
+  today: DayNumber,
+) -> Bool {
+  if later.terms == earlier.terms and later.milestone == earlier.milestone { return true }
+  if earlier.status_on(today) is not :open { return false }
+
+  follows = earlier.milestone is some(name) and ends_at_milestone(after, later, name)
+  if follows and later.terms.allowance == earlier.terms.allowance { return true }
+
+  later.terms.allowance <= before.policy.max_days
+    and before.extensions.all_with_key(it => it.pending_for, id).keys().any(asked => {
+      after.extensions.get(asked) is some(extension)
+        and extension.decision is :approved(_)
+        and ends_at(after, later, extension.until)
+    })
+}
+
+fn ends_at(state: State, waiver: Waiver, until: Until) -> Bool {
+  match until {
+    :date(date) => waiver.milestone is none and waiver.terms.expires_on == date.day_number()
+    :milestone(name) => ends_at_milestone(state, waiver, name)
+  }
+}
+
+fn ends_at_milestone(state: State, waiver: Waiver, name: Str) -> Bool {
+  waiver.milestone == name
+    and state.milestones.get(name) is some(milestone)
+    and waiver.terms.expires_on == milestone.date.day_number()
 }
 
 // Compares a waiver with what it was, or with the one that it's split from, or else with the

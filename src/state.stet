@@ -110,6 +110,29 @@ pub State is saved_state.Stored {
       }),
     )
 
+    gains_nothing = holds.all_changes(before.holds, ((id, combination), was, now) => {
+      now != some(:held) or was == now or changes.may_take_on(before, after, id, combination)
+    })
+
+    tx.guard_rule("a waiver only holds what it was requested for", gains_nothing)
+
+    terms_are_granted = waivers.all_changes(before.waivers, (id, was, now) => {
+      later = now else return true
+      earlier = was else return changes.starts_fairly(before, later, today)
+      changes.is_granted(before, after, id, earlier, later, today)
+    })
+
+    tx.guard_rule("more time takes an approved extension or a moved milestone", terms_are_granted)
+
+    // Without this, a lead could ask in another's name, or edit another's request and approve that.
+    requests_stay = requests.all_changes(before.extensions, (_, was, now) => {
+      later = now else return false
+      earlier = was else return later.decision is :pending and later.requested_by == tx.user_id
+      later == earlier or Extension { ..later, decision: :pending } == earlier
+    })
+
+    tx.guard_rule("an extension stays as its sender asked for it", requests_stay)
+
     second_opinion = requests.all_changes(before.extensions, (_, was, now) => {
       request = now else return true
       was == now

@@ -18,6 +18,10 @@ const pats = Waiver {
   milestone: none,
 }
 
+fn lees_request() -> Extension {
+  Extension { waiver: "open", until: :date(day(20)), reason: "Late", requested_by: "lee" }
+}
+
 fn report(edit state: State, combination: Combination, build: Int, score: F64, on: Int = today) {
   ledger.settle(edit state, [combination], on)
   _ = ledger.add_outcome(
@@ -39,11 +43,12 @@ fn sample() -> State {
   report(edit state, fog, 0, 0.1, on: 0)
   report(edit state, sky, 0, 0.9, on: 0)
   state.waivers.put("open", pats)
+  state.waivers.put("until-gold", Waiver { ..pats, milestone: "gold" })
   state.waivers.put("ended", Waiver { ..pats, status: :withdrawn })
   for combination in [fog, sky] { state.holds.put(("open", combination), :held) }
   ledger.settle(edit state, [fog], 2)
-  asked = Extension { waiver: "open", until: :date(day(20)), reason: "Late", requested_by: "lee" }
-  state.extensions.put("asked", asked)
+  state.extensions.put("asked", lees_request())
+  state.extensions.put("denied", Extension { ..lees_request(), decision: :denied("kim") })
   state
 }
 
@@ -152,7 +157,9 @@ test "a waiver that has ended holds nothing" {
     == "a waiver that has ended holds nothing"
 }
 
-test "only a lead grants more time" {
+const needs_approval = "more time takes an approved extension or a moved milestone"
+
+test "only a lead grants more time, and not just by saying so" {
   later = Waiver { ..pats, terms: Terms { ..pats.terms, expires_on: 11 } }
   longer = Waiver { ..pats, terms: Terms { ..pats.terms, allowance: 15 } }
   for (id, waiver) in [
@@ -161,7 +168,7 @@ test "only a lead grants more time" {
     ("new", longer),
     ("new", Waiver { ..later, split_from: "open" }),
   ] {
-    expect broken_rule("lee", :lead, state => state.waivers.put(id, waiver)) == ""
+    expect broken_rule("lee", :lead, state => state.waivers.put(id, waiver)) == needs_approval
     expect broken_rule("pat", :programmer, state => state.waivers.put(id, waiver))
       == "only a lead grants more time"
   }
@@ -177,4 +184,93 @@ test "another lead approves an extension" {
   expect approve_as("kim", :lead) == ""
   expect approve_as("lee", :lead) == "another lead approves an extension"
   expect approve_as("pat", :programmer) == "another lead approves an extension"
+}
+
+// Kim approves the request for the waiver "open" to last until day 20, and saves it like this.
+fn approve_with(changed: Waiver, on: Int = today) -> Text {
+  broken_rule("kim", :lead, state => {
+    ledger.settle(edit state, [fog, sky], on)
+    _ = state.extensions.update("asked", request => { request.decision = :approved("kim") })
+    state.waivers.put("open", changed)
+  }, on: on)
+}
+
+test "an approval gives what was asked for, and nothing once the waiver's day has come" {
+  extended = Waiver { ..pats, terms: Terms { ..pats.terms, expires_on: 20, allowance: 90 } }
+  expect approve_with(extended) == ""
+  expect approve_with(extended, on: 10) == needs_approval
+  for greedy in [
+    Waiver { ..extended, terms: Terms { ..extended.terms, expires_on: 21 } },
+    Waiver { ..extended, terms: Terms { ..extended.terms, allowance: 91 } },
+    Waiver { ..extended, milestone: "gold" },
+  ] {
+    expect approve_with(greedy) == needs_approval
+  }
+}
+
+test "a part has the terms of a source that's in force" {
+  part = Waiver { ..pats, split_from: "open" }
+  expect broken_rule("lee", :lead, state => state.waivers.put("new", part)) == ""
+  for unfair in [
+    Waiver { ..part, terms: Terms { ..pats.terms, limit: 0.3 } },
+    Waiver { ..part, milestone: "gold" },
+    Waiver { ..part, split_from: "ended" },
+    Waiver { ..part, split_from: "missing" },
+  ] {
+    expect broken_rule("lee", :lead, state => state.waivers.put("new", unfair)) == needs_approval
+  }
+}
+
+test "a milestone gives its own waivers its date, and no more days" {
+  (id, expires_on, allowance, expected) = each(
+    ("until-gold", 20, 14, ""),
+    ("until-gold", 21, 14, needs_approval),
+    ("until-gold", 20, 15, needs_approval),
+    ("open", 20, 14, needs_approval),
+  )
+
+  broken = broken_rule("lee", :lead, state => {
+    state.milestones.put("gold", Milestone { date: day(20), is_release: true })
+    _ = state.waivers.update(id, moved => {
+      moved.terms = Terms { ..pats.terms, expires_on, allowance }
+    })
+  })
+
+  expect broken == expected
+}
+
+test "a waiver only holds what it was requested for" {
+  rule = "a waiver only holds what it was requested for"
+  for id in ["until-gold", "ended"] {
+    expect broken_rule("lee", :lead, state => state.holds.put((id, sky), :held)) == rule
+  }
+
+  // The first source never held sky, and the second would still hold it.
+  for source in ["until-gold", "open"] {
+    part = Waiver { ..pats, milestone: sample().waivers.get(source)?.milestone, split_from: source }
+    expect broken_rule("lee", :lead, state => waiver.open(edit state, "new", part, [sky], today))
+      == rule
+  }
+
+  expect broken_rule(
+    "pat",
+    :programmer,
+    state => waiver.open(edit state, "new", pats, [sky], today),
+  ) == ""
+}
+
+test "an extension stays as its sender asked for it" {
+  rule = "an extension stays as its sender asked for it"
+  another = Extension { ..lees_request(), waiver: "until-gold" }
+  expect broken_rule("lee", :lead, state => state.extensions.put("new", another)) == ""
+  expect broken_rule("kim", :lead, state => state.extensions.remove("asked")) == rule
+  for (id, forged) in [
+    ("new", another),
+    ("asked", another),
+    ("asked", Extension { ..lees_request(), requested_by: "pat" }),
+    ("asked", Extension { ..lees_request(), until: :date(day(99)), decision: :approved("kim") }),
+    ("denied", Extension { ..lees_request(), decision: :approved("kim") }),
+  ] {
+    expect broken_rule("kim", :lead, state => state.extensions.put(id, forged)) == rule
+  }
 }

@@ -27,6 +27,10 @@ pub const people_and_machines = http.Options { caller_kinds: ["_", "team_key"] }
 pub fn is_lead(tx: saved_state.Tx) -> Bool { tx.role >= Role.lead.rank }
 pub fn is_admin(tx: saved_state.Tx) -> Bool { tx.role >= Role.admin.rank }
 
+// server/api_keys gives this prefix to the caller of a team's key, and the machines are the only
+// team.
+pub fn is_machine(tx: saved_state.Tx) -> Bool { tx.user_id.starts_with("key:") }
+
 pub fn may_manage(tx: saved_state.Tx, owner: Str) -> Bool { tx.user_id == owner or is_lead(tx) }
 
 pub fn may_approve(tx: saved_state.Tx, requested_by: Str) -> Bool {

@@ -2,11 +2,30 @@
 // slip can't get into both a route and its check.
 import time { DayNumber }
 import ./combination { Combination, Record }
+import ./history { History }
 import ./ledger
+import ./policy { Score }
 import ./state { State }
 import ./tally { Tally }
 import ./until { Until }
 import ./waiver { Waiver, held_by }
+
+// Whether the latest result is from a later build than it was, or else is no better.
+pub fn keeps_latest(earlier: History, later: History) -> Bool {
+  was = earlier.outcomes.first() else return true
+  now = later.outcomes.first() else return false
+  now.build > was.build
+    or (now.build == was.build and now.score >= was.score and (was.passed or not now.passed))
+}
+
+// A pass that was saved earlier may have been judged by another tolerance.
+pub fn passes_are_within(tolerance: Score, was: Record?, later: Record) -> Bool {
+  later.history.outcomes.all(outcome => {
+    not outcome.passed
+      or outcome.score <= tolerance
+      or (was is some(earlier) and earlier.history.outcomes.has(outcome))
+  })
+}
 
 // Whether a combination that the waiver held is still there, or was trimmed, or was released as the
 // waiver expired or was withdrawn, or has moved to a part that's just been split from it.

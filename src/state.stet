@@ -31,8 +31,7 @@ pub State is saved_state.Stored {
 
   fn rules(before: State, after: State, edit tx: Tx) {
     // A new table won't compile until it's listed here.
-    State { policy: _, milestones, builds: _, records, waivers, holds, extensions: requests } =
-      after
+    State { policy: _, milestones, builds, records, waivers, holds, extensions: requests } = after
 
     tx.guard_rule(
       "only an admin sets the policy",
@@ -55,6 +54,44 @@ pub State is saved_state.Stored {
 
     today = day_of(tx.now)
     tx.guard_rule("no change loses or invents a day", changes.counts_exactly(before, after, today))
+
+    by_machine = access.is_machine(tx)
+    tx.guard_rule(
+      "only a machine reports results",
+      by_machine
+        or records.all_changes(before.records, (_, was, now) => was?.history == now?.history),
+    )
+
+    retired_by_lead = records.all_changes(before.records, (_, was, now) => {
+      later = now else return true
+      not later.is_retired
+        or (was is some(earlier)
+          and later.history == earlier.history
+          and (earlier.is_retired or by_lead))
+    })
+
+    tx.guard_rule("only a lead retires a combination, until its next result", retired_by_lead)
+
+    // A new build that got an old number would have its failures taken for late results.
+    builds_in_order = builds.all_changes(before.builds, (_, was, now) => {
+      was is none and now == before.builds.size() and builds.size() == before.builds.size() + 1
+    })
+
+    tx.guard_rule("builds keep the order that they arrived in", builds_in_order)
+
+    failures_stay = records.all_changes(before.records, (_, was, now) => {
+      earlier = was else return true
+      now is some(later) and changes.keeps_latest(earlier.history, later.history)
+    })
+
+    tx.guard_rule("only a later build improves on a result", failures_stay)
+
+    passes_are_real = records.all_changes(before.records, (_, was, now) => {
+      later = now else return true
+      changes.passes_are_within(before.policy.tolerance, was, later)
+    })
+
+    tx.guard_rule("a score over the tolerance is never saved as a pass", passes_are_real)
 
     limits_stay = waivers.all_changes(before.waivers, (_, was, now) => {
       earlier = was else return true

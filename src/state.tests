@@ -2,13 +2,14 @@
 // would notice if a rule were weakened or removed.
 import time
 import ./access { Role }
-import ./history { Outcome }
+import ./history { History, Outcome }
 import ./terms { Terms }
 
 fn day(number: Int) -> time.Date { time.Date.from_day_number(number) }
 
 const fog = Combination { scene: "fog", gpu: "rtx", driver: "1", quality: "high" }
 const sky = Combination { ..fog, scene: "sky" }
+const snow = Combination { ..fog, scene: "snow" }
 const today = 5
 
 const pats = Waiver {
@@ -37,11 +38,14 @@ fn close(edit state: State, ending: waiver.Status, on: Int = today) {
 }
 
 // Fog has failed under the waiver "open" since day 0, and its count was last saved on day 2. That
-// waiver also holds sky, which is over its limit.
+// waiver also holds sky, which is over its limit. Snow is retired.
 fn sample() -> State {
   var state = State {}
   report(edit state, fog, 0, 0.1, on: 0)
   report(edit state, sky, 0, 0.9, on: 0)
+  report(edit state, snow, 0, 0.9, on: 0)
+  ledger.retire(edit state, [snow], 0)
+  state.builds.put("first", 0)
   state.waivers.put("open", pats)
   state.waivers.put("until-gold", Waiver { ..pats, milestone: "gold" })
   state.waivers.put("ended", Waiver { ..pats, status: :withdrawn })
@@ -107,6 +111,65 @@ test "a count begins at 0, and isn't dated in the future" {
   expect broken_rule("key:1", :programmer, state => report(edit state, rain, 1, 0.1)) == ""
   expect broken_rule("key:1", :programmer, state => state.records.put(rain, head_start)) == rule
   expect broken_rule("pat", :programmer, state => ledger.settle(edit state, [sky], 99)) == rule
+}
+
+test "only a machine reports results" {
+  combination = each(fog, Combination { ..fog, scene: "rain" })
+  expect broken_rule("key:1", :programmer, state => report(edit state, combination, 1, 0.0)) == ""
+  expect broken_rule("root", :admin, state => report(edit state, combination, 1, 0.0))
+    == "only a machine reports results"
+}
+
+test "only a lead retires a combination, until its next result" {
+  rule = "only a lead retires a combination, until its next result"
+  expect broken_rule("lee", :lead, state => ledger.retire(edit state, [sky], today)) == ""
+  for caller in ["pat", "key:1", ""] {
+    expect broken_rule(caller, :programmer, state => ledger.retire(edit state, [sky], today))
+      == rule
+  }
+
+  expect broken_rule("pat", :programmer, state => ledger.settle(edit state, [snow], today)) == ""
+  expect broken_rule("key:1", :programmer, state => report(edit state, snow, 1, 0.9)) == ""
+  expect broken_rule("key:1", :programmer, state => {
+    report(edit state, snow, 1, 0.9)
+    ledger.retire(edit state, [snow], today)
+  }) == rule
+}
+
+test "builds keep the order that they arrived in" {
+  rule = "builds keep the order that they arrived in"
+  expect broken_rule("key:1", :programmer, state => state.builds.put("second", 1)) == ""
+  expect broken_rule("key:1", :programmer, state => state.builds.remove("first")) == rule
+  for (name, number) in [("second", 0), ("second", 2), ("first", 1)] {
+    expect broken_rule("key:1", :programmer, state => state.builds.put(name, number)) == rule
+  }
+
+  expect broken_rule("key:1", :programmer, state => {
+    for name in ["second", "third"] { state.builds.put(name, 1) }
+  }) == rule
+}
+
+// A machine leaves sky, which failed build 0 with a score of 0.9, with just these results.
+fn replace_history(outcomes: [Outcome]) -> Text {
+  var history = History()
+  for outcome in outcomes { history.record(outcome) }
+  broken_rule("key:1", :programmer, state => {
+    _ = state.records.update(sky, record => { record.history = history })
+  })
+}
+
+test "only a later build improves on a result" {
+  rule = "only a later build improves on a result"
+  expect replace_history([Outcome { build: 1, score: 0.5, passed: false }]) == ""
+  expect replace_history([Outcome { build: 0, score: 0.5, passed: false }]) == rule
+  expect replace_history([Outcome { build: 0, score: 0.9, passed: true }]) == rule
+  expect replace_history([]) == rule
+}
+
+test "a score over the tolerance is never saved as a pass" {
+  expect replace_history([Outcome { build: 1, score: 0.01, passed: true }]) == ""
+  expect replace_history([Outcome { build: 1, score: 0.011, passed: true }])
+    == "a score over the tolerance is never saved as a pass"
 }
 
 test "a waiver keeps its limit, and isn't reopened" {

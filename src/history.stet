@@ -38,6 +38,16 @@ pub fn History.record(edit self, outcome: Outcome) {
     }
   }
 
+  claim every kept in @outcomes {
+    if kept.passed {
+      (old @outcomes).has(kept) or (outcome.passed and kept.score == outcome.score)
+    }
+  }
+
+  claim if (old @outcomes).first() is some(was) {
+    @outcomes.first() is some(latest) and latest.build == max(was.build, outcome.build)
+  }
+
   at = @outcomes.find_where(known => known.build <= outcome.build) else @outcomes.size
   if at < @outcomes.size and @outcomes[at].build == outcome.build {
     if outcome.score > @outcomes[at].score { @outcomes[at].score = outcome.score }

@@ -34,6 +34,7 @@ pub fn check_reported(state: State, chosen: [Combination]) {
 pub fn settle(edit state: State, chosen: [Combination], today: DayNumber) {
   for combination in chosen {
     invariant keeps_counts(old state, state)
+    invariant keeps_histories(old state, state)
 
     var record = state.records.get(combination) else continue
     record.tally = tally_on(state, combination, record, today)
@@ -59,6 +60,7 @@ pub fn retire(edit state: State, chosen: [Combination], today: DayNumber) {
   settle(edit state, chosen, today)
   for combination in chosen {
     invariant keeps_counts(old state, state)
+    invariant keeps_histories(old state, state)
 
     _ = state.records.update(combination, record => { record.is_retired = true })
   }
@@ -74,5 +76,11 @@ pub spec fn keeps_counts(before: State, after: State) -> Bool {
     if before.records.row(key) is some(earlier) {
       after.records.row(key) is some(later) and later.tally.total() >= earlier.tally.total()
     }
+  }
+}
+
+spec fn keeps_histories(before: State, after: State) -> Bool {
+  every key: Combination {
+    identical(after.records.row(key)?.history, before.records.row(key)?.history)
   }
 }

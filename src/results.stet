@@ -5,6 +5,7 @@ import time
 import server/http { Request, Response, SignedIn }
 import server/verbs { Verbs }
 import ./access
+import ./changes
 import ./combination { Combination, Record }
 import ./history { Outcome }
 import ./ledger
@@ -59,6 +60,18 @@ fn save(edit state: State, build: Int, results: [Result], today: time.DayNumber)
   var receipt = Receipt {}
   for result in results {
     invariant ledger.keeps_counts(old state, state)
+    invariant every key: Combination {
+      if (old state).records.row(key) is some(earlier) {
+        state.records.row(key) is some(later)
+          and changes.keeps_latest(earlier.history, later.history)
+      }
+    }
+
+    invariant every key: Combination {
+      if state.records.row(key) is some(later) {
+        changes.passes_are_within(state.policy.tolerance, (old state).records.row(key), later)
+      }
+    }
 
     passed = result.score <= state.policy.tolerance
     outcome = Outcome { build, score: result.score, passed }

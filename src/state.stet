@@ -77,21 +77,25 @@ pub State is saved_state.Stored {
       was is none and now == before.builds.size() and builds.size() == before.builds.size() + 1
     })
 
-    tx.guard_rule("builds keep the order that they arrived in", builds_in_order)
+    kept_order = tx.keeps_rule("builds keep the order that they arrived in", builds_in_order)
+    proved require kept_order
 
     failures_stay = records.all_changes(before.records, (_, was, now) => {
       earlier = was else return true
       now is some(later) and changes.keeps_latest(earlier.history, later.history)
     })
 
-    tx.guard_rule("only a later build improves on a result", failures_stay)
+    kept_failures = tx.keeps_rule("only a later build improves on a result", failures_stay)
+    proved require kept_failures
 
     passes_are_real = records.all_changes(before.records, (_, was, now) => {
       later = now else return true
       changes.passes_are_within(before.policy.tolerance, was, later)
     })
 
-    tx.guard_rule("a score over the tolerance is never saved as a pass", passes_are_real)
+    kept_tolerance =
+      tx.keeps_rule("a score over the tolerance is never saved as a pass", passes_are_real)
+    proved require kept_tolerance
 
     limits_stay = waivers.all_changes(before.waivers, (_, was, now) => {
       earlier = was else return true

@@ -48,6 +48,12 @@ pub fn History.record(edit self, outcome: Outcome) {
     @outcomes.first() is some(latest) and latest.build == max(was.build, outcome.build)
   }
 
+  // No failure is lost, however late it arrives.
+  claim if not outcome.passed { @accounts_for_failure(outcome.build) }
+  claim every build: Int {
+    if (old self).accounts_for_failure(build) { @accounts_for_failure(build) }
+  }
+
   at = @outcomes.find_where(known => known.build <= outcome.build) else @outcomes.size
   if at < @outcomes.size and @outcomes[at].build == outcome.build {
     if outcome.score > @outcomes[at].score { @outcomes[at].score = outcome.score }
@@ -56,6 +62,12 @@ pub fn History.record(edit self, outcome: Outcome) {
     @outcomes.insert(at, outcome)
     @outcomes.truncate(longest_run)
   }
+}
+
+// That build is listed as failed, or else is older than any run that a policy can ask for.
+pub spec fn History.accounts_for_failure(self, build: Int) -> Bool {
+  (any outcome in @outcomes { outcome.build == build and not outcome.passed })
+    or (@outcomes.size >= longest_run and @outcomes[longest_run - 1].build > build)
 }
 
 // The latest score, if it was a failure.
@@ -73,6 +85,13 @@ pub fn History.has_recovered(self, required: RunLength) -> Bool {
 
   // What is failing now has never recovered.
   claim if result { @failing_score() is none }
+
+  // The whole run comes after every failure.
+  claim every failed: Int {
+    if result and @accounts_for_failure(failed) {
+      every i in 0..required { @outcomes[i].build > failed }
+    }
+  }
 
   @consecutive_passes() >= required
 }

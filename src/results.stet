@@ -53,12 +53,25 @@ fn submit(machine: SignedIn<Text>, request: Request, name: Name, sent: Submissio
 }
 
 fn save(edit state: State, build: Int, results: [Result], today: time.DayNumber) -> Receipt {
+  // **No failure goes unrecorded,** wherever it comes in the batch.
+  claim every sent in results {
+    if sent.score > state.policy.tolerance { records_failure(state, build, sent) }
+  }
+
+  // A new build decides how each combination that it names stands, and leaves the others alone.
+  claim every key: Combination { follows_batch(old state, state, build, results, key) }
+
   // This is done once for the batch. If it were done for each result, a score that a later one in
   // the batch overrules could count as an excused day.
   ledger.settle(edit state, results.map(result => result.combination), today)
 
   var receipt = Receipt {}
-  for result in results {
+  for at, result in results {
+    invariant every sent in results[..at] {
+      if sent.score > state.policy.tolerance { records_failure(state, build, sent) }
+    }
+
+    invariant every key: Combination { follows_batch(old state, state, build, results[..at], key) }
     invariant ledger.keeps_counts(old state, state)
     invariant every key: Combination {
       if (old state).records.row(key) is some(earlier) {
@@ -81,6 +94,41 @@ fn save(edit state: State, build: Int, results: [Result], today: time.DayNumber)
   }
 
   receipt
+}
+
+// The failure breaks any run of passes. It's also the latest result, unless a later build has one.
+spec fn records_failure(state: State, build: Int, sent: Result) -> Bool {
+  state.records.row(sent.combination) is some(record)
+    and not record.is_retired
+    and record.history.accounts_for_failure(build)
+    and record.history.outcomes.first() is some(latest)
+    and (latest.build > build
+      or (latest.build == build and not latest.passed and latest.score >= sent.score))
+}
+
+spec fn latest_of(state: State, key: Combination) -> Outcome? {
+  (try state.records.row(key)).history.outcomes.first()
+}
+
+// If the build is new to the combination, its latest result is its worst score in the batch, and
+// that's a pass just if it's within the tolerance.
+spec fn follows_batch(
+  before: State,
+  after: State,
+  build: Int,
+  batch: [Result],
+  key: Combination,
+) -> Bool {
+  if every sent in batch { sent.combination != key } {
+    return identical(latest_of(after, key), latest_of(before, key))
+  }
+
+  if latest_of(before, key) is some(was) and was.build >= build { return true }
+  latest_of(after, key) is some(latest)
+    and latest.build == build
+    and latest.passed == (latest.score <= before.policy.tolerance)
+    and (any sent in batch { sent.combination == key and sent.score == latest.score })
+    and (every sent in batch { sent.combination != key or sent.score <= latest.score })
 }
 
 // The server numbers builds itself. If machines did, one mistyped number could stay the newest

@@ -5,6 +5,7 @@ import time { Date, DayNumber }
 import server/http { Request, SignedIn }
 import server/verbs { Verbs }
 import ./access
+import ./combination { Combination }
 import ./ledger { day_of }
 import ./milestones
 import ./paging { PageSize }
@@ -47,9 +48,23 @@ fn for_release(_: SignedIn<Text>, request: Request, wanted: Wanted) -> Report {
   })
 }
 
+spec fn blocks(state: State, key: Combination, day: DayNumber) -> Bool {
+  state.records.row(key) is some(record) and standing.blocks(state, key, record, day)
+}
+
 fn report_on(state: State, day: DayNumber, wanted: Wanted) -> Report {
+  // **A build is blocked exactly when some combination blocks it,** whichever page is asked for.
+  claim result.is_blocked == any key: Combination { blocks(state, key, day) }
+
   var blocking = 0, excused = 0
   for row in state.records.all_with_key(it => it.is_failing, true) {
+    invariant blocking >= 0
+    invariant every key: Combination {
+      if blocks(state, key, day) { blocking > 0 or _rest.rows_left().has(key) }
+    }
+
+    invariant blocking == 0 or any key: Combination { blocks(state, key, day) }
+
     if standing.of(state, row.key(), row.value(), day).status is :blocking {
       blocking += 1
     } else {

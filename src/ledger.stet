@@ -11,10 +11,19 @@ import ./terms { Terms }
 pub fn day_of(moment: Moment) -> DayNumber { time.date(moment).day_number() }
 
 pub fn waivers_holding(state: State, combination: Combination) -> List<Text> {
+  claim every id: Text {
+    result.has(id) == (state.holds.row((id, combination)) == some(:held))
+  }
+
   state.holds.all_with_key(it => it.held, combination).keys().map(((id, _)) => id)
 }
 
 pub fn terms_of(state: State, ids: [Text]) -> List<Terms> {
+  claim result.size == ids.size
+  claim every at, id in ids {
+    state.waivers.row(id) is some(waiver) and identical(result[at], waiver.terms)
+  }
+
   ids.map(id => state.waivers.read(id, waiver => waiver.terms) else panic("a hold has its waiver"))
 }
 

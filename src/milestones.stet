@@ -17,6 +17,20 @@ pub data Milestone { date: Date, is_release: Bool }
 // The earliest release that's today or later, with its name. Of two on one day, it's the first by
 // name.
 pub fn next_release(state: State, today: DayNumber) -> (Text, Milestone)? {
+  claim if result is some((name, release)) {
+    state.milestones.row(name) == some(release)
+      and release.is_release
+      and release.date.day_number() >= today
+  }
+
+  claim every name: Text {
+    if state.milestones.row(name) is some(other)
+        and other.is_release
+        and other.date.day_number() >= today {
+      result is some((_, release)) and release.date <= other.date
+    }
+  }
+
   state.milestones.all()
     .to_list()
     .filter(((_, milestone)) => milestone.is_release and milestone.date.day_number() >= today)

@@ -21,8 +21,28 @@ pub data Standing {
 
 pub Standing is Json { writes_null = true }
 
+// The rule for blocking, in terms of the stored rows.
+pub spec fn blocks(state: State, combination: Combination, record: Record, day: DayNumber) -> Bool {
+  latest = record.history.outcomes.first() else return false
+  if record.is_retired or latest.passed { return false }
+  days_used = ledger.tally_on(state, combination, record, day).days_before
+  not any id: Text {
+    state.holds.row((id, combination)) == some(:held)
+      and state.waivers.row(id) is some(waiver)
+      and latest.score <= waiver.terms.limit
+      and day < waiver.terms.expires_on
+      and days_used < waiver.terms.allowance
+  }
+}
+
 // For a later day, this supposes that no score or waiver changes until then.
 pub fn of(state: State, combination: Combination, record: Record, day: DayNumber) -> Standing {
+  claim (result.status is :blocking) == blocks(state, combination, record, day)
+  claim (result.status is :blocking | :excused) == record.is_failing()
+
+  // A client is never shown less than the saved count.
+  claim result.excused_days >= record.tally.total()
+
   waivers = ledger.waivers_holding(state, combination)
   terms = ledger.terms_of(state, waivers)
   reason = record.blocking_reason(day, terms)

@@ -1,105 +1,227 @@
 // Runs generated stories on the server and on model.tests, and compares them after each step.
 import json
-import server/scenarios
-import ./model { Level, Model, Scene }
-import ./studio { Team }
+import server/scenarios { Reply }
+import ./model { End, Level, Model, Target }
+import ./studio { Scored, Team }
 
 type Days = Int where 1 <= it <= 6
 type Pick = Int where 0 <= it <= 3
-type Change = rename | split | withdraw | extend(Days)
+type Choice = all | only(Target) | all_but(Target) | two(Target, Target)
+type Batch = List<(Target, Level)> where 1 <= it.size <= 6
+
+// Where `Days?` is none, the end is the release.
+type Change = rename | split(Choice) | withdraw | ask(Days?) | decide(Bool) | extend(Days?)
 
 type Step =
-  | report(Scene, Level)
-  | report_late(Scene, Level, Pick)
-  | waive(only: Scene?, is_loose: Bool, days: Days?)
+  | report(Batch)
+  | report_late(Batch, Pick)
+  | report_alike(Choice, Level)
+  | report_twice(Choice, Level, Level)
+  | retire(Choice)
+  | waive(Choice, is_loose: Bool, days: Days?)
   | change(Pick, Change)
   | move_release(Days)
+  | set_policy(is_lenient: Bool, more_passes: Pick, free_days: Pick, more_days: Pick)
   | wait(Pick)
   | crash
 
-type Story = List<Step> where 15 <= it.size <= 30
+type Story = List<Step> where 25 <= it.size <= 50
+
+fn Choice.targets(self) -> List<Target> {
+  match self {
+    :all => copy Target.all[..]
+    :only(target) => [target]
+    :all_but(target) => Target.all.filter(other => other != target)
+    :two(first, second) => [first, second]
+  }
+}
+
+fn combination_of(target: Target) -> Combination {
+  Combination {
+    scene: target.scene,
+    gpu: target.gpu,
+    driver: target.driver,
+    quality: target.quality,
+  }
+}
+
+fn combinations(targets: [Target]) -> List<Combination> {
+  targets.map(target => combination_of(target))
+}
 
 fn date_of(day: Int) -> Text {
   "{time.Date.of(2027, 3, 1)?.plus_days(day) else panic("it's a date")}"
 }
 
-fn waive(team: Team, edit plain: Model, scenes: [Scene], limit: F64, days: Days?) {
+fn end_after(day: Int, days: Days?) -> End {
+  if days is some(count) { :day(day + count) } else { :release }
+}
+
+fn until(end: End) -> json.Writer {
+  match end {
+    :day(day) => json.object().put("date", date_of(day))
+    :release => json.object().put("milestone", "gold")
+  }
+}
+
+fn waive(team: Team, edit plain: Model, targets: [Target], limit: F64, end: End) {
   if plain.waivers.size >= 10 { return }  // The model has no quotas.
-  ends = if days is some(count) { plain.day + count } else { plain.release }
-  until = if days is none {
-    `{"milestone":"gold"}`
+  wanted = json.object()
+    .put("title", "Banding")
+    .put("limit", limit)
+    .object("until", until(end))
+    .put("combinations", combinations(targets))
+  id = team.pat.post("/waivers", wanted.finish()).text_at("id")
+  plain.waivers.push(model.Waiver { id, targets, limit, end, allowed_days: plain.policy.free_days })
+}
+
+fn split(team: Team, edit plain: Model, at: Int, chosen: [Target]) {
+  source = plain.waivers[at]
+  moved = chosen.filter(target => source.targets.has(target))
+  if moved.is_empty() { return }
+  part = json.object().put("title", "Part").put("combinations", combinations(moved))
+  reply = team.pat.post("/waivers/{source.id}/split", part.finish())
+  if source.targets.all(target => moved.has(target)) {
+    expect reply.text_at("error") == "nothing_left"
   } else {
-    json.object().put("date", date_of(ends)).finish()
+    plain.waivers[at].targets.retain(target => not moved.has(target))
+    plain.waivers.push(model.Waiver {
+      ..source,
+      id: reply.text_at("id"),
+      targets: moved,
+      pending: none,
+    })
+  }
+}
+
+fn ask(team: Team, edit plain: Model, at: Int, days: Days?) {
+  waiver = plain.waivers[at]
+  end = end_after(plain.day_of(waiver.end), days)
+  wanted = json.object().put("reason", "Late").object("until", until(end))
+  reply = team.pat.post("/waivers/{waiver.id}/extensions", wanted.finish())
+  if plain.day_of(end) < plain.day_of(waiver.end) {
+    expect reply.text_at("error") == "ends_sooner"
+  } else if waiver.pending is not none {
+    expect reply.text_at("error") == "already_pending"
+  } else {
+    plain.waivers[at].pending = model.Extension { id: reply.text_at("id"), end }
+  }
+}
+
+fn decide(team: Team, edit plain: Model, at: Int, approves: Bool) {
+  waiver = plain.waivers[at]
+  asked = waiver.pending else return
+  reply = team.lee.post("/extensions/{asked.id}/{if approves { "approve" } else { "deny" }}", "")
+  if approves and plain.day_of(asked.end) < plain.day_of(waiver.end) {
+    expect reply.text_at("error") == "ends_sooner"  // The release has moved since the request.
+    return
   }
 
-  reply = studio.request_waiver(team.pat, scenes.map(scene => scene.name), until, limit)
-  plain.waivers.push(model.Waiver {
-    id: reply.text_at("id"),
-    scenes,
-    limit,
-    ends,
-    follows_release: days is none,
-  })
+  expect reply.status() == 200
+  plain.waivers[at].pending = none
+  if approves {
+    plain.waivers[at].end = asked.end
+    plain.waivers[at].allowed_days = plain.policy.max_days
+  }
 }
 
 fn change_waiver(team: Team, edit plain: Model, at: Int, change: Change) {
   id = plain.waivers[at].id
   match change {
     :rename => expect team.pat.patch("/waivers/{id}", `{"title":"New"}`).status() == 200
-    :split => if plain.waivers[at].scenes.size == 2 {
-      new_id = studio.split(team.pat, id, ["water"]).text_at("id")
-      plain.waivers[at].scenes = [:fog]
-      plain.waivers.push(model.Waiver { ..plain.waivers[at], id: new_id, scenes: [:water] })
-    }
+    :split(choice) => split(team, edit plain, at, choice.targets())
     :withdraw => {
       expect team.pat.delete("/waivers/{id}").status() == 204
       plain.waivers.remove(at)
     }
+    :ask(days) => ask(team, edit plain, at, days)
+    :decide(approves) => if plain.waivers.find_where(waiver => waiver.pending is not none)
+        is some(waiting) {
+      decide(team, edit plain, waiting, approves)
+    }
     :extend(days) => {
-      edit waiver = plain.waivers[at]
-      waiver.ends += days
-      waiver.is_approved = true
-      waiver.follows_release = false
-      asked = studio.ask_to_extend(team.pat, id, date_of(waiver.ends)).text_at("id")
-      expect team.lee.post("/extensions/{asked}/approve", "").status() == 200
+      ask(team, edit plain, at, days)
+      decide(team, edit plain, at, true)
     }
   }
 }
 
-fn report(team: Team, edit plain: Model, build: Int, scene: Scene, level: Level) {
-  expect studio.report(team.machine, build, [(scene.name, level.score)]).status() == 200
-  plain.report(build, scene, level.score)
+fn report(team: Team, edit plain: Model, build: Int, batch: [(Target, Level)]) {
+  results = batch.map(((target, level)) => Scored {
+    combination: combination_of(target),
+    score: level.score,
+  })
+
+  receipt = studio.submit(team.machine, build, results)
+  plain.build = max(plain.build, build)
+  trimmed = plain.report(build, batch)
+  failed = batch.count(((_, level)) => level.score > plain.policy.tolerance)
+  expect receipt.int_at("failed") == failed and receipt.int_at("passed") == batch.size - failed
+  expect receipt.int_at("superseded")
+    == batch.count(((target, _)) => plain.latest(target).build > build)
+  expect receipt.json_at("trimmed") == json.encode(combinations(trimmed))
 }
 
 fn move_release(team: Team, edit plain: Model, day: Int) {
   expect studio.set_release(team.lee, "gold", date_of(day)).status() == 200
   plain.release = day
-  for edit waiver in plain.waivers {
-    if waiver.follows_release { waiver.ends = day }
-  }
+}
+
+fn set_policy(team: Team, edit plain: Model, policy: model.Policy) {
+  wanted = json.object()
+    .put("tolerance", policy.tolerance)
+    .put("passes_to_trim", policy.passes_to_trim)
+    .put("free_days", policy.free_days)
+    .put("max_days", policy.max_days)
+  expect team.root.put("/policy", wanted.finish()).status() == 200
+  plain.policy = policy
 }
 
 fn take_step(edit team: Team, edit plain: Model, step: Step) {
+  next_build = plain.build + 1
   match step {
-    :report(scene, level) => {
-      plain.build += 1
-      report(team, edit plain, plain.build, scene, level)
+    :report(batch) => report(team, edit plain, next_build, batch)
+    :report_late(batch, back) => report(team, edit plain, max(plain.build - back, 1), batch)
+    :report_alike(choice, level) =>
+      report(team, edit plain, next_build, choice.targets().map(target => (target, level)))
+    :report_twice(choice, first, second) => {
+      batch = [first, second].flat_map(level => choice.targets().map(target => (target, level)))
+      report(team, edit plain, next_build, batch)
     }
-    :report_late(scene, level, back) =>
-      report(team, edit plain, max(plain.build - back, 1), scene, level)
-    :waive(only, is_loose, days) => {
-      scenes = Scene.all.filter(scene => only is none or only == scene)
-      waive(team, edit plain, scenes, if is_loose { 0.5 } else { 0.1 }, days)
+    :retire(choice) => {
+      chosen = json.object().put("combinations", combinations(choice.targets()))
+      expect team.lee.post("/combinations/retire", chosen.finish()).status() == 204
+      plain.retired += choice.targets()
+    }
+    :waive(choice, is_loose, days) => {
+      limit = if is_loose { 0.5 } else { 0.1 }
+      waive(team, edit plain, choice.targets(), limit, end_after(plain.day, days))
     }
     :change(pick, change) => if not plain.waivers.is_empty() {
       change_waiver(team, edit plain, pick % plain.waivers.size, change)
     }
     :move_release(days) => move_release(team, edit plain, plain.day + days)
+    :set_policy(is_lenient, more_passes, free_days, more_days) => set_policy(
+      team,
+      edit plain,
+      model.Policy {
+        tolerance: if is_lenient { 0.1 } else { 0.0 },
+        passes_to_trim: 1 + more_passes,
+        free_days,
+        max_days: free_days + more_days,
+      },
+    )
     :wait(more) => {
       scenarios.wait((1 + more) * scenarios.day)
       plain.wait_until(plain.day + 1 + more)
-      team = Team { ..team, pat: studio.log_in("pat"), lee: studio.log_in("lee") }  // Sessions end.
-      if plain.release <= plain.day { move_release(team, edit plain, plain.day + 3) }
+
+      // Sessions end.
+      team = Team {
+        ..team,
+        root: studio.log_in("root"),
+        pat: studio.log_in("pat"),
+        lee: studio.log_in("lee"),
+      }
     }
     :crash => {
       scenarios.kill()
@@ -107,48 +229,54 @@ fn take_step(edit team: Team, edit plain: Model, step: Step) {
     }
   }
 
-  plain.update()
+  plain.drop_ended_waivers()
+  plain.mark_today()
+  if plain.release <= plain.day { move_release(team, edit plain, plain.day + 3) }
 }
 
-fn expect_blockers(team: Team, path: Str, plain: Model) {
-  reply = team.machine.get(path)
-  blocking = Scene.all.filter(scene => plain.status(scene) == "blocking")
-  expect reply.int_at("blocking") == blocking.size and reply.int_at("items.size") == blocking.size
-  expect reply.int_at("excused") == Scene.all.count(scene => plain.status(scene) == "excused")
-  for at, scene in blocking {
-    expect reply.text_at("items.{at}.combination.scene") == scene.name
-    expect reply.int_at("items.{at}.excused_days") == plain.excused_days(scene)
+fn expect_items(reply: Reply, targets: [Target], plain: Model) {
+  expect reply.int_at("items.size") == targets.size
+  for at, target in targets {
+    item = json.parse(reply.json_at("items.{at}"))
+    expect item.at("combination").decode<Combination>() == combination_of(target)
+    match plain.status(target) {
+      :blocking(reason) =>
+        expect item.at("status").text() == "blocking" and item.at("reason").text() == reason
+      other => expect item.at("status").text() == "{other}" and item.at("reason").opt_text() is none
+    }
+
+    expect item.at("score").float() == plain.latest(target).score
+    expect item.at("consecutive_passes").int() == min(plain.passes(target), 20)
+    expect item.at("excused_days").int() == plain.excused_days(target)
+    expect item.at("waivers").decode<List<Text>>().sorted()
+      == plain.waivers_for(target).map(waiver => waiver.id).sorted()
   }
+}
+
+fn expect_blockers(reply: Reply, plain: Model) {
+  blocking = Target.all.filter(target => plain.status(target) is :blocking(_))
+  expect reply.text_at("date") == date_of(plain.day)
+  expect reply.json_at("is_blocked") == "{not blocking.is_empty()}"
+  expect reply.int_at("blocking") == blocking.size
+  expect reply.int_at("excused") == Target.all.count(target => plain.status(target) is :excused)
+  expect_items(reply, blocking, plain)
 }
 
 fn expect_agreement(team: Team, plain: Model) {
-  listed = team.machine.get("/combinations")
-  for at, scene in Scene.all {
-    expect listed.text_at("items.{at}.status") == plain.status(scene)
-    expect listed.int_at("items.{at}.excused_days") == plain.excused_days(scene)
-    expect listed.int_at("items.{at}.waivers.size")
-      == plain.waivers.count(waiver => waiver.scenes.has(scene))
-  }
-
-  expect_blockers(team, "/blockers/today", plain)
+  expect_items(team.machine.get("/combinations"), Target.all, plain)
+  expect_blockers(team.machine.get("/blockers/today"), plain)
   var future = copy plain
   future.wait_until(plain.release)
-  expect_blockers(team, "/blockers/release", future)
+  expect_blockers(team.machine.get("/blockers/release"), future)
 }
 
 test "the server agrees with a calendar that's marked by hand" (story: Story) with scenarios {
-  set_time_limit(5m)
-  studio.with_failures(hired => {
-    small = json.object()
-      .put("tolerance", 0)
-      .put("passes_to_trim", model.passes_to_trim)
-      .put("free_days", model.free_days)
-      .put("max_days", model.max_days)
-    expect hired.root.put("/policy", small.finish()).status() == 200
-
-    var team = copy hired
-    var plain = Model { release: 3, build: 1, results: [(1, :fog, 0.1), (1, :water, 0.1)] }
+  set_time_limit(10m)
+  studio.with_team(hired => {
+    var team = copy hired, plain = Model { release: 3 }
+    set_policy(team, edit plain, model.Policy {})
     move_release(team, edit plain, 3)
+    take_step(edit team, edit plain, :report_alike(:all, :slight))
     for step in story {
       take_step(edit team, edit plain, step)
       expect_agreement(team, plain)

@@ -119,7 +119,8 @@ pub State is saved_state.Stored {
       was != some(:held) or changes.is_accounted_for(before, after, id, combination)
     })
 
-    tx.guard_rule("an open waiver only loses what's trimmed or split off", holds_stay)
+    kept_holds = tx.keeps_rule("an open waiver only loses what's trimmed or split off", holds_stay)
+    proved require kept_holds
 
     ends_for_cause = waivers.all_changes(before.waivers, (_, _, now) => {
       later = now else return true
@@ -137,7 +138,8 @@ pub State is saved_state.Stored {
       now?.status == some(:open) or holds.count_by(it => it.held_by, id) == 0
     })
 
-    tx.guard_rule("a waiver that has ended holds nothing", ends_empty)
+    kept_empty = tx.keeps_rule("a waiver that has ended holds nothing", ends_empty)
+    proved require kept_empty
 
     tx.guard_rule(
       "a waiver that has ended stays as it is",
@@ -155,7 +157,8 @@ pub State is saved_state.Stored {
       now != some(:held) or was == now or changes.may_take_on(before, after, id, combination)
     })
 
-    tx.guard_rule("a waiver only holds what it was requested for", gains_nothing)
+    kept_scope = tx.keeps_rule("a waiver only holds what it was requested for", gains_nothing)
+    proved require kept_scope
 
     terms_are_granted = waivers.all_changes(before.waivers, (id, was, now) => {
       later = now else return true
@@ -163,7 +166,9 @@ pub State is saved_state.Stored {
       changes.is_granted(before, after, id, earlier, later, today)
     })
 
-    tx.guard_rule("more time takes an approved extension or a moved milestone", terms_are_granted)
+    kept_terms =
+      tx.keeps_rule("more time takes an approved extension or a moved milestone", terms_are_granted)
+    proved require kept_terms
 
     // Without this, a lead could ask in another's name, or edit another's request and approve that.
     requests_stay = requests.all_changes(before.extensions, (_, was, now) => {
@@ -172,7 +177,8 @@ pub State is saved_state.Stored {
       later == earlier or Extension { ..later, decision: :pending } == earlier
     })
 
-    tx.guard_rule("an extension stays as its sender asked for it", requests_stay)
+    kept_requests = tx.keeps_rule("an extension stays as its sender asked for it", requests_stay)
+    proved require kept_requests
 
     second_opinion = requests.all_changes(before.extensions, (_, was, now) => {
       request = now else return true
@@ -181,6 +187,7 @@ pub State is saved_state.Stored {
         or (by_lead and tx.user_id != request.requested_by)
     })
 
-    tx.guard_rule("another lead approves an extension", second_opinion)
+    kept_second_opinion = tx.keeps_rule("another lead approves an extension", second_opinion)
+    proved require kept_second_opinion
   }
 }

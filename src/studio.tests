@@ -32,16 +32,20 @@ pub fn add_machine(admin: TestClient) -> TestClient {
   as_user("machine").with_login(admin.post("/machines", `{"label":"farm"}`), token_at: "key")
 }
 
-// The tests' combinations differ only in their scenes.
+// Outside ledger.tests, the tests' combinations differ only in their scenes.
 pub fn on_rtx(scene: Str) -> Combination {
   Combination { scene, gpu: "rtx", driver: "551.23", quality: "high" }
 }
 
-data Scored is json.Json { combination: Combination, score: F64 }
+pub data Scored is json.Json { combination: Combination, score: F64 }
+
+pub fn submit(machine: TestClient, build: Int, results: List<Scored>) -> scenarios.Reply {
+  machine.post("/builds/{build}/results", json.object().put("results", results).finish())
+}
 
 pub fn report(machine: TestClient, build: Int, scores: [(Str, F64)]) -> scenarios.Reply {
   results = scores.map(((scene, score)) => Scored { combination: on_rtx(scene), score })
-  machine.post("/builds/{build}/results", json.object().put("results", results).finish())
+  submit(machine, build, results)
 }
 
 // One field of what the server says about a combination, as JSON.
@@ -59,14 +63,19 @@ pub fn status(client: TestClient, scene: Str) -> Text {
 // Lee is a lead, and Pat is a programmer.
 pub data Team { root: TestClient, lee: TestClient, pat: TestClient, machine: TestClient }
 
-// Runs a scene in which fog and water have failed build 1, with a score of 0.1.
-pub fn with_failures(scene: fn(Team)) {
+pub fn with_team(scene: fn(Team)) {
   with_server(() => {
     root = log_in("root")
     (lee, pat) = (hire(root, "lee", "lead"), hire(root, "pat", "programmer"))
-    machine = add_machine(root)
-    expect report(machine, 1, [("fog", 0.1), ("water", 0.1)]).status() == 200
-    scene(Team { root, lee, pat, machine })
+    scene(Team { root, lee, pat, machine: add_machine(root) })
+  })
+}
+
+// Runs a scene in which fog and water have failed build 1, with a score of 0.1.
+pub fn with_failures(scene: fn(Team)) {
+  with_team(team => {
+    expect report(team.machine, 1, [("fog", 0.1), ("water", 0.1)]).status() == 200
+    scene(team)
   })
 }
 

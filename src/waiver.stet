@@ -66,6 +66,10 @@ pub fn open(edit state: State, id: Str, waiver: Waiver, chosen: [Combination], t
   ledger.settle(edit state, chosen, today)
   for at, combination in chosen {
     invariant trims_only_recovered(old state, state)
+    invariant every key: (Text, Combination) {
+      state.holds.row(key) == (old state).holds.row(key)
+        or (key.0 == id and state.holds.row(key) == some(:held))
+    }
 
     state.holds.put((id, combination), :held)
     if state.holds.count_by(it => it.held, combination) > max_overlap {
@@ -97,6 +101,10 @@ pub fn find_open(state: State, id: Str, today: DayNumber) -> Waiver {
 }
 
 pub fn held_by(state: State, id: Str) -> List<Combination> {
+  claim every key: Combination {
+    result.has(key) == (state.holds.row((id, key)) == some(:held))
+  }
+
   state.holds.all_with_key(it => it.held_by, id).keys().map(((_, combination)) => combination)
 }
 
@@ -104,6 +112,8 @@ pub fn held_by(state: State, id: Str) -> List<Combination> {
 pub fn split(edit state: State, id: Str, new_id: Str, title: Title, moved: [Combination]) {
   original = error.found(state.waivers.get(id))
   for at, combination in moved {
+    invariant every checked in moved[..at] { state.holds.row((id, checked)) == some(:held) }
+
     if state.holds.get((id, combination)) != some(:held) {
       fail error.conflict("the waiver doesn't hold combinations[{at}]", code: "not_held")
     }
@@ -112,6 +122,13 @@ pub fn split(edit state: State, id: Str, new_id: Str, title: Title, moved: [Comb
   insert(edit state, new_id, Waiver { ..original, title, split_from: id })
   for combination in moved {
     invariant trims_only_recovered(old state, state)
+    invariant every key: (Text, Combination) {
+      state.holds.row(key) == (old state).holds.row(key)
+        or ((key.0 == id or key.0 == new_id)
+          and (old state).holds.row((id, key.1)) == some(:held)
+          and state.holds.row((id, key.1)) is none
+          and state.holds.row((new_id, key.1)) == some(:held))
+    }
 
     state.holds.remove((id, combination))
     state.holds.put((new_id, combination), :held)
@@ -127,6 +144,17 @@ pub fn follow_milestone(edit state: State, name: Str, expires_on: DayNumber, tod
   require expires_on > today  // So only days to come are affected, and no count needs settling.
 
   for id in state.waivers.all_with_key(it => it.follows, name).keys() {
+    invariant every key: Text {
+      identical(state.waivers.row(key), (old state).waivers.row(key))
+        or ((old state).waivers.row(key) is some(was)
+          and was.milestone == name
+          and was.status_on(today) is :open
+          and identical(
+            state.waivers.row(key),
+            some(Waiver { ..was, terms: Terms { ..was.terms, expires_on } }),
+          ))
+    }
+
     _ = state.waivers.update(id, waiver => {
       if waiver.status_on(today) is :open { waiver.terms.expires_on = expires_on }
     })
@@ -134,9 +162,20 @@ pub fn follow_milestone(edit state: State, name: Str, expires_on: DayNumber, tod
 }
 
 pub fn close(edit state: State, id: Str, ending: Status, today: DayNumber) {
+  require state.waivers.has(id)
+
   held = held_by(state, id)
   ledger.settle(edit state, held, today)
-  for combination in held {
+  for at, combination in held {
+    invariant every key: (Text, Combination) {
+      state.holds.row(key)
+        == if key.0 == id and held[..at].has(key.1) {
+          some(:released)
+        } else {
+          (old state).holds.row(key)
+        }
+    }
+
     invariant trims_only_recovered(old state, state)
 
     state.holds.put((id, combination), :released)
@@ -157,12 +196,14 @@ pub fn trim(edit state: State, candidates: [Combination], today: DayNumber) -> L
   var trimmed = Set<Combination>()
   for combination in candidates {
     invariant trims_only_recovered(old state, state)
+    invariant only_trims(old state, state)
 
     history = ledger.record_of(state, combination).history
     if not history.has_recovered(state.policy.passes_to_trim) { continue }
 
     for id in ledger.waivers_holding(state, combination) {
       invariant trims_only_recovered(old state, state)
+      invariant only_trims(old state, state)
 
       if not is_open(state, id, today) { continue }
       state.holds.put((id, combination), :trimmed)
@@ -183,4 +224,15 @@ spec fn trims_only_recovered(before: State, after: State) -> Bool {
         and record.history.has_recovered(after.policy.passes_to_trim)
     }
   }
+}
+
+// No hold has changed except by being trimmed, and no waiver unless it has nothing left.
+spec fn only_trims(before: State, after: State) -> Bool {
+  (every key: (Text, Combination) {
+    after.holds.row(key) == before.holds.row(key) or after.holds.row(key) == some(:trimmed)
+  })
+    and (every id: Text {
+      identical(after.waivers.row(id), before.waivers.row(id))
+        or after.holds.rows_with(it => it.held_by, id).size() == 0
+    })
 }

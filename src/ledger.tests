@@ -7,7 +7,9 @@ import ./studio { Scored, Team }
 type Days = Int where 1 <= it <= 6
 type Pick = Int where 0 <= it <= 3
 type Choice = all | only(Target) | all_but(Target) | two(Target, Target)
-type Batch = List<(Target, Level)> where 1 <= it.size <= 6
+
+// This isn't a list with a `where`, since the generator fails to fill one of those inside a Story.
+data Batch { results: [(Target, Level); 4], last: Pick }
 
 // Where `Days?` is none, the end is the release.
 type Change = rename | split(Choice) | withdraw | ask(Days?) | decide(Bool) | extend(Days?)
@@ -26,6 +28,8 @@ type Step =
   | crash
 
 type Story = List<Step> where 25 <= it.size <= 50
+
+fn Batch.sent(self) -> [(Target, Level)] { @results[..@last + 1] }
 
 fn Choice.targets(self) -> List<Target> {
   match self {
@@ -180,8 +184,8 @@ fn set_policy(team: Team, edit plain: Model, policy: model.Policy) {
 fn take_step(edit team: Team, edit plain: Model, step: Step) {
   next_build = plain.build + 1
   match step {
-    :report(batch) => report(team, edit plain, next_build, batch)
-    :report_late(batch, back) => report(team, edit plain, max(plain.build - back, 1), batch)
+    :report(batch) => report(team, edit plain, next_build, batch.sent())
+    :report_late(batch, back) => report(team, edit plain, max(plain.build - back, 1), batch.sent())
     :report_alike(choice, level) =>
       report(team, edit plain, next_build, choice.targets().map(target => (target, level)))
     :report_twice(choice, first, second) => {
@@ -270,8 +274,7 @@ fn expect_agreement(team: Team, plain: Model) {
   expect_blockers(team.machine.get("/blockers/release"), future)
 }
 
-test "the server agrees with a calendar that's marked by hand" (story: Story) with scenarios {
-  set_time_limit(10m)
+fn play(story: [Step]) {
   studio.with_team(hired => {
     var team = copy hired, plain = Model { release: 3 }
     set_policy(team, edit plain, model.Policy {})
@@ -282,4 +285,31 @@ test "the server agrees with a calendar that's marked by hand" (story: Story) wi
       expect_agreement(team, plain)
     }
   })
+}
+
+test "the server agrees with a calendar that's marked by hand" (story: Story) with scenarios {
+  set_time_limit(5m)
+  play(story)
+}
+
+// Generated stories seldom have the steps of the next three in the right order.
+test "both parts of a split follow the milestone" with scenarios {
+  play([:waive(:all, true, none), :change(0, :split(:only(:fog))), :move_release(1), :wait(0)])
+}
+
+test "a waiver follows the milestone that it's extended to, until it's extended to a date"
+    with scenarios {
+  play([
+    :waive(:all, true, 1),
+    :change(0, :extend(none)),
+    :move_release(1),
+    :change(0, :extend(1)),
+    :move_release(6),
+    :wait(1),
+  ])
+}
+
+test "an extension isn't approved once its milestone has moved before the waiver's end"
+    with scenarios {
+  play([:waive(:all, true, 2), :change(0, :ask(none)), :move_release(1), :change(0, :decide(true))])
 }

@@ -63,6 +63,27 @@ pub fn Tally.as_of(self, day: DayNumber, failing: Score?, waivers: [Terms]) -> T
   Tally { day, days_before: counted + between }.judged(failing, waivers)
 }
 
+// Saving a count on the way, as every change does, makes no difference to a later day's.
+pub proof fn settling_changes_nothing(
+  tally: Tally,
+  saved_on: DayNumber,
+  day: DayNumber,
+  failing: Score?,
+  waivers: [Terms],
+) {
+  require tally.day <= saved_on <= day
+  claim if tally.as_of(saved_on, failing, waivers) returns saved
+      and saved.as_of(day, failing, waivers) returns in_two_steps
+      and tally.as_of(day, failing, waivers) returns at_once {
+    in_two_steps == at_once
+  }
+
+  if failing is some(score) and tally.day < saved_on < day {
+    counted = tally.judged(failing, waivers).total()
+    counts_in_two_parts(waivers, score, tally.day + 1, saved_on + 1, day, counted)
+  }
+}
+
 // Counts the tally's own day, if that's excused.
 fn Tally.judged(self, failing: Score?, waivers: [Terms]) -> Tally {
   excused = failing is some(score) and judge(waivers, score, @day, @days_before) is :excused
@@ -95,4 +116,27 @@ spec fn count_each_day(waivers: [Terms], score: Score, first: Int, end: Int, cou
   if end <= first { return counted }
   before = count_each_day(waivers, score, first, end - 1, counted)
   if is_excused(waivers, score, end - 1, before) { before + 1 } else { before }
+}
+
+proof fn counts_in_two_parts(
+  waivers: [Terms],
+  score: Score,
+  first: Int,
+  middle: Int,
+  end: Int,
+  counted: Int,
+) {
+  require first <= middle <= end
+  decreases end - middle
+  claim count_each_day(waivers, score, first, end, counted) == count_each_day(
+    waivers,
+    score,
+    middle,
+    end,
+    count_each_day(waivers, score, first, middle, counted),
+  )
+
+  if middle < end {
+    counts_in_two_parts(waivers, score, first, middle, end - 1, counted)
+  }
 }

@@ -87,6 +87,19 @@ test "days count and waivers expire while the server is down" with scenarios {
   })
 }
 
+test "a waiver stops excusing on its day, even if that can't be saved" with scenarios {
+  with_failures(team => {
+    id = waive(team.pat, ["fog", "water"], "2027-03-03")
+    scenarios.set_disk_fault(:full)
+    wait(2 * day)
+    expect team.pat.get("/waivers/{id}").text_at("status") == "expired"
+    today = team.machine.get("/blockers/today")
+    expect today.json_at("is_blocked") == "true" and today.int_at("blocking") == 2
+    expect today.text_at("items.0.reason") == "waiver_expired"
+    expect today.int_at("items.0.excused_days") == 2
+  })
+}
+
 test "setting the clock back doesn't revive a waiver or lower a count" with scenarios {
   with_failures(team => {
     id = waive(team.pat, ["fog"], "2027-03-05")

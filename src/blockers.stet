@@ -58,7 +58,6 @@ fn report_on(state: State, day: DayNumber, wanted: Wanted) -> Report {
 
   var blocking = 0, excused = 0
   for row in state.records.all_with_key(it => it.is_failing, true) {
-    invariant blocking >= 0
     invariant every key: Combination {
       if blocks(state, key, day) { blocking > 0 or _rest.rows_left().has(key) }
     }

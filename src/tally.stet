@@ -77,11 +77,6 @@ pub proof fn settling_changes_nothing(
       and tally.as_of(day, failing, waivers) returns at_once {
     in_two_steps == at_once
   }
-
-  if failing is some(score) and tally.day < saved_on < day {
-    counted = tally.judged(failing, waivers).total()
-    counts_in_two_parts(waivers, score, tally.day + 1, saved_on + 1, day, counted)
-  }
 }
 
 // Counts the tally's own day, if that's excused.
@@ -116,27 +111,4 @@ spec fn count_each_day(waivers: [Terms], score: Score, first: Int, end: Int, cou
   if end <= first { return counted }
   before = count_each_day(waivers, score, first, end - 1, counted)
   if is_excused(waivers, score, end - 1, before) { before + 1 } else { before }
-}
-
-proof fn counts_in_two_parts(
-  waivers: [Terms],
-  score: Score,
-  first: Int,
-  middle: Int,
-  end: Int,
-  counted: Int,
-) {
-  require first <= middle <= end
-  decreases end - middle
-  claim count_each_day(waivers, score, first, end, counted) == count_each_day(
-    waivers,
-    score,
-    middle,
-    end,
-    count_each_day(waivers, score, first, middle, counted),
-  )
-
-  if middle < end {
-    counts_in_two_parts(waivers, score, first, middle, end - 1, counted)
-  }
 }

@@ -65,7 +65,6 @@ pub fn open(edit state: State, id: Str, waiver: Waiver, chosen: [Combination], t
   insert(edit state, id, waiver)
   ledger.settle(edit state, chosen, today)
   for at, combination in chosen {
-    invariant trims_only_recovered(old state, state)
     invariant every key: (Text, Combination) {
       state.holds.row(key) == (old state).holds.row(key)
         or (key.0 == id and state.holds.row(key) == some(:held))
@@ -121,7 +120,6 @@ pub fn split(edit state: State, id: Str, new_id: Str, title: Title, moved: [Comb
 
   insert(edit state, new_id, Waiver { ..original, title, split_from: id })
   for combination in moved {
-    invariant trims_only_recovered(old state, state)
     invariant every key: (Text, Combination) {
       state.holds.row(key) == (old state).holds.row(key)
         or ((key.0 == id or key.0 == new_id)

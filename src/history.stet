@@ -38,12 +38,14 @@ pub fn History.record(edit self, outcome: Outcome) {
     }
   }
 
+  // A pass never takes on a failure's score.
   claim every kept in @outcomes {
     if kept.passed {
       (old @outcomes).has(kept) or (outcome.passed and kept.score == outcome.score)
     }
   }
 
+  // A late result doesn't displace the latest.
   claim if (old @outcomes).first() is some(was) {
     @outcomes.first() is some(latest) and latest.build == max(was.build, outcome.build)
   }

@@ -1,5 +1,4 @@
 // The stored data, and the rules that every change to it has to pass.
-import time { DayNumber }
 import server/saved_state { Tx }
 import server/store
 import ./access
@@ -9,8 +8,7 @@ import ./extensions { Extension, ExtensionIndexes }
 import ./ledger { day_of }
 import ./milestones { Milestone }
 import ./policy { Policy }
-import ./tally { Tally }
-import ./waiver { Hold, HoldIndexes, Waiver, WaiverIndexes, held_by }
+import ./waiver { Hold, HoldIndexes, Waiver, WaiverIndexes }
 
 pub type State {
   pub policy: Policy = policy.initial,

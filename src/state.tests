@@ -3,6 +3,7 @@
 import time
 import ./access { Role }
 import ./history { History, Outcome }
+import ./tally { Tally }
 import ./terms { Terms }
 
 fn day(number: Int) -> time.Date { time.Date.from_day_number(number) }

@@ -8,6 +8,8 @@
   date or its milestone's date begins, so what it excuses is listed as blocking that release.
 - **Does a first waiver need a lead?** Here it doesn't, but it only excuses a combination until that
   has had `free_days` excused days in all. A lead's approval raises that to `max_days`.
+- **May a lead lengthen their own waiver by moving its milestone?** Here they may, with no second
+  lead, since every open waiver follows its milestone. That moves its end, but allows no more days.
 - **Is a renamed scene or a new driver the same combination?** Here it's a new one, counted from 0.
   Only a build machine can introduce one.
 
@@ -31,6 +33,7 @@
   `superseded` if the combination has a newer one.
 - If a build reports a combination twice, the worse result stands. A build that skips a combination
   neither adds to its run of passes nor breaks it. The latest result stands however old it is.
+- A request's results take effect together, so a score that it also overrules uses up no day.
 - A waiver can only name combinations that a build has reported. One for a combination that has no
   days left is accepted, so that an extension can be asked for, but excuses nothing until then.
 - A trimmed combination that fails again needs a new waiver, even if that failure just arrived late.
@@ -43,7 +46,8 @@
 - The next release is the earliest that's today or later. With none, its forecast gets 409.
 - A retired combination keeps its count and its waivers, and its next result brings it back.
 - A change of policy applies to later results, waivers and approvals, and not to earlier ones.
-- If the clock is set back, counts stay as they were saved, and the repeated days count again.
+- If the clock is set back, counts stay as they were saved. The repeated days count again from a
+  combination's next result or new waiver.
 - A disabled member's waivers stay in force. An admin can't change an admin's access.
 - The quotas are 200,000 combinations, 1,000 in a request or a page, 5,000 open waivers, 10 of them
   on one combination, 10,000 milestones and 1,000 machines. `passes_to_trim` is 20 at most. Ended

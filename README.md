@@ -73,20 +73,53 @@ A lead may do all that a programmer may, and an admin all that a lead may. Only 
 
 ## What's proved
 
-- A combination blocks exactly when its latest result failed, it isn't retired, and no one of its
-  waivers meets all three conditions above. So nothing worse than a waiver's limit is covered by it.
-  Finding a combination's waivers and building the lists of blockers are only tested.
+The proofs take the store's word for how its tables and indexes work. They're about calls that
+finish, and don't show that a valid request is accepted.
+
+**Of the answers:**
+
+- `is_blocked` is true exactly when some stored combination's latest result failed, it isn't retired,
+  and no one waiver that holds it meets all three conditions above. The same goes for each
+  combination's `blocking` status. So nothing worse than a waiver's limit is covered by it. Which
+  day a route asks about, the `reason`, the totals, the pages and the JSON are only tested.
+- A batch's scores are judged by the tolerance. If its build is the combination's newest yet, the
+  worst of them becomes the latest result, and passes just if it's within the tolerance. Any score
+  over the tolerance is saved as a failure, unless the combination has 20 later builds, and brings a
+  retired combination back. Looking up a build by its name is only tested.
+- Recording a result loses no failure until there are 20 later builds, and a run of passes that
+  counts as a recovery comes wholly after every failure.
 - Given a score and waivers, the count of excused days is the same as going through the calendar a
-  day at a time. It never falls, and never grows past what one of those waivers allows.
-- No route or job lowers or deletes a saved count, or changes a waiver's limit.
-- No route or job marks a combination as trimmed unless its saved history ends in the required run
-  of passes, each from a different build. That the history loses no earlier failure is only tested.
+  day at a time, whichever days it's saved on. It never falls, and never grows past what one of
+  those waivers allows. That it's given the right score and waivers is only tested.
+- The next release is the earliest that's today or later.
 
-**Checked on every change,** before it's saved: it neither loses nor invents past excused days; a
-waiver that has ended stays so; only a lead gives a waiver more time or sets a milestone; nobody
-approves their own extension; and only an admin sets the policy.
+**Of every route and job:**
 
-**Only tested:** the rest, including comparing a score with the tolerance, that what recovers does
-get trimmed, choosing the next release, the other permissions, and surviving crashes. Generated
-stories compare the server with a plain day-by-day model. At the quota of 200,000 combinations, all
-failing, test/largest.py's slowest request took a third of a second, and the server used 200 MB.
+- None lowers or deletes a saved count, or changes a waiver's limit.
+- None saves a score over the tolerance as a pass, or reorders the builds. Only a later build
+  improves on a combination's latest result.
+- None marks a combination as trimmed unless its saved history ends in the required run of passes,
+  each from a different build. A combination otherwise leaves a waiver only for a part that's split
+  from it, or as the waiver is marked expired or withdrawn. A waiver that ends is left holding nothing.
+- None adds a combination to an existing waiver. A part that's split off has its source's terms, and
+  holds only what it took from that source. Any other new waiver has `free_days` at most.
+- A waiver's terms change only while it's in force, and only to its milestone's date, or to the end
+  that a newly approved extension asked for, with `max_days` at most.
+- An extension is saved in its sender's name, isn't edited, and is decided once at most. Only a lead
+  who didn't ask for it approves it.
+
+**Checked on every change,** before it's saved, and not proved:
+
+- It neither loses nor invents a past excused day, and today counts just if it did already or the
+  combination is excused after the change.
+- Only a machine changes a combination's results. Only a lead retires one, and only until its next
+  result.
+- Only its owner or a lead withdraws a waiver, none expires early, and one that has ended stays so.
+- Only a lead gives a waiver more time or sets a milestone, and only an admin sets the policy.
+
+**Only tested:** the rest, including that valid requests are accepted and saved as they were sent,
+that what recovers does get trimmed, the other permissions, and surviving crashes. src/state.tests
+breaks each stored rule on purpose. Generated stories of batches, waivers, extensions, retirements and
+changes of policy compare the server with a plain day-by-day model. At the quota of 200,000
+combinations, all failing, test/largest.py's slowest request took a third of a second, and the server
+used 200 MB.

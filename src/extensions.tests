@@ -66,3 +66,14 @@ test "when two leads decide at once, one decision stands" with scenarios {
     expect team.pat.get("/waivers/{id}").text_at("expires_on") == expected
   })
 }
+
+test "a request that has lapsed can't be denied" with scenarios {
+  with_failures(team => {
+    id = waive(team.pat, ["fog"], "2027-03-03")
+    asked = ask_to_extend(team.pat, id, "2027-04-01").text_at("id")
+    wait(2 * day)
+    denial = team.lee.post("/extensions/{asked}/deny", "")
+    expect denial.status() == 409 and denial.text_at("error") == "waiver_ended"
+    expect team.lee.get("/extensions").text_at("items.0.status") == "lapsed"
+  })
+}

@@ -187,5 +187,14 @@ pub State is saved_state.Stored {
 
     kept_second_opinion = tx.keeps_rule("another lead approves an extension", second_opinion)
     proved require kept_second_opinion
+
+    in_time = requests.all_changes(before.extensions, (_, was, now) => {
+      request = now else return true
+      was == now
+        or (before.waivers.get(request.waiver) is some(waiver) and waiver.status_on(today) is :open)
+    })
+
+    kept_in_time = tx.keeps_rule("an extension lapses with its waiver", in_time)
+    proved require kept_in_time
   }
 }

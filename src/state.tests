@@ -338,3 +338,13 @@ test "an extension stays as its sender asked for it" {
     expect broken_rule("kim", :lead, state => state.extensions.put(id, forged)) == rule
   }
 }
+
+test "an extension lapses with its waiver" {
+  rule = "an extension lapses with its waiver"
+  decided = Extension { ..lees_request(), decision: each(:approved("kim"), :denied("kim")) }
+  expect broken_rule("kim", :lead, state => state.extensions.put("asked", decided), on: 9) == ""
+  expect broken_rule("kim", :lead, state => state.extensions.put("asked", decided), on: 10) == rule
+
+  too_late = Extension { ..lees_request(), waiver: each("ended", "missing") }
+  expect broken_rule("lee", :lead, state => state.extensions.put("new", too_late)) == rule
+}

@@ -105,8 +105,8 @@ finish, and don't show that a valid request is accepted.
   holds only what it took from that source. Any other new waiver has `free_days` at most.
 - A waiver's terms change only while it's in force, and only to its milestone's date, or to the end
   that a newly approved extension asked for, with `max_days` at most.
-- An extension is saved in its sender's name, isn't edited, and is decided once at most. Only a lead
-  who didn't ask for it approves it.
+- An extension is saved in its sender's name, isn't edited, and is decided once at most. It's only
+  asked for or decided while its waiver is in force. Only a lead who didn't ask for it approves it.
 
 **Checked on every change,** before it's saved, and not proved:
 

@@ -152,7 +152,9 @@ fn approve(lead: Lead, request: Request, id: Str) -> Response {
 
 fn deny(lead: Lead, request: Request, id: Str) -> Response {
   database.write(request, lead.caller, (state, tx) => {
+    today = day_of(tx.now)
     extension = decide(edit state, id, :denied(tx.user_id))
-    http.json_of(200, extension.view(id, state, day_of(tx.now)))
+    _ = waiver.find_open(state, extension.waiver, today)
+    http.json_of(200, extension.view(id, state, today))
   })
 }

@@ -87,12 +87,16 @@ try:
     assert [len(report(build, 1, 0)["trimmed"]) for build in (2, 3, 4)] == [0, 0, 1000]
     call(root, "POST /combinations/retire", {"combinations": batch(2)}, status=204)
 
+    # A new card takes the retired one's room, and no more.
+    report(5, 200, 0.1)
+    assert report(5, 201, 0.1, status=409)["error"] == "quota"
+
     server.kill()
     server.wait()
     server = start()
     today = call(machine, "GET /blockers/today?limit=1000")
-    assert (today["blocking"], today["excused"]) == (192_030, 5_970), today["blocking"]
-    assert call(machine, "GET /blockers/release?limit=1000")["blocking"] == 198_000
+    assert (today["blocking"], today["excused"]) == (193_030, 5_970), today["blocking"]
+    assert call(machine, "GET /blockers/release?limit=1000")["blocking"] == 199_000
     assert call(pat, "GET /combinations?gpu=none")["items"] == []
     assert len(call(pat, "GET /waivers?status=recovered")["items"]) == 10
     assert len(call(pat, "GET /waivers/*", at=large[1])["combinations"]) == 1000

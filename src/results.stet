@@ -1,7 +1,7 @@
 // Build machines report their difference scores here, and leads say what is no longer tested.
 import error
 import json { Json }
-import time
+import time { DayNumber }
 import server/http { Request, Response, SignedIn }
 import server/verbs { Verbs }
 import ./access
@@ -40,19 +40,29 @@ data Receipt is Json {
 fn submit(machine: SignedIn<Text>, request: Request, name: Name, sent: Submission) -> Response {
   database.write(request, machine, (state, tx) => {
     today = ledger.day_of(tx.now)
-    build = build_number(edit state, name)
-    var receipt = save(edit state, build, sent.results, today)
-    if state.records.size() > max_combinations {
-      fail error.conflict("there may be {max_combinations} combinations at most", code: "quota")
-    }
-
-    // This waits for the whole batch, which may name a combination twice.
-    receipt.trimmed = waiver.trim(edit state, sent.results.map(result => result.combination), today)
-    http.json_of(200, receipt)
+    http.json_of(200, receive(edit state, name, sent.results, today, max_combinations))
   })
 }
 
-fn save(edit state: State, build: Int, results: [Result], today: time.DayNumber) -> Receipt {
+fn receive(
+  edit state: State,
+  name: Str,
+  results: [Result],
+  today: DayNumber,
+  quota: Int,
+) -> Receipt {
+  build = build_number(edit state, name)
+  var receipt = save(edit state, build, results, today)
+  if state.records.size() > quota {
+    fail error.conflict("there may be {quota} combinations at most", code: "quota")
+  }
+
+  // This waits for the whole batch, which may name a combination twice.
+  receipt.trimmed = waiver.trim(edit state, results.map(result => result.combination), today)
+  receipt
+}
+
+fn save(edit state: State, build: Int, results: [Result], today: DayNumber) -> Receipt {
   // **No failure goes unrecorded,** wherever it comes in the batch.
   claim every sent in results {
     if sent.score > state.policy.tolerance { records_failure(state, build, sent) }

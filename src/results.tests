@@ -106,3 +106,40 @@ test "a score that its own batch overrules doesn't use up a day" with scenarios 
     expect standing(team.pat, "fog", "excused_days") == "0"
   })
 }
+
+type Scene = fog | water | sky | snow | rain | fire
+type Turn = report(Scene, Scene, passes: Bool) | retire(Scene)
+
+test "a batch is refused just if it adds a combination, and too many would then be tested" (
+  turns: List<Turn>,
+) {
+  quota = 3
+  var state = State {}, known = Set<Scene>(), tested = Set<Scene>()
+  for build, turn in turns {
+    match turn {
+      :report(first, second, passes) => {
+        named = Set.of([first, second])
+        batch = [first, second].map(scene => Result {
+          combination: studio.on_rtx(scene.name),
+          score: if passes { 0.0 } else { 0.5 },
+        })
+
+        if known.has_all(named) or tested.union(named).size <= quota {
+          _ = receive(edit state, "{build}", batch, 0, quota)
+          known.add_all(named)
+          tested.add_all(named)
+        } else {
+          var discarded = copy state
+          expect receive(edit discarded, "{build}", batch, 0, quota) fails error.Error {
+            status: 409,
+            ..,
+          }
+        }
+      }
+      :retire(scene) => {
+        ledger.retire(edit state, [studio.on_rtx(scene.name)], 0)
+        tested.retain(other => other != scene)
+      }
+    }
+  }
+}

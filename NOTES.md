@@ -52,3 +52,6 @@
 - The quotas are 200,000 combinations, 1,000 in a request or a page, 5,000 open waivers, 10 of them
   on one combination, 10,000 milestones and 1,000 machines. `passes_to_trim` is 20 at most. Ended
   waivers and builds' names are kept for good.
+- Retired combinations don't count toward the quota, so a lead makes room by retiring. A batch that
+  would add one past it is refused whole. One that only names known combinations is never refused
+  for room, even if it brings retired ones back.

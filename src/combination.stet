@@ -14,11 +14,12 @@ pub Combination is Json, Ordered
 // A record is never removed. One that's retired isn't tested any more, but keeps its count.
 pub data Record { history: History = History(), tally: Tally, is_retired: Bool = false }
 
-pub data RecordIndexes { is_failing: store.Index<Bool> }
+pub data RecordIndexes { is_failing: store.Index<Bool>, is_retired: store.Index<Bool> }
 
 pub RecordIndexes is store.Indexes<Combination, Record> {
   fn add_keys(edit self, _combination: Combination, record: Record) {
     if record.is_failing() { @is_failing.add(true) }
+    if record.is_retired { @is_retired.add(true) }
   }
 }
 

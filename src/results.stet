@@ -51,10 +51,14 @@ fn receive(
   today: DayNumber,
   quota: Int,
 ) -> Receipt {
+  known = state.records.size()
   build = build_number(edit state, name)
   var receipt = save(edit state, build, results, today)
-  if state.records.size() > quota {
-    fail error.conflict("there may be {quota} combinations at most", code: "quota")
+
+  // Records are never removed, so retiring is what makes room. One that comes back always may.
+  tested = state.records.size() - state.records.count_by(it => it.is_retired, true)
+  if state.records.size() > known and tested > quota {
+    fail error.conflict("there may be {quota} combinations that aren't retired", code: "quota")
   }
 
   // This waits for the whole batch, which may name a combination twice.

@@ -140,3 +140,19 @@ test "a split moves some of what's held, and not all of it" with scenarios {
     expect team.lee.get("/waivers").int_at("items.size") == 1
   })
 }
+
+test "renaming a large waiver doesn't store a copy of it" with scenarios {
+  with_failures(team => {
+    scenes = List.filled_by(100, number => "scene-{number}")
+    _ = report(team.machine, 2, scenes.map(scene => (scene[..], 0.1)))
+    id = waive(team.pat, scenes.map(scene => scene[..]), "2027-06-01")
+    pat = team.pat.with_header("idempotency-key", "rename")
+    expect pat.patch("/waivers/{id}", `{"title":"First"}`).status() == 200
+    expect team.pat.patch("/waivers/{id}", `{"title":"Second"}`).status() == 200
+
+    // A repeat gets what was stored, and undoes nothing.
+    stored = pat.patch("/waivers/{id}", `{"title":"First"}`)
+    expect stored.text_at("title") == "First" and stored.body.size < 500
+    expect team.pat.get("/waivers/{id}").text_at("title") == "Second"
+  })
+}

@@ -78,3 +78,46 @@ test "no sequence of requests breaks a rule" (seed: request_search.Seed) with sc
   set_time_limit(5m)
   request_search.run(with_server, seed, set_up_team)
 }
+
+// Sends a write that has to work. A reply is stored along with its idempotency key, so one that
+// grew with the data would let small requests fill the memory.
+fn write_cheaply(by: scenarios.TestClient, route: Str, body: Str = "") -> Reply {
+  (method, path) = route.cut(' ')
+  reply = by.new_request(method, path else "", body).send()
+  expect reply.status() < 300
+  expect reply.body.size <= 400 + 4 * body.size
+  reply
+}
+
+test "a write's reply grows with what was sent, and not with what's stored" with scenarios {
+  studio.with_team(team => {
+    scenes = List.filled_by(100, number => "scene-{number}")
+    until = `{"milestone":"gold"}`
+    _ = report(team.machine, 1, scenes.map(scene => (scene[..], 0.1)))
+    _ = studio.set_release(team.lee, "gold", "2027-04-01")
+    id = studio.request_waiver(team.pat, scenes.map(scene => scene[..]), until).text_at("id")
+
+    one = "\"combinations\":{studio.choice(["scene-0"])}"
+    passing = json.object()
+      .put("results", [studio.Scored { combination: studio.on_rtx("scene-0"), score: 0.0 }])
+      .finish()
+    terms = "\"title\":\"t\",\"limit\":1,\"until\":{until}"
+    _ = write_cheaply(team.pat, "POST /waivers", "\{{terms},{one}}")
+    _ = write_cheaply(team.pat, "POST /waivers/{id}/split", "\{\"title\":\"t\",{one}}")
+    _ = write_cheaply(team.pat, "PATCH /waivers/{id}", `{"title":"t"}`)
+    for decision in ["approve", "deny"] {
+      wanted = "\{\"reason\":\"r\",\"until\":{until}}"
+      asked = write_cheaply(team.pat, "POST /waivers/{id}/extensions", wanted).text_at("id")
+      _ = write_cheaply(team.lee, "POST /extensions/{asked}/{decision}")
+    }
+
+    for build in 2..=4 {
+      _ = write_cheaply(team.machine, "POST /builds/{build}/results", passing)
+    }
+
+    _ = write_cheaply(team.lee, "POST /combinations/retire", "\{{one}}")
+    _ = write_cheaply(team.lee, "PUT /milestones/gold", `{"date":"2027-05-01","is_release":true}`)
+    _ = write_cheaply(team.root, "PUT /policy", team.root.get("/policy").body)
+    _ = write_cheaply(team.pat, "DELETE /waivers/{id}")
+  })
+}

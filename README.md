@@ -54,7 +54,7 @@ A lead may do all that a programmer may, and an admin all that a lead may. Only 
 | `POST /combinations/retire` | leads | `{combinations}` that aren't tested any more, and so shouldn't block |
 | `POST /waivers` | people | `{title, limit, until, combinations}` |
 | `GET /waivers`, `GET /waivers/:id` | people | Filter by `status`: `open`, `expired`, `withdrawn` or `recovered` |
-| `PATCH /waivers/:id` | its owner, leads | `{title}` |
+| `PATCH /waivers/:id` | its owner, leads | `{title}`. The reply leaves out its combinations |
 | `POST /waivers/:id/split` | its owner, leads | `{title, combinations}` to move to a new waiver on the same terms |
 | `DELETE /waivers/:id` | its owner, leads | Withdraws it |
 | `POST /waivers/:id/extensions` | its owner, leads | `{until, reason}` |

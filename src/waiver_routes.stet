@@ -46,7 +46,7 @@ data WaiverView is Json {
   milestone: Text?,
   allowed_days: Int,
   split_from: Text?,
-  combinations: List<Entry>? = none,  // Lists leave these out.
+  combinations: List<Entry>? = none,  // Lists and renames leave these out.
 }
 
 fn summary(id: Str, row: Waiver, today: DayNumber) -> WaiverView {
@@ -133,8 +133,9 @@ data NewTitle is Json { title: Title }
 
 fn rename(caller: SignedIn<Text>, request: Request, id: Str, new: NewTitle) -> Response {
   database.write(request, caller, (state, tx) => {
-    state.waivers.put(id, Waiver { ..find_to_manage(state, tx, id), title: new.title })
-    http.json_of(200, details(state, id, day_of(tx.now)))
+    renamed = Waiver { ..find_to_manage(state, tx, id), title: new.title }
+    state.waivers.put(id, renamed)
+    http.json_of(200, summary(id, renamed, day_of(tx.now)))
   })
 }
 

@@ -37,3 +37,14 @@ test "a member replaces the password that the admin gave them" with scenarios {
     expect anonymous().post("/login", "name=pat&password=only+mine+now", :form).status() == 200
   })
 }
+
+test "an admin who leaves is shut out" with scenarios {
+  with_server(() => {
+    root = studio.log_in("root")
+    path = "/members/{add_member(root, "ada", "admin").text_at("id")}"
+    ada = studio.log_in("ada")
+    expect root.put(path, `{"role":"admin","is_disabled":true}`).status() == 200
+    lax = `{"tolerance":1000,"passes_to_trim":1,"free_days":36500,"max_days":36500}`
+    expect ada.put("/policy", lax).status() == 401
+  })
+}

@@ -12,6 +12,9 @@
   lead, since every open waiver follows its milestone. That moves its end, but allows no more days.
 - **Is a renamed scene or a new driver the same combination?** Here it's a new one, counted from 0.
   Only a build machine can introduce one.
+- **May an admin remove another admin?** Here they may, since otherwise one who left would stay for
+  good. The cost is that one admin can shut out the rest, until the server is started with a new
+  `ADMIN_NAME`. The alternative is a role above admin, which only that setting gives.
 
 ## Rules that must always hold
 1. A combination's count of excused days never goes down, however its waivers are renamed, split,
@@ -48,7 +51,7 @@
 - A change of policy applies to later results, waivers and approvals, and not to earlier ones.
 - If the clock is set back, counts stay as they were saved. The repeated days count again from a
   combination's next result or new waiver.
-- A disabled member's waivers stay in force. An admin can't change an admin's access.
+- A disabled member's waivers stay in force, and so do the machines' keys that they made.
 - The quotas are 200,000 combinations, 1,000 in a request or a page, 5,000 open waivers, 10 of them
   on one combination, 10,000 milestones and 1,000 machines. `passes_to_trim` is 20 at most. Ended
   waivers and builds' names are kept for good.

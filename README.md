@@ -63,7 +63,7 @@ A lead may do all that a programmer may, and an admin all that a lead may. Only 
 | `GET /milestones`, `PUT /milestones/:name` | people read, leads set | `{date, is_release}` |
 | `GET /policy`, `PUT /policy` | people read, admins set | `{tolerance, passes_to_trim, free_days, max_days}`, at first 0.01, 3, 14 and 90 |
 | `GET /members`, `POST /members` | people read, admins add | `{name, password, role}`: `programmer`, `lead` or `admin` |
-| `PUT /members/:id` | admins | `{role, is_disabled}` |
+| `PUT /members/:id` | admins | `{role, is_disabled}`, for anyone but themselves |
 | `GET /machines`, `POST /machines`, `DELETE /machines/:id` | admins | `{label}`, with `password` from ten minutes after login |
 | `POST /login`, `/logout`, `/password` | people | `{name, password}`, nothing, and `{password, new_password}` |
 

@@ -36,3 +36,8 @@ pub fn may_manage(tx: saved_state.Tx, owner: Str) -> Bool { tx.user_id == owner 
 pub fn may_approve(tx: saved_state.Tx, requested_by: Str) -> Bool {
   is_lead(tx) and tx.user_id != requested_by
 }
+
+// Nobody changes their own, so there's always an admin left.
+pub fn may_set_access(tx: saved_state.Tx, member: Str) -> Bool {
+  is_admin(tx) and tx.user_id != member
+}

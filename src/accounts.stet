@@ -66,7 +66,12 @@ data Access is Json { role: Role, is_disabled: Bool }
 // Someone who leaves is disabled and not removed, so that their id still has a name.
 fn set_access(admin: Admin, request: Request, id: Str, wanted: Access) -> Response {
   database.write(request, admin, (_, tx) => {
-    permission = members.as_staff(admin)
+    if not access.may_set_access(tx, id) {
+      fail error.forbidden("another admin has to change your access", code: "own_access")
+    }
+
+    // `as_staff` doesn't cover other admins, and so one who had left would stay for good.
+    permission = members.allowed_by_app()
     if wanted.is_disabled {
       members.disable(edit tx, id, permission, database)
     } else {

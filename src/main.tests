@@ -38,7 +38,7 @@ fn set_up_team(name: Str) -> Customer {
   root = studio.log_in("root")
   (lead, programmer) =
     (studio.hire(root, "{name}-lead", "lead"), studio.hire(root, name, "programmer"))
-  spare_id = studio.add_member(root, "{name}-spare", "lead").text_at("id")
+  _ = studio.add_member(root, "{name}-spare", "lead")
   password = "{name}-spare password"
   unchanged = json.object().put("password", password).put("new_password", password)
   _ = studio.log_in("{name}-spare").post("/password", unchanged.finish())
@@ -54,7 +54,14 @@ fn set_up_team(name: Str) -> Customer {
   _ = lead.post("/extensions/{asked}/approve", "")
   _ = studio.ask_to_extend(programmer, part, "2027-03-09")
 
-  dismissal = root.new_request("PUT", "/members/{spare_id}", `{"role":"lead","is_disabled":true}`)
+  // `leavers` may use whatever is shared, which here is everything, so these go in `refused`.
+  leaver_id = studio.add_member(root, "{name}-leaver", "admin").text_at("id")
+  (leaver, old_machine) = (studio.log_in("{name}-leaver"), studio.add_machine(root))
+  expect root.put("/members/{leaver_id}", `{"role":"admin","is_disabled":true}`).status() == 200
+  machines = root.get("/machines")
+  newest = machines.text_at("machines.{machines.int_at("machines.size") - 1}.id")
+  expect root.delete("/machines/{newest}").status() == 204
+
   Customer {
     people: [root, lead, programmer, machine],
     refused: [
@@ -64,8 +71,9 @@ fn set_up_team(name: Str) -> Customer {
       (lead, "PUT /policy"),
       (programmer, "POST PUT DELETE /* except /waivers/* /login /logout /password"),
       (machine, "/* except /builds/* /blockers/* /combinations /login /healthz"),
+      (leaver, "/* except /login /healthz"),
+      (old_machine, "/* except /login /healthz"),
     ],
-    leavers: [(studio.log_in("{name}-spare"), dismissal)],
   }
 }
 

@@ -120,12 +120,12 @@ pub State is saved_state.Stored {
     kept_holds = tx.keeps_rule("an open waiver only loses what's trimmed or split off", holds_stay)
     proved require kept_holds
 
-    ends_for_cause = waivers.all_changes(before.waivers, (_, _, now) => {
+    ends_for_cause = waivers.all_changes(before.waivers, (_, was, now) => {
       later = now else return true
       match later.status {
         :open | :recovered => true  // The rules on holds see that all of it was trimmed.
         :expired => today >= later.terms.expires_on
-        :withdrawn => by_lead or tx.user_id == later.owner
+        :withdrawn => by_lead or was?.owner == tx.user_id
       }
     })
 

@@ -211,6 +211,11 @@ test "only its owner or a lead ends a waiver early" {
   rule = "only its owner or a lead ends a waiver early"
   expect broken_rule("lee", :lead, state => close(edit state, :withdrawn)) == ""
   expect broken_rule("sam", :programmer, state => close(edit state, :withdrawn)) == rule
+  expect broken_rule("sam", :programmer, state => {
+    state.waivers.put("open", Waiver { ..pats, owner: "sam" })
+    close(edit state, :withdrawn)
+  }) == rule
+
   expect broken_rule("", :programmer, state => close(edit state, :expired, on: 10), on: 10) == ""
   expect broken_rule("", :programmer, state => close(edit state, :expired, on: 9), on: 9) == rule
 }

@@ -55,3 +55,40 @@ test "the next release is the earliest that hasn't passed" with scenarios {
     expect team.pat.get("/blockers/release").text_at("release") == "gold"
   })
 }
+
+type Mark = passing | excused | blocking
+
+test "the pages list each blocker once, whatever lies between them" (marks: [Mark; 6])
+    with scenarios {
+  studio.with_team(team => {
+    scenes = ["a", "b", "c", "d", "e", "f"]
+    _ = set_release(team.lee, "beta", "2027-03-05")
+    var blockers = List<Text>()
+    for at, mark in marks {
+      _ = report(team.machine, 1, [(scenes[at], if mark is :passing { 0.0 } else { 0.1 })])
+      if mark is :excused { _ = waive(team.pat, [scenes[at]], "2027-03-10") }
+      if mark is :blocking { blockers.push(scenes[at]) }
+    }
+
+    for path in ["/blockers/today", "/blockers/release"] {
+      for limit in 1..=3 {
+        var listed = List<Text>(), from = ""
+        loop {
+          page = team.machine.get("{path}?limit={limit}&from={from}")
+          expect page.int_at("blocking") == blockers.size
+          expect page.int_at("excused") == marks.count(mark => mark is :excused)
+          expect page.int_at("items.size") == min(limit, blockers.size - listed.size)
+          for at in 0..page.int_at("items.size") {
+            listed.push(page.text_at("items.{at}.combination.scene"))
+          }
+
+          expect (page.json_at("next") == "null") == (listed.size == blockers.size)
+          if listed.size == blockers.size { break }
+          from = page.text_at("next")
+        }
+
+        expect listed == blockers
+      }
+    }
+  })
+}

@@ -9,7 +9,21 @@
 - **Does a first waiver need a lead?** Here it doesn't, but it only excuses a combination until that
   has had `free_days` excused days in all. A lead's approval raises that to `max_days`.
 - **May a lead lengthen their own waiver by moving its milestone?** Here they may, with no second
-  lead, since every open waiver follows its milestone. That moves its end, but allows no more days.
+  lead, since every open waiver follows its milestone. So a lead who's approved "until beta" for two
+  days can move beta and use all of `max_days`. The alternative is that an approved waiver keeps the
+  date that its milestone had then, so that each slip needs another approval.
+- **Should a lead be able to correct a count after the server's clock was wrong?** Here nobody can.
+  A clock that's set back over midnight by more than a minute can count a day twice. A result that
+  arrives while it's weeks out, either way, can use up all of a combination's days for good.
+  Ignoring earlier dates would instead stop the count after a fast clock, and so hide a defect.
+- **May an approval take days away?** Here it gives the current `max_days`, even if an admin has cut
+  that below what the waiver had, so approving can block the build at once. The alternative is to
+  keep the larger number, which lets old waivers outlive the new policy.
+- **Should retiring need a second lead, or a limit?** Here one lead can retire a failing combination
+  after every build. It then doesn't block or use days, and only `GET /combinations` and its waivers
+  show it.
+- **Should machines say which build is newer?** Here the order of arrival decides. If build 11 reports
+  before build 10 has begun to, a pass in 10 hides a failure in 11 until the next build.
 - **Is a renamed scene or a new driver the same combination?** Here it's a new one, counted from 0.
   Only a build machine can introduce one.
 - **May an admin remove another admin?** Here they may, since otherwise one who left would stay for
@@ -18,7 +32,7 @@
 
 ## Rules that must always hold
 1. A combination's count of excused days never goes down, however its waivers are renamed, split,
-   overlapped, withdrawn or replaced. Each excused day counts once.
+   overlapped, withdrawn or replaced. Each excused day counts once, if the clock is right.
 2. A waiver never covers a difference worse than its stated limit.
 3. Trimming removes only combinations with the required run of consecutive passes.
 4. No defect hides forever. A waiver excuses nothing once it has expired, or once the combination
@@ -50,7 +64,7 @@
 - A retired combination keeps its count and its waivers, and its next result brings it back.
 - A change of policy applies to later results, waivers and approvals, and not to earlier ones.
 - If the clock is set back, counts stay as they were saved. The repeated days count again from a
-  combination's next result or new waiver.
+  combination's next result or new waiver. Until then it's excused without being counted.
 - A disabled member's waivers stay in force, and so do the machines' keys that they made.
 - The quotas are 200,000 combinations, 1,000 in a request or a page, 5,000 open waivers, 10 of them
   on one combination, 10,000 milestones and 1,000 machines. `passes_to_trim` is 20 at most. Ended

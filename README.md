@@ -89,8 +89,9 @@ finish, and don't show that a valid request is accepted.
 - Recording a result loses no failure until there are 20 later builds, and a run of passes that
   counts as a recovery comes wholly after every failure.
 - Given a score and waivers, the count of excused days is the same as going through the calendar a
-  day at a time, whichever days it's saved on. It never falls, and never grows past what one of
-  those waivers allows. That it's given the right score and waivers is only tested.
+  day at a time, whichever days it's saved on, unless the clock is set back. It never falls, and
+  never grows past what one of those waivers allows. That it's given the right score and waivers is
+  only tested.
 - The next release is the earliest that's today or later.
 
 **Of every route and job:**
@@ -111,7 +112,7 @@ finish, and don't show that a valid request is accepted.
 **Checked on every change,** before it's saved, and not proved:
 
 - It neither loses nor invents a past excused day, and today counts just if it did already or the
-  combination is excused after the change.
+  combination is excused after the change. That takes the clock's word for the date.
 - Only a machine changes a combination's results. Only a lead retires one, and only until its next
   result.
 - Only its owner or a lead withdraws a waiver, none expires early, and one that has ended stays so.
@@ -120,6 +121,9 @@ finish, and don't show that a valid request is accepted.
 **Only tested:** the rest, including that valid requests are accepted and saved as they were sent,
 that what recovers does get trimmed, the other permissions, and surviving crashes. src/state.tests
 breaks each stored rule on purpose. Generated stories of batches, waivers, extensions, retirements and
-changes of policy compare the server with a plain day-by-day model. At the quota of 200,000
-combinations, all failing, test/largest.py's slowest request took a third of a second, and the server
-used 200 MB.
+changes of policy compare the server with a plain day-by-day model.
+
+At the quota of 200,000 combinations, all failing and 8,000 of them in waivers, test/largest.py's
+slowest request took a third of a second, and the server used 200 MB. With every one in ten waivers,
+measured by hand, it used 2.3 GB, started in 8 s and took up to 3 s to list the blockers. When 40 such
+requests came at once, half of them got 429, so have a build retry on that.

@@ -1,5 +1,5 @@
 #!/usr/bin/env python3
-"""Fills each quota of the built server, with the longest names, and then kills and restarts it."""
+"""Fills the quotas of combinations and waivers, with the longest names, and then kills and restarts."""
 import json
 import os
 import subprocess

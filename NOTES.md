@@ -1,34 +1,15 @@
 # Notes
 
 ## Open questions for the owner
-- **Should a recovery reset a combination's count of excused days?** The spec doesn't say. Here
-  nothing resets it, since a flaky defect could otherwise hide forever. So a combination that has
-  used up `max_days` can't be excused again, even for a new defect, until the admin raises that.
-- **Does a waiver "until beta" cover the beta release?** Here it doesn't. A waiver expires as its
-  date or its milestone's date begins, so what it excuses is listed as blocking that release.
-- **Does a first waiver need a lead?** Here it doesn't, but it only excuses a combination until that
-  has had `free_days` excused days in all. A lead's approval raises that to `max_days`.
-- **May a lead lengthen their own waiver by moving its milestone?** Here they may, with no second
-  lead, since every open waiver follows its milestone. So a lead who's approved "until beta" for two
-  days can move beta and use all of `max_days`. The alternative is that an approved waiver keeps the
-  date that its milestone had then, so that each slip needs another approval.
-- **Should a lead be able to correct a count after the server's clock was wrong?** Here nobody can.
-  A clock that's set back over midnight by more than a minute can count a day twice. A result that
-  arrives while it's weeks out, either way, can use up all of a combination's days for good.
-  Ignoring earlier dates would instead stop the count after a fast clock, and so hide a defect.
-- **May an approval take days away?** Here it gives the current `max_days`, even if an admin has cut
-  that below what the waiver had, so approving can block the build at once. The alternative is to
-  keep the larger number, which lets old waivers outlive the new policy.
-- **Should retiring need a second lead, or a limit?** Here one lead can retire a failing combination
-  after every build. It then doesn't block or use days, and only `GET /combinations` and its waivers
-  show it.
-- **Should machines say which build is newer?** Here the order of arrival decides. If build 11 reports
-  before build 10 has begun to, a pass in 10 hides a failure in 11 until the next build.
-- **Is a renamed scene or a new driver the same combination?** Here it's a new one, counted from 0.
-  Only a build machine can introduce one.
-- **May an admin remove another admin?** Here they may, since otherwise one who left would stay for
-  good. The cost is that one admin can shut out the rest, until the server is started with a new
-  `ADMIN_NAME`. The alternative is a role above admin, which only that setting gives.
+- **Should a late replacement also reach combinations that are further along a chain?** Here it only
+  hands over to those that have its `to`. If fog/553 is reported after 552→553 but before 551→552,
+  it takes over from fog/551 only once 552→553 is declared again. The alternative is that every
+  declaration looks again at every combination.
+- **Should a successor that has already recovered join a waiver?** Here a late replacement adds it,
+  and its next pass trims it, as in a new waiver. If it fails instead, that waiver can excuse it. The
+  alternative is to trim it as it joins.
+- **Should a retired successor retire its predecessor?** Here it does, since only their builds are
+  compared. Neither then blocks until its next result. The alternative is to leave the predecessor.
 
 ## Rules that must always hold
 1. A combination's count of excused days never goes down, however its waivers are renamed, split,
@@ -38,8 +19,14 @@
 4. No defect hides forever. A waiver excuses nothing once it has expired, or once the combination
    has had all the days that the waiver allows.
 5. Only a lead can give a waiver more time, and nobody approves their own extension.
-6. Every failing combination that no waiver excuses is reported as blocking, unless a lead has
-   retired it since its last result.
+6. Every failing combination that no waiver excuses is reported as blocking, unless a lead, or a
+   lead's replacement, has retired it since its last result.
+7. A combination that takes over never has fewer excused days than any of those predecessors had at
+   that moment.
+8. An existing waiver gains a combination only as the successor of one that it holds, under a
+   replacement that a lead declared.
+9. A replacement never retires a combination whose latest result is from a build as new as its
+   successor's, or newer.
 
 ## Other rules that a user would notice
 - A name is 1 to 64 of `a-z 0-9 . _ -`, and begins with a letter or a digit. Others are refused, so
@@ -68,7 +55,33 @@
 - A disabled member's waivers stay in force, and so do the machines' keys that they made.
 - The quotas are 200,000 combinations, 1,000 in a request or a page, 5,000 open waivers, 10 of them
   on one combination, 10,000 milestones and 1,000 machines. `passes_to_trim` is 20 at most. Ended
-  waivers and builds' names are kept for good.
-- Retired combinations don't count toward the quota, so a lead makes room by retiring. A batch that
-  would add one past it is refused whole. One that only names known combinations is never refused
-  for room, even if it brings retired ones back.
+  waivers, replacements and builds' names are kept for good.
+- Taking over may take a waiver past 1,000 combinations, or a combination past ten waivers. A new
+  waiver is still refused for a combination that's in ten or more.
+- Retired combinations don't count toward the quota, so a lead makes room by retiring, and so does a
+  batch for itself by what it retires. A batch that would add one past the quota is refused whole.
+  One that only names known combinations is never refused for room, even if it brings retired ones
+  back.
+- A replacement can't be edited or withdrawn. Its `handed_over` stays as it was when it was declared,
+  and includes successors that gained nothing.
+- Being trimmed only keeps a successor out of that one waiver. If it's split off from its
+  predecessor, or its predecessor from it, declaring again adds it to the predecessor's waiver.
+
+### Decided by the owner
+- Without a replacement, a renamed scene or a new driver is a new combination, counted from 0.
+- A recovery doesn't reset a count. A combination that has used up `max_days` can't be excused again,
+  even for a new defect, until the admin raises that.
+- A waiver "until beta" doesn't cover the beta release, since it expires as that date begins.
+- A first waiver needs no lead, but only excuses a combination until that has had `free_days` excused
+  days in all. A lead's approval raises that to `max_days`.
+- A lead may lengthen their own waiver by moving its milestone, with no second lead.
+- Nobody can correct a count after the server's clock was wrong. One that's set back over midnight by
+  more than a minute can count a day twice, and a result that arrives while it's weeks out can use up
+  all of a combination's days.
+- An approval gives the current `max_days`, even if that's fewer than the waiver had, so it can block
+  the build at once.
+- One lead can retire a failing combination, as often as they like.
+- The order of arrival decides which build is newer. If build 11 reports before build 10 has begun
+  to, a pass in 10 hides a failure in 11 until the next build.
+- An admin may remove another admin, and so can shut out the rest, until the server is started with a
+  new `ADMIN_NAME`.

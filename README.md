@@ -52,6 +52,8 @@ A lead may do all that a programmer may, and an admin all that a lead may. Only 
 | `GET /combinations` | people, machines | Each one's status and `excused_days`. Filter by `scene`, `gpu`, `driver` or `quality` |
 | `POST /builds/:name/results` | machines | `{results: [{combination, score}]}`. Give each build a new name |
 | `POST /combinations/retire` | leads | `{combinations}` that aren't tested any more, and so shouldn't block |
+| `POST /replacements` | leads | `{field, from, to}`, where `field` is `driver` or `scene`. An optional `gpu` limits it to one card |
+| `GET /replacements` | people | Oldest first |
 | `POST /waivers` | people | `{title, limit, until, combinations}` |
 | `GET /waivers`, `GET /waivers/:id` | people | Filter by `status`: `open`, `expired`, `withdrawn` or `recovered` |
 | `PATCH /waivers/:id` | its owner, leads | `{title}`. The reply leaves out its combinations |

@@ -16,6 +16,7 @@ import ./extensions
 import ./machines
 import ./milestones
 import ./policy
+import ./replacements
 import ./reports
 import ./results
 import ./state { database }
@@ -36,6 +37,7 @@ fn add_routes(edit router: http.Router<Text>) {
   // These handle up to 1,000 combinations at a time.
   router.with(http.Options { max_body: 1 << 20, cpu: 1s }, group => {
     extensions.add_routes(edit group)
+    replacements.add_routes(edit group)
     results.add_routes(edit group)
     waiver_routes.add_routes(edit group)
   })

@@ -53,6 +53,7 @@ fn set_up_team(name: Str) -> Customer {
   asked = studio.ask_to_extend(programmer, id, "2027-03-09").text_at("id")
   _ = lead.post("/extensions/{asked}/approve", "")
   _ = studio.ask_to_extend(programmer, part, "2027-03-09")
+  _ = studio.replace(lead, "scene", fog, "{name}-mist", gpu: "rtx")
 
   // `leavers` may use whatever is shared, which here is everything, so these go in `refused`.
   leaver_id = studio.add_member(root, "{name}-leaver", "admin").text_at("id")
@@ -123,6 +124,8 @@ test "a write's reply grows with what was sent, and not with what's stored" with
       _ = write_cheaply(team.machine, "POST /builds/{build}/results", passing)
     }
 
+    update = `{"field":"driver","from":"551.23","to":"560.94"}`
+    _ = write_cheaply(team.lee, "POST /replacements", update)
     _ = write_cheaply(team.lee, "POST /combinations/retire", "\{{one}}")
     _ = write_cheaply(team.lee, "PUT /milestones/gold", `{"date":"2027-05-01","is_release":true}`)
     _ = write_cheaply(team.root, "PUT /policy", team.root.get("/policy").body)

@@ -8,6 +8,7 @@ import ./extensions { Extension, ExtensionIndexes }
 import ./ledger { day_of }
 import ./milestones { Milestone }
 import ./policy { Policy }
+import ./replacements { Replacement }
 import ./waiver { Hold, HoldIndexes, Waiver, WaiverIndexes }
 
 pub type State {
@@ -18,6 +19,7 @@ pub type State {
   pub waivers: store.Table<Text, Waiver, store.InMemory, WaiverIndexes> = store.Table(),
   pub holds: store.Table<(Text, Combination), Hold, store.InMemory, HoldIndexes> = store.Table(),
   pub extensions: store.Table<Text, Extension, store.InMemory, ExtensionIndexes> = store.Table(),
+  pub replacements: store.Table<Text, Replacement> = store.Table(),
 }
 
 pub State is store.Tables
@@ -29,7 +31,16 @@ pub State is saved_state.Stored {
 
   fn rules(before: State, after: State, edit tx: Tx) {
     // A new table won't compile until it's listed here.
-    State { policy: _, milestones, builds, records, waivers, holds, extensions: requests } = after
+    State {
+      policy: _,
+      milestones,
+      builds,
+      records,
+      waivers,
+      holds,
+      extensions: requests,
+      replacements: declared,
+    } = after
 
     tx.guard_rule(
       "only an admin sets the policy",
@@ -196,5 +207,12 @@ pub State is saved_state.Stored {
 
     kept_in_time = tx.keeps_rule("an extension lapses with its waiver", in_time)
     proved require kept_in_time
+
+    tx.guard_rule(
+      "only a lead declares a replacement, and it stays as declared",
+      declared.all_changes(before.replacements, (_, was, now) => {
+        was is none and by_lead and now?.declared_by == tx.user_id
+      }),
+    )
   }
 }

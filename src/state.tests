@@ -54,6 +54,7 @@ fn sample() -> State {
   ledger.settle(edit state, [fog], 2)
   state.extensions.put("asked", lees_request())
   state.extensions.put("denied", Extension { ..lees_request(), decision: :denied("kim") })
+  state.replacements.put("update", update)
   state
 }
 
@@ -352,4 +353,16 @@ test "an extension lapses with its waiver" {
 
   too_late = Extension { ..lees_request(), waiver: each("ended", "missing") }
   expect broken_rule("lee", :lead, state => state.extensions.put("new", too_late)) == rule
+}
+
+const update = Replacement { field: :driver, from: "1", to: "2", gpu: none, declared_by: "lee" }
+
+test "only a lead declares a replacement, and it stays as declared" {
+  rule = "only a lead declares a replacement, and it stays as declared"
+  expect broken_rule("lee", :lead, state => state.replacements.put("new", update)) == ""
+  expect broken_rule("lee", :programmer, state => state.replacements.put("new", update)) == rule
+  expect broken_rule("kim", :lead, state => state.replacements.put("new", update)) == rule
+  expect broken_rule("lee", :lead, state => state.replacements.remove("update")) == rule
+  edited = Replacement { ..update, to: "3" }
+  expect broken_rule("lee", :lead, state => state.replacements.put("update", edited)) == rule
 }

@@ -108,3 +108,15 @@ pub fn ask_to_extend(by: TestClient, id: Str, date: Str) -> scenarios.Reply {
     .object("until", json.object().put("date", date))
   by.post("/waivers/{id}/extensions", wanted.finish())
 }
+
+pub fn replace(
+  by: TestClient,
+  field: Str,
+  from: Str,
+  to: Str,
+  gpu: Str? = none,
+) -> scenarios.Reply {
+  var wanted = json.object().put("field", field).put("from", from).put("to", to)
+  if gpu is some(card) { wanted = wanted.put("gpu", card) }
+  by.post("/replacements", wanted.finish())
+}

@@ -49,7 +49,7 @@ A lead may do all that a programmer may, and an admin all that a lead may. Only 
 |-|-|-|
 | `GET /blockers/today` | people, machines | `is_blocked`, the numbers `blocking` and `excused`, and the blockers |
 | `GET /blockers/release` | people, machines | The same on the next release's day, if no score or waiver changes |
-| `GET /combinations` | people, machines | Each one's status and `excused_days`. Filter by `scene`, `gpu`, `driver` or `quality` |
+| `GET /combinations` | people, machines | Each one's status, `excused_days` and what it `replaces`. Filter by `scene`, `gpu`, `driver` or `quality` |
 | `POST /builds/:name/results` | machines | `{results: [{combination, score}]}`. Give each build a new name |
 | `POST /combinations/retire` | leads | `{combinations}` that aren't tested any more, and so shouldn't block |
 | `POST /replacements` | leads | `{field, from, to}`, where `field` is `driver` or `scene`. An optional `gpu` limits it to one card |

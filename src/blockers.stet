@@ -64,7 +64,7 @@ fn report_on(state: State, day: DayNumber, wanted: Wanted) -> Report {
 
     invariant blocking == 0 or any key: Combination { blocks(state, key, day) }
 
-    if standing.of(state, row.key(), row.value(), day).status is :blocking {
+    if standing.is_blocking(state, row.key(), row.value(), day) {
       blocking += 1
     } else {
       excused += 1
@@ -73,8 +73,8 @@ fn report_on(state: State, day: DayNumber, wanted: Wanted) -> Report {
 
   failing = state.records.all_with_key(it => it.is_failing, true)
   page = failing.page(wanted.from, wanted.limit, (combination, record) => {
-    shown = standing.of(state, combination, record, day)
-    if shown.status is :blocking { some(shown) } else { none }
+    if not standing.is_blocking(state, combination, record, day) { return none }
+    some(standing.of(state, combination, record, day))
   })
 
   Report {

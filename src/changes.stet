@@ -104,10 +104,49 @@ pub fn grants_more_time(before: State, id: Str, waiver: Waiver) -> Bool {
     or waiver.terms.allowance > earlier.terms.allowance
 }
 
+// Whether the successor is being reported for the first time, and the path leads from it back to
+// the predecessor, past no other combination that had been reported.
+pub fn may_take_over(
+  before: State,
+  after: State,
+  successor: Combination,
+  predecessor: Combination,
+  path: [Text],
+) -> Bool {
+  var reached = successor
+  for at, id in path {
+    if at > 0 and before.records.has(reached) { return false }
+    declared = after.replacements.get(id) else return false
+    if declared.gpu is some(gpu) and gpu != reached.gpu { return false }
+    edit name = if declared.field is :driver { reached.driver } else { reached.scene }
+    if name != declared.to { return false }
+    name = declared.from
+  }
+
+  not before.records.has(successor)
+    and after.records.has(successor)
+    and before.records.has(predecessor)
+    and reached == predecessor
+}
+
+// Each combination that takes over in this change, with those that it takes over from.
+fn new_takeovers(before: State, after: State) -> Map<Combination, List<Combination>> {
+  var taken = Map<Combination, List<Combination>>()
+  _ = after.takeovers.all_changes(before.takeovers, ((successor, predecessor), _, _) => {
+    taken.get_or_insert(successor, []).push(predecessor)
+    true
+  })
+
+  taken
+}
+
 // The days since a count was saved are worked out from the current score and waivers. This catches
 // a change that edits those without `ledger.settle`, or that settles halfway through its edits.
 pub fn counts_exactly(before: State, after: State, today: DayNumber) -> Bool {
-  touched_combinations(before, after, today).all(combination => {
+  taken = new_takeovers(before, after)
+  var touched = touched_combinations(before, after, today)
+  touched.extend(taken.keys())
+  touched.all(combination => {
     earlier = before.records.get(combination) else Record { tally: Tally(today) }
     later = after.records.get(combination) else return false
 
@@ -115,10 +154,17 @@ pub fn counts_exactly(before: State, after: State, today: DayNumber) -> Bool {
     if later.tally != earlier.tally and later.tally.day != today { return false }
 
     terms = ledger.terms_of(after, ledger.waivers_holding(after, combination))
-    (was, now) =
-      (ledger.tally_on(before, combination, earlier, today), later.tally_on(today, terms))
+    now = later.tally_on(today, terms)
     is_excused = later.is_failing() and later.blocking_reason(today, terms) is none
-    now.days_before == was.days_before and now.counts_day == (was.counts_day or is_excused)
+
+    // Its own count before the change, and those that it takes over.
+    var counts: List<Tally> = [ledger.tally_on(before, combination, earlier, today)]
+    if taken.get(combination) is some(predecessors) {
+      counts += predecessors.map(predecessor => ledger.count_on(before, predecessor, today))
+    }
+
+    counts.map(was => was.days_before).max() == now.days_before
+      and now.counts_day == (is_excused or counts.any(was => was.counts_day))
   })
 }
 

@@ -79,6 +79,12 @@ pub fn tally_on(state: State, combination: Combination, record: Record, day: Day
   record.tally_on(day, terms_of(state, waivers_holding(state, combination)))
 }
 
+// A combination that hasn't been reported has had no days.
+pub fn count_on(state: State, combination: Combination, day: DayNumber) -> Tally {
+  record = state.records.get(combination) else return Tally(day)
+  tally_on(state, combination, record, day)
+}
+
 // Every combination still has its record, and a count that's at least what it was.
 pub spec fn keeps_counts(before: State, after: State) -> Bool {
   every key: Combination {

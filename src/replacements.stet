@@ -2,6 +2,7 @@
 import error
 import json { Json }
 import server/http { Created, Request, Response, SignedIn }
+import server/store
 import server/verbs { Verbs }
 import ./access { Lead }
 import ./combination { Combination }
@@ -20,14 +21,45 @@ pub data Replacement {
   handed_over: Int = 0,  // How many combinations took over as it was declared.
 }
 
+pub data ReplacementIndexes { to: store.Index<(Text, Text)> }
+
+pub ReplacementIndexes is store.Indexes<Text, Replacement> {
+  fn add_keys(edit self, _id: Text, replacement: Replacement) {
+    @to.add((replacement.field.name, replacement.to))
+  }
+}
+
+fn Field.of(self, combination: Combination) -> Str {
+  match self {
+    :driver => combination.driver
+    :scene => combination.scene
+  }
+}
+
 // Whether the combination is on a card that this applies to, and has that name in its field.
 fn Replacement.matches(self, combination: Combination, name: Str) -> Bool {
-  has_name = match @field {
-    :driver => combination.driver == name
-    :scene => combination.scene == name
+  @field.of(combination) == name and (@gpu is none or @gpu == combination.gpu)
+}
+
+// The combination that this leads back to, or none if it doesn't lead from this one.
+fn Replacement.back_from(self, combination: Combination) -> Combination? {
+  if not @matches(combination, @to) { return none }
+  match @field {
+    :driver => Combination { ..combination, driver: @from }
+    :scene => Combination { ..combination, scene: @from }
+  }
+}
+
+// The id of each replacement that leads from this combination, with the one that it leads back to.
+pub fn leading_from(state: State, combination: Combination) -> List<(Text, Combination)> {
+  var found = List<(Text, Combination)>()
+  for field in Field.all {
+    for row in state.replacements.all_with_key(it => it.to, (field.name, field.of(combination))) {
+      if row.value().back_from(combination) is some(earlier) { found.push((row.key(), earlier)) }
+    }
   }
 
-  has_name and (@gpu is none or @gpu == combination.gpu)
+  found
 }
 
 pub fn add_routes(edit router: http.Router<Text>) {

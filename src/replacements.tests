@@ -4,6 +4,9 @@ import server/scenarios { Reply, TestClient }
 import ./studio { Scored, Team }
 
 const fog_551 = Combination { scene: "fog", gpu: "rtx", driver: "551", quality: "high" }
+const fog_552 = Combination { ..fog_551, driver: "552" }
+const fog_553 = Combination { ..fog_551, driver: "553" }
+const mist_552 = Combination { ..fog_552, scene: "mist" }
 
 fn report(team: Team, build: Int, scores: [(Combination, F64)]) -> Reply {
   results = scores.map(((combination, score)) => Scored { combination, score })
@@ -35,6 +38,70 @@ fn with_known_defect(scene: fn(edit Team, Str)) {
     id = waive(team, fog_551)
     wait_days(edit team, 9)
     scene(edit team, id)
+  })
+}
+
+// Lee declares a replacement. Returns how many combinations took over at once.
+fn replace(team: Team, field: Str, from: Str, to: Str, gpu: Str? = none) -> Int {
+  reply = studio.replace(team.lee, field, from, to, gpu)
+  expect reply.status() == 201
+  reply.int_at("handed_over")
+}
+
+fn look_up(team: Team, wanted: Combination) -> Reply {
+  team.machine.get("/combinations?scene={wanted.scene}&gpu={wanted.gpu}&driver={wanted.driver}")
+}
+
+// Why a combination blocks, or else its status, and then its excused days.
+fn standing(team: Team, combination: Combination) -> Text {
+  reply = look_up(team, combination)
+  status = reply.text_at("items.0.status")
+  shown = if status == "blocking" { reply.text_at("items.0.reason") } else { status }
+  "{shown} {reply.int_at("items.0.excused_days")}"
+}
+
+fn replaces(team: Team, combination: Combination) -> List<Combination> {
+  json.decode<List<Combination>>(look_up(team, combination).json_at("items.0.replaces"))
+}
+
+test "a new combination takes the days of the nearest that was reported on each way back"
+    with scenarios {
+  with_known_defect((team, _) => {
+    _ = report(team, 2, [(mist_552, 0.04)])
+    for (from, to) in [("551", "552"), ("552", "553"), ("552", "551")] {
+      _ = replace(team, "driver", from, to)
+    }
+
+    _ = replace(team, "scene", "mist", "fog")
+
+    // fog/552 hadn't been reported before this request, so fog/553 looks past it.
+    _ = report(team, 3, [(fog_552, 0.06), (fog_553, 0.06)])
+    for successor in [fog_552, fog_553] {
+      expect replaces(team, successor) == [fog_551, mist_552]
+      expect look_up(team, successor).int_at("items.0.excused_days") == 10
+    }
+
+    // Now fog/553 ends that way back. The other goes through mist/554 and mist/553.
+    _ = replace(team, "driver", "553", "554")
+    fog_554 = Combination { ..fog_551, driver: "554" }
+    _ = report(team, 4, [(fog_554, 0.06)])
+    expect replaces(team, fog_554) == [fog_553, mist_552]
+  })
+}
+
+test "7: a replacement for one card leaves the others alone" with scenarios {
+  with_known_defect((team, _) => {
+    (arc_551, arc_552) =
+      (Combination { ..fog_551, gpu: "arc" }, Combination { ..fog_552, gpu: "arc" })
+    _ = report(team, 2, [(arc_551, 0.04)])
+    _ = replace(team, "driver", "551", "552", gpu: "rtx")
+    _ = report(team, 3, [(arc_552, 0.04)])
+    for on_arc in [arc_551, arc_552] {
+      expect standing(team, on_arc) == "no_waiver 0" and replaces(team, on_arc).is_empty()
+    }
+
+    _ = report(team, 3, [(fog_552, 0.04)])
+    expect replaces(team, fog_552) == [fog_551]
   })
 }
 

@@ -12,6 +12,7 @@ import ./ledger
 import ./name { Name }
 import ./policy { Score }
 import ./state { State, database }
+import ./takeover
 import ./waiver
 
 const max_combinations = 200_000
@@ -51,18 +52,20 @@ fn receive(
   today: DayNumber,
   quota: Int,
 ) -> Receipt {
-  known = state.records.size()
+  before = copy state
+  named = results.map(result => result.combination)
   build = build_number(edit state, name)
   var receipt = save(edit state, build, results, today)
+  takeover.after_batch(before, edit state, named, today)
 
   // Records are never removed, so retiring is what makes room. One that comes back always may.
   tested = state.records.size() - state.records.count_by(it => it.is_retired, true)
-  if state.records.size() > known and tested > quota {
+  if state.records.size() > before.records.size() and tested > quota {
     fail error.conflict("there may be {quota} combinations that aren't retired", code: "quota")
   }
 
   // This waits for the whole batch, which may name a combination twice.
-  receipt.trimmed = waiver.trim(edit state, results.map(result => result.combination), today)
+  receipt.trimmed = waiver.trim(edit state, named, today)
   receipt
 }
 

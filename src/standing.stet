@@ -5,6 +5,7 @@ import ./combination { Combination, Record }
 import ./ledger
 import ./policy { Score }
 import ./state { State }
+import ./takeover
 import ./terms { Verdict }
 
 pub type Status = passing | excused | blocking | retired
@@ -16,6 +17,7 @@ pub data Standing {
   score: Score?,
   consecutive_passes: Int,
   excused_days: Int,
+  replaces: List<Combination>,
   waivers: List<Text>,
 }
 
@@ -33,6 +35,14 @@ pub spec fn blocks(state: State, combination: Combination, record: Record, day: 
       and day < waiver.terms.expires_on
       and days_used < waiver.terms.allowance
   }
+}
+
+// This is much cheaper than `of`, for going through every failure.
+pub fn is_blocking(state: State, combination: Combination, record: Record, day: DayNumber) -> Bool {
+  claim result == blocks(state, combination, record, day)
+
+  terms = ledger.terms_of(state, ledger.waivers_holding(state, combination))
+  record.blocking_reason(day, terms) is not none
 }
 
 // For a later day, this supposes that no score or waiver changes until then.
@@ -61,6 +71,7 @@ pub fn of(state: State, combination: Combination, record: Record, day: DayNumber
     score: record.history.outcomes.first()?.score,
     consecutive_passes: record.history.consecutive_passes(),
     excused_days: record.tally_on(day, terms).total(),
+    replaces: takeover.replaced_by(state, combination),
     waivers,
   }
 }

@@ -8,7 +8,8 @@ import ./extensions { Extension, ExtensionIndexes }
 import ./ledger { day_of }
 import ./milestones { Milestone }
 import ./policy { Policy }
-import ./replacements { Replacement }
+import ./replacements { Replacement, ReplacementIndexes }
+import ./takeover { Takeover }
 import ./waiver { Hold, HoldIndexes, Waiver, WaiverIndexes }
 
 pub type State {
@@ -19,7 +20,11 @@ pub type State {
   pub waivers: store.Table<Text, Waiver, store.InMemory, WaiverIndexes> = store.Table(),
   pub holds: store.Table<(Text, Combination), Hold, store.InMemory, HoldIndexes> = store.Table(),
   pub extensions: store.Table<Text, Extension, store.InMemory, ExtensionIndexes> = store.Table(),
-  pub replacements: store.Table<Text, Replacement> = store.Table(),
+  pub replacements: store.Table<Text, Replacement, store.InMemory, ReplacementIndexes> =
+    store.Table(),
+
+  // Keyed by the successor, and then the predecessor.
+  pub takeovers: store.Table<(Combination, Combination), Takeover> = store.Table(),
 }
 
 pub State is store.Tables
@@ -40,6 +45,7 @@ pub State is saved_state.Stored {
       holds,
       extensions: requests,
       replacements: declared,
+      takeovers,
     } = after
 
     tx.guard_rule(
@@ -212,6 +218,14 @@ pub State is saved_state.Stored {
       "only a lead declares a replacement, and it stays as declared",
       declared.all_changes(before.replacements, (_, was, now) => {
         was is none and by_lead and now?.declared_by == tx.user_id
+      }),
+    )
+
+    tx.guard_rule(
+      "a combination only takes over from a predecessor",
+      takeovers.all_changes(before.takeovers, ((successor, predecessor), _, now) => {
+        now is some(taken)
+          and changes.may_take_over(before, after, successor, predecessor, taken.path)
       }),
     )
   }

@@ -55,6 +55,8 @@ fn sample() -> State {
   state.extensions.put("asked", lees_request())
   state.extensions.put("denied", Extension { ..lees_request(), decision: :denied("kim") })
   state.replacements.put("update", update)
+  state.replacements.put("on-arc", Replacement { ..update, gpu: "arc" })
+  state.replacements.put("rename", Replacement { ..update, field: :scene, from: "fog", to: "sky" })
   state
 }
 
@@ -365,4 +367,61 @@ test "only a lead declares a replacement, and it stays as declared" {
   expect broken_rule("lee", :lead, state => state.replacements.remove("update")) == rule
   edited = Replacement { ..update, to: "3" }
   expect broken_rule("lee", :lead, state => state.replacements.put("update", edited)) == rule
+}
+
+const new_fog = Combination { ..fog, driver: "2" }
+
+// Saves that one combination took over from another by these replacements, with its days.
+fn take_over(
+  edit state: State,
+  successor: Combination,
+  predecessor: Combination,
+  path: List<Text>,
+) {
+  inherited = ledger.count_on(sample(), predecessor, today)
+  own = ledger.count_on(sample(), successor, today)
+  _ = state.records.update(successor, record => { record.tally = own.merged(inherited) })
+  state.takeovers.put((successor, predecessor), Takeover { path })
+}
+
+test "a combination only takes over from a predecessor" {
+  rule = "a combination only takes over from a predecessor"
+  (successor, predecessor, path, expected): (Combination, Combination, List<Text>, Str) = each(
+    (new_fog, fog, ["update"], ""),
+    (new_fog, fog, [], rule),
+    (new_fog, fog, ["missing"], rule),
+    (new_fog, fog, ["on-arc"], rule),
+    (new_fog, sky, ["update"], rule),
+    (Combination { ..fog, driver: "3" }, fog, ["update"], rule),
+    (Combination { ..new_fog, quality: "low" }, fog, ["update"], rule),
+    (
+      Combination { ..new_fog, scene: "rain" },
+      Combination { ..fog, scene: "rain" },
+      ["update"],
+      rule,
+    ),
+    (Combination { ..sky, driver: "2" }, fog, ["rename", "update"], ""),
+    (Combination { ..sky, driver: "2" }, fog, ["update", "rename"], rule),  // It passes sky.
+    (sky, fog, ["rename"], rule),  // Neither the combination nor the replacement is new.
+  )
+
+  broken = broken_rule("key:1", :programmer, state => {
+    report(edit state, successor, 1, 0.9)
+    take_over(edit state, successor, predecessor, path)
+  })
+
+  expect broken == expected
+}
+
+test "a successor gets its predecessor's days, and no more" {
+  (counted_from, expected) =
+    each((0, ""), (1, "no change loses or invents a day"), (-1, "no change loses or invents a day"))
+  broken = broken_rule("key:1", :programmer, state => {
+    report(edit state, new_fog, 1, 0.9)
+    take_over(edit state, new_fog, fog, ["update"])
+    tally = Tally(counted_from).as_of(today, 0.1, [pats.terms])
+    _ = state.records.update(new_fog, record => { record.tally = tally })
+  })
+
+  expect broken == expected
 }

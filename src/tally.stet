@@ -63,6 +63,21 @@ pub fn Tally.as_of(self, day: DayNumber, failing: Score?, waivers: [Terms]) -> T
   Tally { day, days_before: counted + between }.judged(failing, waivers)
 }
 
+// The count of a combination that takes over from another.
+pub fn Tally.merged(self, other: Tally) -> Tally {
+  require other.day == @day
+  claim result.day == @day
+
+  // **No fresh start,** and never the sum.
+  claim max(@total(), other.total()) <= result.total() <= max(@days_before, other.days_before) + 1
+
+  Tally {
+    day: @day,
+    days_before: max(@days_before, other.days_before),
+    counts_day: @counts_day or other.counts_day,
+  }
+}
+
 // Saving a count on the way, as every change does, makes no difference to a later day's.
 pub proof fn settling_changes_nothing(
   tally: Tally,

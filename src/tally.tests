@@ -33,3 +33,10 @@ test "counting goes on after the clock is set back" {
   tally = Tally(100).as_of(102, 0.1, [until(200)]).as_of(50, 0.1, [until(200)])
   expect tally.total() == 3 and tally.as_of(51, 0.1, [until(200)]).total() == 4
 }
+
+test "taking over gives the larger count before today, and today if either had it" {
+  (ended, recent) = (Tally(0).as_of(20, 0.1, [until(14)]), Tally(18).as_of(20, 0.1, [until(99)]))
+  expect ended.total() == 14 and recent.total() == 3
+  expect ended.merged(recent).total() == 15 and recent.merged(ended).total() == 15
+  expect ended.merged(ended).total() == 14 and recent.merged(recent).total() == 3
+}

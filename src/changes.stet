@@ -39,9 +39,25 @@ pub fn is_accounted_for(before: State, after: State, id: Str, combination: Combi
   }
 }
 
-// Only a new waiver takes on a combination, and a part that's split off takes it from its source.
-pub fn may_take_on(before: State, after: State, id: Str, combination: Combination) -> Bool {
-  if before.waivers.has(id) { return false }
+// A waiver that's in force takes on only the successor of a combination that it holds, and not one
+// that it has trimmed. A new one takes on any, but a part that's split off takes it from its
+// source.
+pub fn may_take_on(
+  before: State,
+  after: State,
+  id: Str,
+  combination: Combination,
+  today: DayNumber,
+) -> Bool {
+  if before.waivers.get(id) is some(existing) {
+    return existing.status_on(today) is :open
+      and not before.holds.has((id, combination))
+      and after.takeovers.all()
+        .under(combination)
+        .keys()
+        .any(((_, predecessor)) => { before.holds.get((id, predecessor)) == some(:held) })
+  }
+
   taker = after.waivers.get(id) else return false
   source = taker.split_from else return true
   before.holds.get((source, combination)) == some(:held)

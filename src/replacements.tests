@@ -64,6 +64,42 @@ fn replaces(team: Team, combination: Combination) -> List<Combination> {
   json.decode<List<Combination>>(look_up(team, combination).json_at("items.0.replaces"))
 }
 
+fn waivers(team: Team, combination: Combination) -> List<Text> {
+  json.decode<List<Text>>(look_up(team, combination).json_at("items.0.waivers"))
+}
+
+test "a batch that trims a predecessor still hands on its waiver" with scenarios {
+  with_known_defect((team, a) => {
+    _ = replace(team, "driver", "551", "552")
+    for build in 2..=3 { _ = report(team, build, [(fog_551, 0.0)]) }
+    receipt = report(team, 4, [(fog_551, 0.0), (fog_552, 0.04)])
+    expect receipt.json_at("trimmed") == json.encode([fog_551])
+    expect standing(team, fog_552) == "excused 10" and waivers(team, fog_552) == [a]
+    expect team.pat.get("/waivers/{a}").text_at("status") == "open"
+  })
+}
+
+test "a day that a predecessor only gains in the same batch isn't handed on" with scenarios {
+  with_known_defect((team, _) => {
+    _ = report(team, 2, [(fog_551, 0.06)])
+    wait_days(edit team, 1)
+    _ = replace(team, "driver", "551", "552")
+    _ = report(team, 3, [(fog_551, 0.04), (fog_552, 0.06)])
+    expect standing(team, fog_551) == "excused 11" and standing(team, fog_552) == "over_limit 10"
+  })
+}
+
+test "taking over may put a combination in more than ten waivers" with scenarios {
+  with_known_defect((team, _) => {
+    _ = report(team, 2, [(mist_552, 0.04)])
+    for _ in 0..10 { _ = waive(team, mist_552) }
+    _ = replace(team, "driver", "551", "552")
+    _ = replace(team, "scene", "mist", "fog")
+    _ = report(team, 3, [(fog_552, 0.04)])
+    expect waivers(team, fog_552).size == 11
+  })
+}
+
 test "a new combination takes the days of the nearest that was reported on each way back"
     with scenarios {
   with_known_defect((team, _) => {

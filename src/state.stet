@@ -169,10 +169,11 @@ pub State is saved_state.Stored {
     )
 
     gains_nothing = holds.all_changes(before.holds, ((id, combination), was, now) => {
-      now != some(:held) or was == now or changes.may_take_on(before, after, id, combination)
+      now != some(:held) or was == now or changes.may_take_on(before, after, id, combination, today)
     })
 
-    kept_scope = tx.keeps_rule("a waiver only holds what it was requested for", gains_nothing)
+    kept_scope =
+      tx.keeps_rule("a waiver only holds what it was requested for, and successors", gains_nothing)
     proved require kept_scope
 
     terms_are_granted = waivers.all_changes(before.waivers, (id, was, now) => {

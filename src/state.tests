@@ -311,8 +311,8 @@ test "a milestone gives its own waivers its date, and no more days" {
   expect broken == expected
 }
 
-test "a waiver only holds what it was requested for" {
-  rule = "a waiver only holds what it was requested for"
+test "a waiver only holds what it was requested for, and successors" {
+  rule = "a waiver only holds what it was requested for, and successors"
   for id in ["until-gold", "ended"] {
     expect broken_rule("lee", :lead, state => state.holds.put((id, sky), :held)) == rule
   }
@@ -422,6 +422,28 @@ test "a successor gets its predecessor's days, and no more" {
     tally = Tally(counted_from).as_of(today, 0.1, [pats.terms])
     _ = state.records.update(new_fog, record => { record.tally = tally })
   })
+
+  expect broken == expected
+}
+
+test "a successor only joins a waiver that's in force and holds its predecessor" {
+  rule = "a waiver only holds what it was requested for, and successors"
+  (id, takes_over, on, expected) = each(
+    ("open", true, today, ""),
+    ("open", false, today, rule),
+    ("open", true, 10, rule),
+    ("until-gold", true, today, rule),
+  )
+
+  new_sky = Combination { ..sky, driver: "2" }
+  broken = broken_rule("key:1", :programmer, state => {
+    report(edit state, new_sky, 1, 0.9, on)
+    if takes_over {
+      state.takeovers.put((new_sky, sky), Takeover { path: ["update"] })
+    }
+
+    state.holds.put((id, new_sky), :held)
+  }, on: on)
 
   expect broken == expected
 }

@@ -4,6 +4,7 @@ import ./combination { Combination }
 import ./ledger
 import ./replacements
 import ./state { State }
+import ./waiver
 
 // The ids of the replacements that lead from a successor back to a predecessor, in that order. It's
 // saved so that `State.rules` can check a takeover without searching again.
@@ -57,7 +58,8 @@ fn path_to(steps: [Step], last: Int) -> List<Text> {
   path.reversed()
 }
 
-// Days come from `before`, so they're settled, and the order of the handovers makes no difference.
+// Days and waivers come from `before`, so the days are settled, and the order of the handovers
+// makes no difference.
 fn hand_over(before: State, edit state: State, handovers: [Handover], today: DayNumber) {
   for handover in handovers {
     successor = handover.successor
@@ -65,6 +67,12 @@ fn hand_over(before: State, edit state: State, handovers: [Handover], today: Day
     for predecessor, takeover in handover.predecessors {
       tally = tally.merged(ledger.count_on(before, predecessor, today))
       state.takeovers.put((successor, predecessor), takeover)
+      for id in ledger.waivers_holding(before, predecessor) {
+        // One that was trimmed from the waiver still has its row, and stays out.
+        if waiver.is_open(before, id, today) and not before.holds.has((id, successor)) {
+          state.holds.put((id, successor), :held)
+        }
+      }
     }
 
     _ = state.records.update(successor, record => { record.tally = tally })

@@ -156,6 +156,25 @@ fn new_takeovers(before: State, after: State) -> Map<Combination, List<Combinati
   taken
 }
 
+// Each combination that's taken over in this change by one that has a result from a later build.
+pub fn overtaken(before: State, after: State) -> Set<Combination> {
+  var found = Set<Combination>()
+  for successor, predecessors in new_takeovers(before, after) {
+    newest = latest_build(after, successor) else continue
+    for predecessor in predecessors {
+      if latest_build(after, predecessor) is some(build) and build < newest {
+        found.add(predecessor)
+      }
+    }
+  }
+
+  found
+}
+
+fn latest_build(state: State, combination: Combination) -> Int? {
+  (try state.records.get(combination)).history.outcomes.first()?.build
+}
+
 // The days since a count was saved are worked out from the current score and waivers. This catches
 // a change that edits those without `ledger.settle`, or that settles halfway through its edits.
 pub fn counts_exactly(before: State, after: State, today: DayNumber) -> Bool {

@@ -78,6 +78,13 @@ pub fn History.failing_score(self) -> Score? {
   if latest.passed { none } else { latest.score }
 }
 
+// Whether the latest result is from an earlier build than the other's latest.
+pub fn History.ends_before(self, other: History) -> Bool {
+  @outcomes.first() is some(own)
+    and other.outcomes.first() is some(theirs)
+    and own.build < theirs.build
+}
+
 pub fn History.consecutive_passes(self) -> Int {
   @outcomes.find_where(outcome => not outcome.passed) else @outcomes.size
 }

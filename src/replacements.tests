@@ -68,6 +68,51 @@ fn waivers(team: Team, combination: Combination) -> List<Text> {
   json.decode<List<Text>>(look_up(team, combination).json_at("items.0.waivers"))
 }
 
+fn blockers(team: Team) -> Int { team.machine.get("/blockers/today").int_at("blocking") }
+
+test "1: a replacement that's declared ahead carries a known defect over" with scenarios {
+  with_known_defect((team, a) => {
+    expect replace(team, "driver", "551", "552") == 0
+    expect standing(team, fog_551) == "excused 10"
+    scenarios.kill()
+    scenarios.start([])
+
+    _ = report(team, 2, [(fog_552, 0.04)])
+    expect blockers(team) == 0
+    expect standing(team, fog_552) == "excused 10" and waivers(team, fog_552) == [a]
+    expect replaces(team, fog_552) == [fog_551] and standing(team, fog_551) == "retired 10"
+    shown = team.pat.get("/waivers/{a}")
+    expect shown.json_at("combinations.0.replaces") == "[]"
+    expect shown.json_at("combinations.1.replaces") == json.encode([fog_551])
+
+    wait_days(edit team, 4)
+    expect standing(team, fog_552) == "excused 14"
+    wait_days(edit team, 1)
+    expect blockers(team) == 1
+    expect standing(team, fog_552) == "out_of_days 14" and standing(team, fog_551) == "retired 10"
+    expect team.pat.get("/blockers/today").json_at("items.0.replaces") == json.encode([fog_551])
+  })
+}
+
+test "5: a scene that's renamed as the driver changes finds its predecessor" with scenarios {
+  with_known_defect((team, a) => {
+    _ = replace(team, "driver", "551", "552")
+    _ = replace(team, "scene", "fog", "mist")
+    _ = report(team, 2, [(mist_552, 0.04)])
+    expect standing(team, mist_552) == "excused 10" and waivers(team, mist_552) == [a]
+    expect replaces(team, mist_552) == [fog_551] and standing(team, fog_551) == "retired 10"
+  })
+}
+
+test "a successor's late result retires nothing newer" with scenarios {
+  with_known_defect((team, _) => {
+    _ = replace(team, "driver", "551", "552")
+    _ = report(team, 2, [(fog_551, 0.06)])
+    _ = report(team, each(1, 2), [(fog_552, 0.0)])
+    expect standing(team, fog_551) == "over_limit 10" and standing(team, fog_552) == "passing 10"
+  })
+}
+
 test "a batch that trims a predecessor still hands on its waiver" with scenarios {
   with_known_defect((team, a) => {
     _ = replace(team, "driver", "551", "552")

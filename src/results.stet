@@ -58,7 +58,8 @@ fn receive(
   var receipt = save(edit state, build, results, today)
   takeover.after_batch(before, edit state, named, today)
 
-  // Records are never removed, so retiring is what makes room. One that comes back always may.
+  // Records are never removed, so retiring is what makes room, even in this batch. One that comes
+  // back always may.
   tested = state.records.size() - state.records.count_by(it => it.is_retired, true)
   if state.records.size() > before.records.size() and tested > quota {
     fail error.conflict("there may be {quota} combinations that aren't retired", code: "quota")

@@ -1,4 +1,5 @@
 import server/scenarios
+import ./replacements
 import ./studio { add_machine, log_in, report, standing, status, waive, with_failures, with_server }
 
 test "a score at the tolerance passes, and one above it fails" with scenarios {
@@ -142,4 +143,28 @@ test "a batch is refused just if it adds a combination, and too many would then 
       }
     }
   }
+}
+
+test "what a batch retires makes room for that same batch" {
+  old_ones = ["fog", "water"].map(scene => studio.on_rtx(scene))
+  new_ones = old_ones.map(combination => Combination { ..combination, driver: "560.94" })
+  var state = State {}
+  _ = receive(edit state, "1", failures(old_ones), 0, quota: 2)
+  state.replacements.insert("update", replacements.Replacement {
+    field: :driver,
+    from: "551.23",
+    to: "560.94",
+    gpu: none,
+    declared_by: "lee",
+  })
+
+  // Side by side, they retire nothing.
+  var discarded = copy state
+  both = failures([old_ones[0], new_ones[0]])
+  expect receive(edit discarded, "2", both, 0, quota: 2) fails error.Error { status: 409, .. }
+  expect receive(edit state, "2", failures(new_ones), 0, quota: 2).failed == 2
+}
+
+fn failures(combinations: [Combination]) -> List<Result> {
+  combinations.map(combination => Result { combination, score: 0.5 })
 }

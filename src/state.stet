@@ -77,15 +77,21 @@ pub State is saved_state.Stored {
         or records.all_changes(before.records, (_, was, now) => was?.history == now?.history),
     )
 
-    retired_by_lead = records.all_changes(before.records, (_, was, now) => {
+    // A lead who's declaring a replacement retires only what that does.
+    by_hand = by_lead and declared.size() == before.replacements.size()
+    overtaken = changes.overtaken(before, after)
+    retired_by_lead = records.all_changes(before.records, (combination, was, now) => {
       later = now else return true
       not later.is_retired
         or (was is some(earlier)
           and later.history == earlier.history
-          and (earlier.is_retired or by_lead))
+          and (earlier.is_retired or by_hand or overtaken.has(combination)))
     })
 
-    tx.guard_rule("only a lead retires a combination, until its next result", retired_by_lead)
+    tx.guard_rule(
+      "only a lead or a newer successor retires a combination, until its next result",
+      retired_by_lead,
+    )
 
     // A new build that got an old number would have its failures taken for late results.
     builds_in_order = builds.all_changes(before.builds, (_, was, now) => {

@@ -124,8 +124,8 @@ test "only a machine reports results" {
     == "only a machine reports results"
 }
 
-test "only a lead retires a combination, until its next result" {
-  rule = "only a lead retires a combination, until its next result"
+test "only a lead or a newer successor retires a combination, until its next result" {
+  rule = "only a lead or a newer successor retires a combination, until its next result"
   expect broken_rule("lee", :lead, state => ledger.retire(edit state, [sky], today)) == ""
   for caller in ["pat", "key:1", ""] {
     expect broken_rule(caller, :programmer, state => ledger.retire(edit state, [sky], today))
@@ -446,4 +446,20 @@ test "a successor only joins a waiver that's in force and holds its predecessor"
   }, on: on)
 
   expect broken == expected
+}
+
+test "a takeover only retires its own predecessor, and only if that's from an earlier build" {
+  rule = "only a lead or a newer successor retires a combination, until its next result"
+  (build, retired, expected) = each((1, fog, ""), (0, fog, rule), (1, sky, rule))
+  broken = broken_rule("key:1", :programmer, state => {
+    report(edit state, new_fog, build, 0.9)
+    take_over(edit state, new_fog, fog, ["update"])
+    ledger.retire(edit state, [retired], today)
+  })
+
+  expect broken == expected
+  expect broken_rule("lee", :lead, state => {
+    state.replacements.put("again", update)
+    ledger.retire(edit state, [fog], today)
+  }) == rule
 }

@@ -61,6 +61,9 @@ fn path_to(steps: [Step], last: Int) -> List<Text> {
 // Days and waivers come from `before`, so the days are settled, and the order of the handovers
 // makes no difference.
 fn hand_over(before: State, edit state: State, handovers: [Handover], today: DayNumber) {
+  // This comes first because it settles, which mustn't happen once a count or a hold has changed.
+  ledger.retire(edit state, outdated(state, handovers), today)
+
   for handover in handovers {
     successor = handover.successor
     var tally = ledger.count_on(before, successor, today)
@@ -77,6 +80,20 @@ fn hand_over(before: State, edit state: State, handovers: [Handover], today: Day
 
     _ = state.records.update(successor, record => { record.tally = tally })
   }
+}
+
+// The predecessors that are still tested, though a successor has a result from a later build.
+fn outdated(state: State, handovers: [Handover]) -> List<Combination> {
+  var found = List<Combination>()
+  for handover in handovers {
+    newest = ledger.record_of(state, handover.successor).history
+    for predecessor, _ in handover.predecessors {
+      record = ledger.record_of(state, predecessor)
+      if not record.is_retired and record.history.ends_before(newest) { found.push(predecessor) }
+    }
+  }
+
+  found
 }
 
 // Every combination that this one has taken over from, in order.

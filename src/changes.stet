@@ -120,8 +120,8 @@ pub fn grants_more_time(before: State, id: Str, waiver: Waiver) -> Bool {
     or waiver.terms.allowance > earlier.terms.allowance
 }
 
-// Whether the successor is being reported for the first time, and the path leads from it back to
-// the predecessor, past no other combination that had been reported.
+// Whether the path leads from the successor back to the predecessor, past no other combination that
+// had been reported, and either the successor or the path's first replacement is new.
 pub fn may_take_over(
   before: State,
   after: State,
@@ -139,7 +139,9 @@ pub fn may_take_over(
     name = declared.from
   }
 
-  not before.records.has(successor)
+  first = path.first() else return false
+  not (before.records.has(successor) and before.replacements.has(first))
+    and successor != predecessor
     and after.records.has(successor)
     and before.records.has(predecessor)
     and reached == predecessor

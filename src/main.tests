@@ -5,6 +5,7 @@ import server/access_test { Customer }
 import server/request_search
 import server/scenarios { Reply, day, wait }
 import ./studio { Team, report, standing, waive, with_failures, with_server }
+import ./combination { Combination }
 
 fn act(team: Team, id: Str, turn: Int) -> Reply {
   pat = team.pat.with_header("idempotency-key", "key-{turn}")
@@ -30,6 +31,34 @@ test "whatever fails or races, retries leave one of each change and the same cou
     expect team.pat.get("/waivers").int_at("items.size") == 3
     expect standing(team.pat, "water", "consecutive_passes") == "1"
     for scene in ["fog", "water"] { expect standing(team.pat, scene, "excused_days") == "3" }
+  })
+}
+
+fn switch_driver(team: Team, turn: Int) -> Reply {
+  updated = Combination { ..studio.on_rtx("fog"), driver: "560.94" }
+  if turn == 0 {
+    studio.replace(team.lee.with_header("idempotency-key", "key"), "driver", "551.23", "560.94")
+  } else {
+    studio.submit(team.machine, 2, [studio.Scored { combination: updated, score: 0.1 }])
+  }
+}
+
+test "a replacement that races with the new driver's first batch ends the same either way"
+    with scenarios {
+  set_time_limit(5m)
+  with_failures(team => {
+    id = waive(team.pat, ["fog"], "2027-03-20")
+    wait(2 * day)
+    _ = simulate(() => tasks.map_index(2, turn => switch_driver(team, turn)))
+    expect tasks.map_index(2, turn => switch_driver(team, turn).status()) == [201, 200]
+
+    expect team.pat.get("/replacements").int_at("items.size") == 1
+    shown = team.pat.get("/combinations?scene=fog")
+    for at, status in ["retired", "excused"] {
+      expect shown.text_at("items.{at}.status") == status
+      expect shown.int_at("items.{at}.excused_days") == 3
+      expect shown.json_at("items.{at}.waivers") == json.encode([id])
+    }
   })
 }
 

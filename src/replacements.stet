@@ -6,9 +6,11 @@ import server/store
 import server/verbs { Verbs }
 import ./access { Lead }
 import ./combination { Combination }
+import ./ledger { day_of }
 import ./name { Name }
 import ./paging { Page, PageSize }
 import ./state { State, database }
+import ./takeover
 
 pub type Field = driver | scene
 
@@ -42,7 +44,7 @@ fn Replacement.matches(self, combination: Combination, name: Str) -> Bool {
 }
 
 // The combination that this leads back to, or none if it doesn't lead from this one.
-fn Replacement.back_from(self, combination: Combination) -> Combination? {
+pub fn Replacement.back_from(self, combination: Combination) -> Combination? {
   if not @matches(combination, @to) { return none }
   match @field {
     :driver => Combination { ..combination, driver: @from }
@@ -104,7 +106,7 @@ data NewReplacement is Json { field: Field, from: Name, to: Name, gpu: Name? }
 fn declare(lead: Lead, request: Request, new: NewReplacement) -> Response {
   database.write(request, lead.caller, (state, tx) => {
     id = tx.new_id()
-    replacement = Replacement {
+    var replacement = Replacement {
       field: new.field,
       from: new.from,
       to: new.to,
@@ -114,6 +116,8 @@ fn declare(lead: Lead, request: Request, new: NewReplacement) -> Response {
 
     check_reported(state, replacement)
     state.replacements.insert(id, replacement)
+    replacement.handed_over = takeover.after_declaring(edit state, id, replacement, day_of(tx.now))
+    state.replacements.put(id, replacement)
     Created(replacement.view(id)).respond()
   })
 }

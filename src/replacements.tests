@@ -94,6 +94,49 @@ test "1: a replacement that's declared ahead carries a known defect over" with s
   })
 }
 
+test "2: a successor is judged and trimmed on its own results, and stays trimmed" with scenarios {
+  with_known_defect((team, a) => {
+    _ = replace(team, "driver", "551", "552")
+    _ = report(team, 2, [(fog_552, 0.06)])
+    expect standing(team, fog_552) == "over_limit 10"
+    receipts = [3, 4, 5].map(build => report(team, build, [(fog_552, 0.0)]))
+    expect receipts.map(receipt => receipt.int_at("trimmed.size")) == [0, 0, 1]
+    expect team.pat.get("/waivers/{a}").text_at("status") == "open"
+    expect waivers(team, fog_551) == [a]
+
+    expect replace(team, "driver", "551", "552") == 1
+    expect team.pat.get("/waivers/{a}").text_at("combinations.1.hold") == "trimmed"
+    expect waivers(team, fog_552).is_empty() and replaces(team, fog_552) == [fog_551]
+  })
+}
+
+test "3: a replacement that's declared late takes back the fresh days" with scenarios {
+  with_known_defect((team, a) => {
+    wait_days(edit team, 10)
+    _ = report(team, 2, [(fog_552, 0.04)])
+    b = waive(team, fog_552)
+    wait_days(edit team, 2)
+    expect standing(team, fog_552) == "excused 3" and standing(team, fog_551) == "out_of_days 14"
+
+    expect replace(team, "driver", "551", "552") == 1
+    expect team.pat.get("/replacements").int_at("items.0.handed_over") == 1
+    expect standing(team, fog_551) == "retired 14"
+    expect standing(team, fog_552) == "out_of_days 15" and waivers(team, fog_552) == [a, b]
+  })
+}
+
+test "4: two drivers run side by side, until declaring again finishes the switch" with scenarios {
+  with_known_defect((team, _) => {
+    _ = replace(team, "driver", "551", "552")
+    _ = report(team, 2, [(fog_552, 0.04), (fog_551, 0.04)])
+    expect standing(team, fog_551) == "excused 10" and standing(team, fog_552) == "excused 10"
+    _ = report(team, 3, [(fog_552, 0.04)])
+    expect standing(team, fog_551) == "excused 10"
+    expect replace(team, "driver", "551", "552") == 1
+    expect standing(team, fog_551) == "retired 10"
+  })
+}
+
 test "5: a scene that's renamed as the driver changes finds its predecessor" with scenarios {
   with_known_defect((team, a) => {
     _ = replace(team, "driver", "551", "552")
@@ -101,6 +144,27 @@ test "5: a scene that's renamed as the driver changes finds its predecessor" wit
     _ = report(team, 2, [(mist_552, 0.04)])
     expect standing(team, mist_552) == "excused 10" and waivers(team, mist_552) == [a]
     expect replaces(team, mist_552) == [fog_551] and standing(team, fog_551) == "retired 10"
+  })
+}
+
+test "6: a rollback takes the days that were used on the newer driver" with scenarios {
+  with_known_defect((team, _) => {
+    _ = replace(team, "driver", "551", "552")
+    _ = report(team, 2, [(fog_552, 0.04)])
+    wait_days(edit team, 3)
+    _ = report(team, 3, [(fog_551, 0.04)])
+    expect standing(team, fog_551) == "excused 11"
+    expect replace(team, "driver", "552", "551") == 1
+    expect standing(team, fog_551) == "excused 13" and standing(team, fog_552) == "retired 13"
+  })
+}
+
+test "a loop of replacements doesn't make a combination its own predecessor" with scenarios {
+  with_known_defect((team, _) => {
+    _ = report(team, 2, [(mist_552, 0.04)])
+    expect replace(team, "driver", "551", "552") == 0
+    expect replace(team, "driver", "552", "551") == 0
+    expect replaces(team, fog_551).is_empty()
   })
 }
 

@@ -463,3 +463,17 @@ test "a takeover only retires its own predecessor, and only if that's from an ea
     ledger.retire(edit state, [fog], today)
   }) == rule
 }
+
+test "a reported combination takes over only by a new replacement, and never from itself" {
+  rule = "a combination only takes over from a predecessor"
+  (successor, path, expected): (Combination, List<Text>, Str) =
+    each((sky, ["new"], ""), (sky, ["rename"], rule), (fog, ["rollback", "update"], rule))
+
+  broken = broken_rule("lee", :lead, state => {
+    state.replacements.put("new", Replacement { ..update, field: :scene, from: "fog", to: "sky" })
+    state.replacements.put("rollback", Replacement { ..update, from: "2", to: "1" })
+    take_over(edit state, successor, fog, path)
+  })
+
+  expect broken == expected
+}

@@ -2,7 +2,7 @@
 import time { DayNumber }
 import ./combination { Combination }
 import ./ledger
-import ./replacements
+import ./replacements { Replacement }
 import ./state { State }
 import ./waiver
 
@@ -18,6 +18,21 @@ pub fn after_batch(before: State, edit state: State, named: [Combination], today
   new = Set.of(named.filter(combination => not before.records.has(combination)))
   handovers = new.filter_map(successor => search(before, successor, steps_back(before, successor)))
   hand_over(before, edit state, handovers, today)
+}
+
+// Has each reported combination take over from the predecessors that a replacement leads back to,
+// once that has been stored. Returns how many did.
+pub fn after_declaring(edit state: State, id: Str, declared: Replacement, today: DayNumber) -> Int {
+  before = copy state
+  var handovers = List<Handover>()
+  for row in before.records.all() {
+    successor = row.key()
+    reaches = declared.back_from(successor) else continue
+    handovers.push(search(before, successor, [Step { replacement: id, reaches }]) else continue)
+  }
+
+  hand_over(before, edit state, handovers, today)
+  handovers.size
 }
 
 // One replacement, followed back. `previous` is the position of the step that led to it.

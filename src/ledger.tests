@@ -29,15 +29,33 @@ type Step =
 
 type Story = List<Step> where 25 <= it.size <= 50
 
-fn Batch.sent(self) -> [(Target, Level)] { @results[..@last + 1] }
+type Third = Int where 0 <= it <= 2
 
-fn Choice.targets(self) -> List<Target> {
+// `to` is the next name after `from`, or the one after that. Most are for every card.
+data Declaration { is_driver: Bool, from: Third, skips_one: Bool, card: Pick }
+
+// One step in four follows a declaration.
+data Turn { declares: Pick, declaration: Declaration, step: Step }
+type Turns = List<Turn> where 15 <= it.size <= 30
+
+fn in_play(target: Target, plain: Model) -> Target { Target.all[Int(target) % plain.in_play] }
+
+fn Batch.sent(self, plain: Model) -> List<(Target, Level)> {
+  @results[..@last + 1].map(((target, level)) => (in_play(target, plain), level))
+}
+
+fn Choice.targets(self, plain: Model) -> List<Target> {
   match self {
-    :all => copy Target.all[..]
-    :only(target) => [target]
-    :all_but(target) => Target.all.filter(other => other != target)
-    :two(first, second) => [first, second]
+    :all => plain.reported()
+    :only(target) => [in_play(target, plain)]
+    :all_but(target) => plain.reported().filter(other => other != in_play(target, plain))
+    :two(first, second) => [in_play(first, plain), in_play(second, plain)]
   }
+}
+
+// A waiver or a retirement can only name what has been reported.
+fn Choice.reported(self, plain: Model) -> List<Target> {
+  @targets(plain).filter(target => plain.reported().has(target))
 }
 
 fn combination_of(target: Target) -> Combination {
@@ -69,7 +87,7 @@ fn until(end: End) -> json.Writer {
 }
 
 fn waive(team: Team, edit plain: Model, targets: [Target], limit: F64, end: End) {
-  if plain.waivers.size >= 10 { return }  // The model has no quotas.
+  if targets.is_empty() or plain.waivers.size >= 10 { return }  // The model has no quotas.
   wanted = json.object()
     .put("title", "Banding")
     .put("limit", limit)
@@ -94,6 +112,7 @@ fn split(team: Team, edit plain: Model, at: Int, chosen: [Target]) {
       id: reply.text_at("id"),
       targets: moved,
       pending: none,
+      trimmed: [],
     })
   }
 }
@@ -133,7 +152,7 @@ fn change_waiver(team: Team, edit plain: Model, at: Int, change: Change) {
   id = plain.waivers[at].id
   match change {
     :rename => expect team.pat.patch("/waivers/{id}", `{"title":"New"}`).status() == 200
-    :split(choice) => split(team, edit plain, at, choice.targets())
+    :split(choice) => split(team, edit plain, at, choice.targets(plain))
     :withdraw => {
       expect team.pat.delete("/waivers/{id}").status() == 204
       plain.waivers.remove(at)
@@ -166,6 +185,24 @@ fn report(team: Team, edit plain: Model, build: Int, batch: [(Target, Level)]) {
   expect receipt.json_at("trimmed") == json.encode(combinations(trimmed))
 }
 
+fn declare(team: Team, edit plain: Model, wanted: Declaration) {
+  (field, names) = if wanted.is_driver {
+    ("driver", ["551.23", "560.94", "572.16"])
+  } else {
+    ("scene", ["fog", "water", "mist"])
+  }
+
+  (from, to) = (names[wanted.from], names[(wanted.from + if wanted.skips_one { 2 } else { 1 }) % 3])
+  gpu: Str? = if wanted.card == 3 { "xe" } else { none }
+  reply = studio.replace(team.lee, field, from, to, gpu)
+  match plain.declare(model.Replacement { from, to, gpu }) {
+    some(handed_over) => expect reply.int_at("handed_over") == handed_over
+    none => expect reply.text_at("error") == "unknown_combination"
+  }
+
+  plain.mark_today()
+}
+
 fn move_release(team: Team, edit plain: Model, day: Int) {
   expect studio.set_release(team.lee, "gold", date_of(day)).status() == 200
   plain.release = day
@@ -184,22 +221,26 @@ fn set_policy(team: Team, edit plain: Model, policy: model.Policy) {
 fn take_step(edit team: Team, edit plain: Model, step: Step) {
   next_build = plain.build + 1
   match step {
-    :report(batch) => report(team, edit plain, next_build, batch.sent())
-    :report_late(batch, back) => report(team, edit plain, max(plain.build - back, 1), batch.sent())
+    :report(batch) => report(team, edit plain, next_build, batch.sent(plain))
+    :report_late(batch, back) =>
+      report(team, edit plain, max(plain.build - back, 1), batch.sent(plain))
     :report_alike(choice, level) =>
-      report(team, edit plain, next_build, choice.targets().map(target => (target, level)))
+      report(team, edit plain, next_build, choice.targets(plain).map(target => (target, level)))
     :report_twice(choice, first, second) => {
-      batch = [first, second].flat_map(level => choice.targets().map(target => (target, level)))
+      batch =
+        [first, second].flat_map(level => choice.targets(plain).map(target => (target, level)))
       report(team, edit plain, next_build, batch)
     }
     :retire(choice) => {
-      chosen = json.object().put("combinations", combinations(choice.targets()))
+      targets = choice.reported(plain)
+      if targets.is_empty() { return }
+      chosen = json.object().put("combinations", combinations(targets))
       expect team.lee.post("/combinations/retire", chosen.finish()).status() == 204
-      plain.retired += choice.targets()
+      plain.retired += targets
     }
     :waive(choice, is_loose, days) => {
       limit = if is_loose { 0.5 } else { 0.1 }
-      waive(team, edit plain, choice.targets(), limit, end_after(plain.day, days))
+      waive(team, edit plain, choice.reported(plain), limit, end_after(plain.day, days))
     }
     :change(pick, change) => if not plain.waivers.is_empty() {
       change_waiver(team, edit plain, pick % plain.waivers.size, change)
@@ -252,34 +293,46 @@ fn expect_items(reply: Reply, targets: [Target], plain: Model) {
     expect item.at("score").float() == plain.latest(target).score
     expect item.at("consecutive_passes").int() == min(plain.passes(target), 20)
     expect item.at("excused_days").int() == plain.excused_days(target)
+    expect item.at("replaces").decode<List<Combination>>() == combinations(plain.replaces(target))
     expect item.at("waivers").decode<List<Text>>().sorted()
       == plain.waivers_for(target).map(waiver => waiver.id).sorted()
   }
 }
 
 fn expect_blockers(reply: Reply, plain: Model) {
-  blocking = Target.all.filter(target => plain.status(target) is :blocking(_))
+  blocking = plain.reported().filter(target => plain.status(target) is :blocking(_))
   expect reply.text_at("date") == date_of(plain.day)
   expect reply.json_at("is_blocked") == "{not blocking.is_empty()}"
   expect reply.int_at("blocking") == blocking.size
-  expect reply.int_at("excused") == Target.all.count(target => plain.status(target) is :excused)
+  expect reply.int_at("excused")
+    == plain.reported().count(target => plain.status(target) is :excused)
   expect_items(reply, blocking, plain)
 }
 
 fn expect_agreement(team: Team, plain: Model) {
-  expect_items(team.machine.get("/combinations"), Target.all, plain)
+  expect_items(team.machine.get("/combinations"), plain.reported(), plain)
   expect_blockers(team.machine.get("/blockers/today"), plain)
   var future = copy plain
   future.wait_until(plain.release)
   expect_blockers(team.machine.get("/blockers/release"), future)
 }
 
+fn begin(team: Team, in_play: Int) -> Model {
+  var plain = Model { release: 3, in_play }
+  set_policy(team, edit plain, model.Policy {})
+  move_release(team, edit plain, 3)
+  report(
+    team,
+    edit plain,
+    1,
+    Target.all[..model.first_targets].map(target => (target, Level.slight)),
+  )
+  plain
+}
+
 fn play(story: [Step]) {
   studio.with_team(hired => {
-    var team = copy hired, plain = Model { release: 3 }
-    set_policy(team, edit plain, model.Policy {})
-    move_release(team, edit plain, 3)
-    take_step(edit team, edit plain, :report_alike(:all, :slight))
+    var team = copy hired, plain = begin(hired, model.first_targets)
     for step in story {
       take_step(edit team, edit plain, step)
       expect_agreement(team, plain)
@@ -290,6 +343,28 @@ fn play(story: [Step]) {
 test "the server agrees with a calendar that's marked by hand" (story: Story) with scenarios {
   set_time_limit(5m)
   play(story)
+}
+
+test "it still agrees as drivers and scenes are replaced" (
+  ahead: [Declaration; 3],
+  waived: Choice,
+  turns: Turns,
+) with scenarios {
+  set_time_limit(5m)
+  studio.with_team(hired => {
+    var team = copy hired, plain = begin(hired, Target.all.size)
+    take_step(edit team, edit plain, :waive(waived, true, 6))
+    for declaration in ahead { declare(team, edit plain, declaration) }
+    for turn in turns {
+      if turn.declares == 0 {
+        declare(team, edit plain, turn.declaration)
+        expect_agreement(team, plain)
+      }
+
+      take_step(edit team, edit plain, turn.step)
+      expect_agreement(team, plain)
+    }
+  })
 }
 
 // Generated stories seldom have the steps of the next three in the right order.

@@ -1,14 +1,35 @@
 // A slow, plain version of the rules, which calls none of the server's code. It keeps every result,
 // and marks each excused day on a calendar as it passes. Day 0 is the first of a scene.
 
-// Each combination differs from the first in one field. They're in the order that they're listed.
+// A story begins with the first five, which each differ from fog in one field. The rest are for
+// stories with replacements.
 pub table Target | scene: Str | gpu: Str | driver: Str | quality: Str {
   fog            | "fog"      | "rtx"    | "551.23"    | "high"
   other_quality  | "fog"      | "rtx"    | "551.23"    | "low"
   other_driver   | "fog"      | "rtx"    | "560.94"    | "high"
   other_gpu      | "fog"      | "xe"     | "551.23"    | "high"
   other_scene    | "water"    | "rtx"    | "551.23"    | "high"
+  fog_572        | "fog"      | "rtx"    | "572.16"    | "high"
+  low_560        | "fog"      | "rtx"    | "560.94"    | "low"
+  xe_560         | "fog"      | "xe"     | "560.94"    | "high"
+  xe_572         | "fog"      | "xe"     | "572.16"    | "high"
+  xe_mist_560    | "mist"     | "xe"     | "560.94"    | "high"
+  mist_551       | "mist"     | "rtx"    | "551.23"    | "high"
+  mist_560       | "mist"     | "rtx"    | "560.94"    | "high"
+  mist_572       | "mist"     | "rtx"    | "572.16"    | "high"
+  water_560      | "water"    | "rtx"    | "560.94"    | "high"
+  water_572      | "water"    | "rtx"    | "572.16"    | "high"
 }
+
+pub const first_targets = 5
+
+// In the order that the server lists them.
+pub fn in_order(targets: [Target]) -> List<Target> {
+  targets.sorted_by(target => (target.scene, target.gpu, target.driver, target.quality))
+}
+
+// No scene is named like a driver, so the names say which field it's for.
+pub data Replacement { from: Text, to: Text, gpu: Text? }
 
 pub table Level | score: F64 {
   clean         | 0.0
@@ -34,6 +55,7 @@ pub data Waiver {
   end: End,
   allowed_days: Int,
   pending: Extension? = none,
+  trimmed: List<Target> = [],
 }
 
 pub data Model {
@@ -45,6 +67,13 @@ pub data Model {
   retired: List<Target> = [],
   waivers: List<Waiver> = [],
   calendar: List<(Target, Int)> = [],
+  in_play: Int = first_targets,  // How many of the targets the story uses.
+  replacements: List<Replacement> = [],
+  takeovers: List<(Target, Target)> = [],  // Each successor, with a predecessor.
+}
+
+pub fn Model.reported(self) -> List<Target> {
+  in_order(Target.all.filter(target => @results.any(result => result.target == target)))
 }
 
 pub fn Model.day_of(self, end: End) -> Int {
@@ -95,7 +124,7 @@ pub fn Model.status(self, target: Target) -> Status {
   in_force = loose_enough.filter(waiver => @day < @day_of(waiver.end))
   if in_force.is_empty() { return :blocking("waiver_expired") }
 
-  used = @calendar.count(mark => mark.0 == target and mark.1 < @day)
+  used = @past_days(target).size
   if in_force.any(waiver => used < waiver.allowed_days) {
     :excused
   } else {
@@ -103,10 +132,14 @@ pub fn Model.status(self, target: Target) -> Status {
   }
 }
 
+fn Model.past_days(self, target: Target) -> List<Int> {
+  @calendar.filter(mark => mark.0 == target and mark.1 < @day).map(mark => mark.1)
+}
+
 pub fn Model.excused_days(self, target: Target) -> Int { @calendar.count(mark => mark.0 == target) }
 
 pub fn Model.mark_today(edit self) {
-  for target in Target.all {
+  for target in @reported() {
     if @status(target) is :excused { @calendar.push_unique((target, @day)) }
   }
 }
@@ -124,6 +157,7 @@ pub fn Model.wait_until(edit self, day: Int) {
 
 // Returns the targets that some waiver lost.
 pub fn Model.report(edit self, build: Int, batch: [(Target, Level)]) -> List<Target> {
+  before = copy self
   for (target, level) in batch {
     @results.push(Result {
       build,
@@ -135,12 +169,91 @@ pub fn Model.report(edit self, build: Int, batch: [(Target, Level)]) -> List<Tar
     @retired.retain(other => other != target)
   }
 
+  for target in @reported().filter(target => not before.reported().has(target)) {
+    @take_over(before, target, before.predecessors(target, @replacements))
+  }
+
   var trimmed = List<Target>()
   for (target, _) in batch {
     if @passes(target) < @policy.passes_to_trim or @waivers_for(target).is_empty() { continue }
-    for edit waiver in @waivers { waiver.targets.retain(other => other != target) }
+    for edit waiver in @waivers {
+      if waiver.targets.has(target) { waiver.trimmed.push(target) }
+      waiver.targets.retain(other => other != target)
+    }
+
     trimmed.push(target)
   }
 
   trimmed
+}
+
+// The scenes and drivers that these replacements lead back to from those, on this card.
+fn led_back(from: [(Text, Text)], gpu: Str, by: [Replacement]) -> List<(Text, Text)> {
+  var reached = List<(Text, Text)>()
+  for replacement in by.filter(replacement => (replacement.gpu else gpu) == gpu) {
+    for (scene, driver) in from {
+      if scene == replacement.to { reached.push_unique((replacement.from, driver)) }
+      if driver == replacement.to { reached.push_unique((scene, replacement.from)) }
+    }
+  }
+
+  reached
+}
+
+fn Model.predecessors(self, target: Target, first: [Replacement]) -> List<Target> {
+  alike = @reported().filter(other => other.gpu == target.gpu and other.quality == target.quality)
+  var found = List<Target>(), reached = led_back([(target.scene, target.driver)], target.gpu, first)
+
+  // There are nine pairs of a scene and a driver, so a longer way back only repeats itself.
+  for _ in 0..9 {
+    for other in alike.filter(other => reached.has((other.scene, other.driver))) {
+      if other != target { found.push_unique(other) }
+      reached.retain(pair => pair != (other.scene, other.driver))
+    }
+
+    reached = led_back(reached, target.gpu, @replacements)
+  }
+
+  found
+}
+
+fn Model.take_over(edit self, before: Model, target: Target, predecessors: [Target]) {
+  for predecessor in predecessors {
+    @takeovers.push_unique((target, predecessor))
+    if before.past_days(predecessor).size > @past_days(target).size {
+      today = @day
+      @calendar.retain(mark => mark.0 != target or mark.1 == today)
+      @calendar += before.past_days(predecessor).map(day => (target, day))
+    }
+
+    if before.calendar.has((predecessor, @day)) { @calendar.push_unique((target, @day)) }
+    for at, waiver in before.waivers {
+      if waiver.targets.has(predecessor) and not waiver.trimmed.has(target) {
+        @waivers[at].targets.push_unique(target)
+      }
+    }
+
+    if @latest(predecessor).build < @latest(target).build { @retired.push(predecessor) }
+  }
+}
+
+// Returns how many targets took over, or none if it's refused because there's nothing to replace.
+pub fn Model.declare(edit self, replacement: Replacement) -> Int? {
+  on_card = @reported().filter(target => (replacement.gpu else target.gpu) == target.gpu)
+  if not on_card.any(target => [target.scene, target.driver].has(replacement.from)) { return none }
+
+  @replacements.push(replacement)
+  before = copy self
+  var handed_over = 0
+  for target in before.reported() {
+    predecessors = before.predecessors(target, [replacement])
+    if not predecessors.is_empty() { handed_over += 1 }
+    @take_over(before, target, predecessors)
+  }
+
+  handed_over
+}
+
+pub fn Model.replaces(self, target: Target) -> List<Target> {
+  in_order(@takeovers.filter(pair => pair.0 == target).map(pair => pair.1))
 }

@@ -34,8 +34,10 @@ fn add_routes(edit router: http.Router<Text>) {
     reports.add_routes(edit group)
   })
 
-  // These handle up to 1,000 combinations at a time.
-  router.with(http.Options { max_body: 1 << 20, cpu: 1s }, group => {
+  // These are sent up to 1,000 combinations at a time. But one replacement may hand over the whole
+  // farm, and a waiver may grow to any size by its successors, so they're given all that they need.
+  large = http.Options { max_body: 1 << 20, cpu: 60s, memory: system.no_limit }
+  router.with(large, group => {
     extensions.add_routes(edit group)
     replacements.add_routes(edit group)
     results.add_routes(edit group)
@@ -61,7 +63,8 @@ pub fn main() {
 
   // Check the settings first, since opening the data may upgrade it, and that can't be undone.
   http_config.validate(host)
-  with saved_state.Store = database.open() {
+  with saved_state.Store =
+      database.open(saved_state.Options { max_change_bytes: system.no_limit }) {
     members.add_admin_from_env("ADMIN_NAME", "ADMIN_PASSWORD", database, role: Role.admin.rank)
     cores.each(config.core_count(port), _ => {
       http.serve(

@@ -66,7 +66,9 @@ pub fn leading_from(state: State, combination: Combination) -> List<(Text, Combi
 
 pub fn add_routes(edit router: http.Router<Text>) {
   router.read("GET /replacements", list)
-  router.write("POST /replacements", declare)
+
+  // Handing over a full farm at once can take longer than the usual 30 s.
+  router.with(http.Options { time_limit: 10m }, group => group.write("POST /replacements", declare))
 }
 
 data ReplacementView is Json {

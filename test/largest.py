@@ -1,48 +1,6 @@
 #!/usr/bin/env python3
 """Fills the quotas of combinations and waivers, with the longest names, and then kills and restarts."""
-import json
-import os
-import subprocess
-import time
-import urllib.error
-import urllib.request
-
-PASSWORD = "a long password"
-slowest = {}
-
-
-def start():
-    settings = dict(os.environ, ADMIN_NAME="root", ADMIN_PASSWORD=PASSWORD)
-    server = subprocess.Popen([os.environ["PROGRAM"]], env=settings, stdout=subprocess.PIPE)
-    assert server.stdout.readline(), "the server didn't start"
-    return server
-
-
-def call(token, route, body=None, at="", status=200):
-    """Sends a request, with `at` in place of the route's `*`."""
-    method, path = route.replace("*", at).split()
-    headers = {"content-type": "application/json"}
-    if token:
-        headers["authorization"] = f"Bearer {token}"
-    data = None if body is None else json.dumps(body).encode()
-    request = urllib.request.Request(os.environ["URL"] + path, data, headers, method=method)
-    began = time.monotonic()
-    try:
-        reply = urllib.request.build_opener(urllib.request.ProxyHandler({})).open(request, timeout=60)
-    except urllib.error.HTTPError as refusal:
-        reply = refusal
-    text = reply.read()
-    slowest[route] = max(slowest.get(route, 0), time.monotonic() - began)
-    assert reply.status == status, (route, reply.status, text[:200])
-    return json.loads(text) if text else None
-
-
-def batch(gpu):
-    """The 1,000 combinations on one graphics card."""
-    return [
-        {"scene": f"{scene:064}", "gpu": f"{gpu:064}", "driver": "d" * 64, "quality": "q" * 64}
-        for scene in range(1000)
-    ]
+from harness import PASSWORD, batch, call, print_times, start
 
 
 def report(build, gpu, score, status=200):
@@ -105,5 +63,4 @@ try:
     assert server.wait(60) == 0, "the server didn't stop cleanly"
 finally:
     server.kill()
-    for route, seconds in slowest.items():
-        print(f"{seconds:6.2f} s  {route}")
+    print_times()

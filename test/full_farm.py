@@ -1,0 +1,62 @@
+#!/usr/bin/env python3
+"""Moves a full quota of combinations to a new driver, and then grows a waiver."""
+import sys
+
+from harness import PASSWORD, batch, call, print_times, start
+
+# The length of each name. slow/full_farm.sh passes the longest.
+WIDTH = int(sys.argv[1]) if len(sys.argv) > 1 else 3
+
+
+def driver(version):
+    return f"{version:0{WIDTH}}"
+
+
+def report(build, gpu, version, status=200):
+    results = [{"combination": each, "score": 0.04} for each in batch(gpu, driver(version), WIDTH)]
+    return call(machine, "POST /builds/*/results", {"results": results}, str(build), status)
+
+
+def update_to(version):
+    wanted = {"field": "driver", "from": driver(version - 1), "to": driver(version)}
+    return call(root, "POST /replacements", wanted, status=201)["handed_over"]
+
+
+def totals():
+    today = call(machine, "GET /blockers/today")
+    return today["blocking"], today["excused"]
+
+
+server = start()
+try:
+    root = call(None, "POST /login", {"name": "root", "password": PASSWORD})["token"]
+    machine = call(root, "POST /machines", {"label": "farm"}, status=201)["key"]
+    for gpu in range(200):
+        report(1, gpu, 551)
+    wanted = {"title": "t", "limit": 0.05, "until": {"date": "9999-01-01"}}
+    wanted["combinations"] = batch(0, driver(551), WIDTH)
+    waiver = call(root, "POST /waivers", wanted, status=201)["id"]
+
+    # Each batch makes its own room. They all fail, so the totals show that all of 551 is retired.
+    assert report(2, 0, 552, status=409)["error"] == "quota"
+    assert update_to(552) == 0
+    for gpu in range(200):
+        report(2, gpu, 552)
+    assert totals() == (199_000, 1_000)
+
+    # One request hands over all of them again.
+    assert update_to(552) == 200_000
+
+    # The waiver keeps each predecessor, so it grows far past what a request can name.
+    for version in range(553, 581):
+        assert update_to(version) == 0
+        report(version, 0, version)
+    held = call(root, "GET /waivers/*", at=waiver)["combinations"]
+    assert [entry["hold"] for entry in held] == ["held"] * 30_000
+    assert sum(entry["status"] == "retired" for entry in held) == 29_000
+    assert totals() == (199_000, 1_000)
+    call(root, "DELETE /waivers/*", at=waiver, status=204)
+    assert totals() == (200_000, 0)
+finally:
+    server.kill()
+    print_times()

@@ -52,16 +52,29 @@ pub fn may_take_on(
   if before.waivers.get(id) is some(existing) {
     return existing.status_on(today) is :open
       and not before.holds.has((id, combination))
-      and after.takeovers.all()
-        .under(combination)
-        .keys()
-        .any(((_, predecessor)) => { before.holds.get((id, predecessor)) == some(:held) })
+      and held_a_predecessor(before, after, id, combination)
   }
 
   taker = after.waivers.get(id) else return false
   source = taker.split_from else return true
   before.holds.get((source, combination)) == some(:held)
     and not after.holds.has((source, combination))
+}
+
+fn held_a_predecessor(before: State, after: State, id: Str, successor: Combination) -> Bool {
+  claim result == any predecessor: Combination {
+    after.takeovers.row((successor, predecessor)) is not none
+      and before.holds.row((id, predecessor)) == some(:held)
+  }
+
+  // `under` gives no other taker, but the proof doesn't know that.
+  after.takeovers.all()
+    .under(successor)
+    .keys()
+    .any(
+      ((taker, predecessor)) => taker == successor
+        and before.holds.get((id, predecessor)) == some(:held)
+    )
 }
 
 // A new waiver has the free days at most, unless it's split from one in force, whose terms it

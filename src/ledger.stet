@@ -94,7 +94,7 @@ pub spec fn keeps_counts(before: State, after: State) -> Bool {
   }
 }
 
-spec fn keeps_histories(before: State, after: State) -> Bool {
+pub spec fn keeps_histories(before: State, after: State) -> Bool {
   every key: Combination {
     identical(after.records.row(key)?.history, before.records.row(key)?.history)
   }

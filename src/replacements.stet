@@ -117,8 +117,10 @@ fn declare(lead: Lead, request: Request, new: NewReplacement) -> Response {
     }
 
     check_reported(state, replacement)
+    before = copy state
     state.replacements.insert(id, replacement)
-    replacement.handed_over = takeover.after_declaring(edit state, id, replacement, day_of(tx.now))
+    replacement.handed_over =
+      takeover.after_declaring(before, edit state, id, replacement, day_of(tx.now))
     state.replacements.put(id, replacement)
     Created(replacement.view(id)).respond()
   })

@@ -68,6 +68,14 @@ pub State is saved_state.Stored {
     proved require kept_counts
 
     today = day_of(tx.now)
+    days_go_along = takeovers.all_changes(before.takeovers, ((successor, predecessor), _, _) => {
+      records.get(successor) is some(record)
+        and record.tally.total() >= ledger.count_on(before, predecessor, today).total()
+    })
+
+    kept_days = tx.keeps_rule("a successor has at least its predecessor's days", days_go_along)
+    proved require kept_days
+
     tx.guard_rule("no change loses or invents a day", changes.counts_exactly(before, after, today))
 
     by_machine = access.is_machine(tx)

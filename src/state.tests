@@ -414,8 +414,11 @@ test "a combination only takes over from a predecessor" {
 }
 
 test "a successor gets its predecessor's days, and no more" {
-  (counted_from, expected) =
-    each((0, ""), (1, "no change loses or invents a day"), (-1, "no change loses or invents a day"))
+  (counted_from, expected) = each(
+    (0, ""),
+    (1, "a successor has at least its predecessor's days"),
+    (-1, "no change loses or invents a day"),
+  )
   broken = broken_rule("key:1", :programmer, state => {
     report(edit state, new_fog, 1, 0.9)
     take_over(edit state, new_fog, fog, ["update"])

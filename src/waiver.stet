@@ -191,6 +191,9 @@ pub fn expire(edit state: State, edit tx: Tx, id: Str) {
 // Takes each candidate out of its waivers if it has the run of passes that the policy requires.
 // Returns those that some waiver lost. Their counts have to be settled.
 pub fn trim(edit state: State, candidates: [Combination], today: DayNumber) -> List<Combination> {
+  claim trims_only_recovered(old state, state)
+  claim only_trims(old state, state)
+
   var trimmed = Set<Combination>()
   for combination in candidates {
     invariant trims_only_recovered(old state, state)
@@ -224,13 +227,16 @@ spec fn trims_only_recovered(before: State, after: State) -> Bool {
   }
 }
 
-// No hold has changed except by being trimmed, and no waiver unless it has nothing left.
+// No hold has changed except by being trimmed, and no waiver except by recovering, with nothing
+// left.
 spec fn only_trims(before: State, after: State) -> Bool {
   (every key: (Text, Combination) {
     after.holds.row(key) == before.holds.row(key) or after.holds.row(key) == some(:trimmed)
   })
     and (every id: Text {
       identical(after.waivers.row(id), before.waivers.row(id))
-        or after.holds.rows_with(it => it.held_by, id).size() == 0
+        or (after.holds.rows_with(it => it.held_by, id).size() == 0
+          and before.waivers.row(id) is some(was)
+          and identical(after.waivers.row(id), some(Waiver { ..was, status: :recovered })))
     })
 }

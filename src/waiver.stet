@@ -161,6 +161,7 @@ pub fn follow_milestone(edit state: State, name: Str, expires_on: DayNumber, tod
 
 pub fn close(edit state: State, id: Str, ending: Status, today: DayNumber) {
   require state.waivers.has(id)
+  claim state.holds.rows_with(it => it.held_by, id).size() == 0
 
   held = held_by(state, id)
   ledger.settle(edit state, held, today)

@@ -111,8 +111,6 @@ pub fn held_by(state: State, id: Str) -> List<Combination> {
 pub fn split(edit state: State, id: Str, new_id: Str, title: Title, moved: [Combination]) {
   original = error.found(state.waivers.get(id))
   for at, combination in moved {
-    invariant every checked in moved[..at] { state.holds.row((id, checked)) == some(:held) }
-
     if state.holds.get((id, combination)) != some(:held) {
       fail error.conflict("the waiver doesn't hold combinations[{at}]", code: "not_held")
     }
@@ -179,6 +177,10 @@ pub fn close(edit state: State, id: Str, ending: Status, today: DayNumber) {
 
     state.holds.put((id, combination), :released)
   }
+
+  // These lead the prover from the rows to the index, which is otherwise a long search.
+  prove every combination: Combination { state.holds.row((id, combination)) != some(:held) }
+  prove every key: (Text, Combination) { not state.holds.rows_with(it => it.held_by, id).has(key) }
 
   _ = state.waivers.update(id, waiver => { waiver.status = ending })
 }

@@ -15,6 +15,24 @@ A day counts if the combination was failing and excused at any time in it. The c
 combination, so no new, renamed, split or overlapping waiver resets it. Passes in three builds in a
 row trim a combination from its waivers. An admin can change all of these numbers.
 
+## A new driver, or a scene's new name
+
+A lead declares the change once, ideally before the farm switches, by sending
+`{"field": "driver", "from": "551", "to": "552"}` to `POST /replacements`. That leads from each
+combination on 552 back to the same one on 551, its **predecessor**. If that was never reported,
+every replacement that leads further back is followed, as far as a combination that was.
+
+A combination takes over from all its predecessors in the batch that first reports it. One that has
+been reported already takes over from those that a new replacement leads back to, and the reply
+counts these as `handed_over`. Taking over does three things:
+
+- Its days before today become the largest of its own and theirs, and today counts if it did for any.
+- It joins each waiver in force that holds a predecessor, unless it was trimmed from that waiver.
+- A predecessor is retired if its latest result is from an earlier build than the successor's. So two
+  drivers can run side by side, and declaring the replacement again finishes the switch.
+
+No score or pass is inherited. A combination's `replaces` lists all that it has taken over from.
+
 ## Running it
 
     stet build
@@ -94,6 +112,8 @@ finish, and don't show that a valid request is accepted.
   day at a time, whichever days it's saved on, unless the clock is set back. It never falls, and
   never grows past what one of those waivers allows. That it's given the right score and waivers is
   only tested.
+- A takeover retires only a predecessor, and only one whose latest result is from an earlier build
+  than its successor's.
 - The next release is the earliest that's today or later.
 
 **Of every route and job:**
@@ -104,8 +124,10 @@ finish, and don't show that a valid request is accepted.
 - None marks a combination as trimmed unless its saved history ends in the required run of passes,
   each from a different build. A combination otherwise leaves a waiver only for a part that's split
   from it, or as the waiver is marked expired or withdrawn. A waiver that ends is left holding nothing.
-- None adds a combination to an existing waiver. A part that's split off has its source's terms, and
-  holds only what it took from that source. Any other new waiver has `free_days` at most.
+- None saves a takeover that leaves the successor with fewer days than its predecessor had.
+- None adds a combination to an existing waiver, unless the waiver is in force, hasn't trimmed it, and
+  holds one that it has taken over from. A part that's split off has its source's terms, and holds
+  only what it took from that source. Any other new waiver has `free_days` at most.
 - A waiver's terms change only while it's in force, and only to its milestone's date, or to the end
   that a newly approved extension asked for, with `max_days` at most.
 - An extension is saved in its sender's name, isn't edited, and is decided once at most. It's only
@@ -114,18 +136,39 @@ finish, and don't show that a valid request is accepted.
 **Checked on every change,** before it's saved, and not proved:
 
 - It neither loses nor invents a past excused day, and today counts just if it did already or the
-  combination is excused after the change. That takes the clock's word for the date.
-- Only a machine changes a combination's results. Only a lead retires one, and only until its next
-  result.
+  combination is excused after the change. A successor gets exactly the count that's described above.
+  That takes the clock's word for the date.
+- Only a lead declares a replacement, and it's never edited. A combination takes over only from a
+  predecessor, and only as it's first reported or as that replacement is declared.
+- Only a machine changes a combination's results. Only a lead, or a successor with a later build,
+  retires one, and only until its next result.
 - Only its owner or a lead withdraws a waiver, none expires early, and one that has ended stays so.
 - Only a lead gives a waiver more time or sets a milestone, and only an admin sets the policy.
 
 **Only tested:** the rest, including that valid requests are accepted and saved as they were sent,
-that what recovers does get trimmed, the other permissions, and surviving crashes. src/state.tests
-breaks each stored rule on purpose. Generated stories of batches, waivers, extensions, retirements and
-changes of policy compare the server with a plain day-by-day model.
+that what recovers does get trimmed, the other permissions, and surviving crashes. So is that a
+successor finds every predecessor, joins all their waivers and retires those that it should.
+src/state.tests breaks each stored rule on purpose. Generated stories of batches, waivers, extensions,
+retirements, replacements and changes of policy compare the server with a plain day-by-day model.
+
+## At full size
 
 At the quota of 200,000 combinations, all failing and 8,000 of them in waivers, test/largest.py's
-slowest request took a third of a second, and the server used 200 MB. With every one in ten waivers,
+slowest request took up to a second, and the server used 200 MB. With every one in ten waivers,
 measured by hand, it used 2.3 GB, started in 8 s and took up to 3 s to list the blockers. When 40 such
 requests came at once, half of them got 429, so have a build retry on that.
+
+test/full_farm.py moves all 200,000 to a new driver, and slow/full_farm.sh does that with the longest
+names. A replacement that's declared ahead is cheap, and no batch of 1,000 then took over 0.3 s. One
+that's declared late or again is a single change, and other writes wait for it:
+
+| Handed over at once, with the longest names | Time | Peak memory |
+|-|-|-|
+| 200,000 that had taken over already | 9 s | under 2.3 GB |
+| 200,000, each joining one waiver | 24 s | 2.3 GB |
+| 40,000, each joining ten waivers | 20 s | 2.3 GB |
+| 200,000, each joining ten waivers | Stopped by hand, unfinished | Not measured |
+
+**A change that takes over 10 s while other writes are waiting gets 503,** and saves nothing. So hand
+over a farm of that size one `gpu` at a time, or while it's idle. Withdrawing a waiver that had grown
+to 200,000 combinations took 11 s, so the same goes for that.

@@ -112,8 +112,8 @@ finish, and don't show that a valid request is accepted.
   day at a time, whichever days it's saved on, unless the clock is set back. It never falls, and
   never grows past what one of those waivers allows. That it's given the right score and waivers is
   only tested.
-- A takeover retires only a predecessor, and only one whose latest result is from an earlier build
-  than its successor's.
+- A successor retires only what it takes over from, and only if that one's latest result is from an
+  earlier build than its own. That those really are its predecessors is checked on every change.
 - The next release is the earliest that's today or later.
 
 **Of every route and job:**

@@ -1,19 +1,21 @@
 # Notes
 
 ## Open questions for the owner
-- **Should a late replacement also reach combinations that are further along a chain?** Here it only
-  hands over to those that have its `to`. If fog/553 is reported after 552→553 but before 551→552,
-  it takes over from fog/551 only once 552→553 is declared again. The alternative is that every
-  declaration looks again at every combination.
-- **Should a successor that has already recovered join a waiver?** Here a late replacement adds it,
-  and its next pass trims it, as in a new waiver. If it fails instead, that waiver can excuse it. The
-  alternative is to trim it as it joins.
-- **Should a retired successor retire its predecessor?** Here it does, since only their builds are
-  compared. Neither then blocks until its next result. The alternative is to leave the predecessor.
+- **Should a forgotten combination start afresh when it's reported again?** Here it keeps its excused
+  days, its earlier results and its `replaces`, since rule 1 says that a count never goes down. So
+  forgetting frees little memory. The alternative is to delete it, which would let one lead reset a
+  count by retiring and forgetting.
+- **Is a forgotten combination still a predecessor?** Here it is, so forgetting 551 before 552 reports
+  gives 552 no fresh days. It has no waivers to hand on, the way back ends at it, and a replacement
+  can still be declared from it. The alternative is to treat it as never reported.
+- **Should forgetting also forget that a combination was trimmed?** Here it does. If it's reported
+  again, it joins its predecessor's waiver like any new combination, even one that once trimmed it.
+  The alternative is to keep it out of that waiver for good.
 
 ## Rules that must always hold
 1. A combination's count of excused days never goes down, however its waivers are renamed, split,
-   overlapped, withdrawn or replaced. Each excused day counts once, if the clock is right.
+   overlapped, withdrawn or replaced, and even if it's forgotten. Each excused day counts once, if the
+   clock is right.
 2. A waiver never covers a difference worse than its stated limit.
 3. Trimming removes only combinations with the required run of consecutive passes.
 4. No defect hides forever. A waiver excuses nothing once it has expired, or once the combination
@@ -27,6 +29,8 @@
    replacement that a lead declared.
 9. A replacement never retires a combination whose latest result is from a build as new as its
    successor's, or newer.
+10. Only a lead can forget a combination, and only one that's retired.
+11. A request to forget never changes what blocks today's build or the next release.
 
 ## Other rules that a user would notice
 - A name is 1 to 64 of `a-z 0-9 . _ -`, and begins with a letter or a digit. Others are refused, so
@@ -38,17 +42,20 @@
 - If a build reports a combination twice, the worse result stands. A build that skips a combination
   neither adds to its run of passes nor breaks it. The latest result stands however old it is.
 - A request's results take effect together, so a score that it also overrules uses up no day.
-- A waiver can only name combinations that a build has reported. One for a combination that has no
-  days left is accepted, so that an extension can be asked for, but excuses nothing until then.
+- A waiver or a retirement can only name combinations that a build has reported, and that haven't
+  been forgotten since. A waiver for a combination that has no days left is accepted, so that an
+  extension can be asked for, but excuses nothing until then.
 - A trimmed combination that fails again needs a new waiver, even if that failure just arrived late.
-  A waiver with nothing left ends as `recovered`.
+  A waiver that loses the last that it holds ends as `recovered` if that was trimmed, and as
+  `withdrawn` if it was forgotten.
 - A waiver that has ended can't be changed or extended, and its pending extension lapses. What it
   held then blocks as `no_waiver`, so `waiver_expired` mostly shows in the release's forecast.
 - A waiver has one pending extension at most, which can't end sooner than the waiver does. After a
   split, it applies only to what was left behind.
 - A milestone can only be set to a day after today. Its open waivers follow it, earlier or later.
 - The next release is the earliest that's today or later. With none, its forecast gets 409.
-- A retired combination keeps its count and its waivers, and its next result brings it back.
+- A retired combination keeps its count, and its waivers until it's forgotten. Its next result brings
+  it back, even if that's a late one.
 - A change of policy applies to later results, waivers and approvals, and not to earlier ones.
 - If the clock is set back, counts stay as they were saved. The repeated days count again from a
   combination's next result or new waiver. Until then it's excused without being counted.
@@ -60,8 +67,8 @@
   waiver is still refused for a combination that's in ten or more.
 - Retired combinations don't count toward the quota, so a lead makes room by retiring, and so does a
   batch for itself by what it retires. A batch that would add one past the quota is refused whole.
-  One that only names known combinations is never refused for room, even if it brings retired ones
-  back.
+  One that only names listed combinations is never refused for room, even if it brings retired ones
+  back. A forgotten one needs room, like a new one.
 - A replacement can't be edited or withdrawn. Its `handed_over` stays as it was when it was declared,
   and includes successors that gained nothing.
 - Being trimmed only keeps a successor out of that one waiver. If it's split off from its
@@ -85,3 +92,9 @@
   to, a pass in 10 hides a failure in 11 until the next build.
 - An admin may remove another admin, and so can shut out the rest, until the server is started with a
   new `ADMIN_NAME`.
+- A late replacement only hands over to combinations that have its `to`. If fog/553 is reported after
+  552→553 but before 551→552, it takes over from fog/551 only once 552→553 is declared again.
+- A late replacement adds a successor that has already recovered to a waiver, and its next pass trims
+  it. If it fails instead, that waiver can excuse it.
+- A retired successor still retires a predecessor from an earlier build. Neither then blocks until
+  its next result.

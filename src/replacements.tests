@@ -1,34 +1,13 @@
 // The numbered cases are those of the ticket that asked for replacements.
 import json
-import server/scenarios { Reply, TestClient }
-import ./studio { Scored, Team }
+import server/scenarios
+import ./drivers {
+  fog_551, fog_552, fog_553, look_up, replace, replaces, report, standing, wait_days, waive,
+  waivers,
+}
+import ./studio { Team }
 
-const fog_551 = Combination { scene: "fog", gpu: "rtx", driver: "551", quality: "high" }
-const fog_552 = Combination { ..fog_551, driver: "552" }
-const fog_553 = Combination { ..fog_551, driver: "553" }
 const mist_552 = Combination { ..fog_552, scene: "mist" }
-
-fn report(team: Team, build: Int, scores: [(Combination, F64)]) -> Reply {
-  results = scores.map(((combination, score)) => Scored { combination, score })
-  receipt = studio.submit(team.machine, build, results)
-  expect receipt.status() == 200
-  receipt
-}
-
-fn waive(team: Team, combination: Combination) -> Text {
-  wanted = json.object()
-    .put("title", "Banding")
-    .put("limit", 0.05)
-    .object("until", json.object().put("date", "2027-06-01"))
-    .put("combinations", [combination])
-  team.pat.post("/waivers", wanted.finish()).text_at("id")
-}
-
-// Lets days pass, and signs in again, since sessions end.
-fn wait_days(edit team: Team, days: Int) {
-  scenarios.wait(days * scenarios.day)
-  team = Team { ..team, pat: studio.log_in("pat"), lee: studio.log_in("lee") }
-}
 
 // Begins on 10 March, when fog/551 has had 10 days under the waiver whose id the scene is given.
 fn with_known_defect(scene: fn(edit Team, Str)) {
@@ -39,33 +18,6 @@ fn with_known_defect(scene: fn(edit Team, Str)) {
     wait_days(edit team, 9)
     scene(edit team, id)
   })
-}
-
-// Lee declares a replacement. Returns how many combinations took over at once.
-fn replace(team: Team, field: Str, from: Str, to: Str, gpu: Str? = none) -> Int {
-  reply = studio.replace(team.lee, field, from, to, gpu)
-  expect reply.status() == 201
-  reply.int_at("handed_over")
-}
-
-fn look_up(team: Team, wanted: Combination) -> Reply {
-  team.machine.get("/combinations?scene={wanted.scene}&gpu={wanted.gpu}&driver={wanted.driver}")
-}
-
-// Why a combination blocks, or else its status, and then its excused days.
-fn standing(team: Team, combination: Combination) -> Text {
-  reply = look_up(team, combination)
-  status = reply.text_at("items.0.status")
-  shown = if status == "blocking" { reply.text_at("items.0.reason") } else { status }
-  "{shown} {reply.int_at("items.0.excused_days")}"
-}
-
-fn replaces(team: Team, combination: Combination) -> List<Combination> {
-  json.decode<List<Combination>>(look_up(team, combination).json_at("items.0.replaces"))
-}
-
-fn waivers(team: Team, combination: Combination) -> List<Text> {
-  json.decode<List<Text>>(look_up(team, combination).json_at("items.0.waivers"))
 }
 
 fn blockers(team: Team) -> Int { team.machine.get("/blockers/today").int_at("blocking") }

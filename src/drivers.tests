@@ -1,0 +1,58 @@
+// Helpers for the tests whose combinations are on several drivers.
+import json
+import server/scenarios { Reply }
+import ./combination { Combination }
+import ./studio { Scored, Team }
+
+pub const fog_551 = Combination { scene: "fog", gpu: "rtx", driver: "551", quality: "high" }
+pub const fog_552 = Combination { ..fog_551, driver: "552" }
+pub const fog_553 = Combination { ..fog_551, driver: "553" }
+
+pub fn report(team: Team, build: Int, scores: [(Combination, F64)]) -> Reply {
+  results = scores.map(((combination, score)) => Scored { combination, score })
+  receipt = studio.submit(team.machine, build, results)
+  expect receipt.status() == 200
+  receipt
+}
+
+pub fn waive(team: Team, combination: Combination) -> Text {
+  wanted = json.object()
+    .put("title", "Banding")
+    .put("limit", 0.05)
+    .object("until", json.object().put("date", "2027-06-01"))
+    .put("combinations", [combination])
+  team.pat.post("/waivers", wanted.finish()).text_at("id")
+}
+
+// Lets days pass, and signs in again, since sessions end.
+pub fn wait_days(edit team: Team, days: Int) {
+  scenarios.wait(days * scenarios.day)
+  team = Team { ..team, pat: studio.log_in("pat"), lee: studio.log_in("lee") }
+}
+
+// Lee declares a replacement. Returns how many combinations took over at once.
+pub fn replace(team: Team, field: Str, from: Str, to: Str, gpu: Str? = none) -> Int {
+  reply = studio.replace(team.lee, field, from, to, gpu)
+  expect reply.status() == 201
+  reply.int_at("handed_over")
+}
+
+pub fn look_up(team: Team, wanted: Combination) -> Reply {
+  team.machine.get("/combinations?scene={wanted.scene}&gpu={wanted.gpu}&driver={wanted.driver}")
+}
+
+// Why a combination blocks, or else its status, and then its excused days.
+pub fn standing(team: Team, combination: Combination) -> Text {
+  reply = look_up(team, combination)
+  status = reply.text_at("items.0.status")
+  shown = if status == "blocking" { reply.text_at("items.0.reason") } else { status }
+  "{shown} {reply.int_at("items.0.excused_days")}"
+}
+
+pub fn replaces(team: Team, combination: Combination) -> List<Combination> {
+  json.decode<List<Combination>>(look_up(team, combination).json_at("items.0.replaces"))
+}
+
+pub fn waivers(team: Team, combination: Combination) -> List<Text> {
+  json.decode<List<Text>>(look_up(team, combination).json_at("items.0.waivers"))
+}

@@ -28,15 +28,21 @@ pub fn passes_are_within(tolerance: Score, was: Record?, later: Record) -> Bool 
 }
 
 // Whether a combination that the waiver held is still there, or was trimmed, or was released as the
-// waiver expired or was withdrawn, or has moved to a part that's just been split from it.
+// waiver expired or was withdrawn, or has been forgotten, which is no recovery, or has moved to a
+// part that's just been split from it.
 pub fn is_accounted_for(before: State, after: State, id: Str, combination: Combination) -> Bool {
   match after.holds.get((id, combination)) {
     some(:held) | some(:trimmed) => true
     some(:released) => after.waivers.get(id)?.status is some(:expired) | some(:withdrawn)
+    none if is_forgotten(after, combination) => after.waivers.get(id)?.status != some(:recovered)
     none => ledger.waivers_holding(after, combination).any(part => {
       not before.waivers.has(part) and after.waivers.get(part)?.split_from == id
     })
   }
+}
+
+pub fn is_forgotten(state: State, combination: Combination) -> Bool {
+  state.records.get(combination) is some(record) and record.is_forgotten
 }
 
 // A waiver that's in force takes on only the successor of a combination that it holds, and not one

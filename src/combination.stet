@@ -11,8 +11,13 @@ import ./terms { Terms, Verdict, is_excused, judge }
 pub data Combination { scene: Name, gpu: Name, driver: Name, quality: Name }
 pub Combination is Json, Ordered
 
-// A record is never removed. One that's retired isn't tested any more, but keeps its count.
-pub data Record { history: History = History(), tally: Tally, is_retired: Bool = false }
+// A record is never removed, so that its count is kept.
+pub data Record {
+  history: History = History(),
+  tally: Tally,
+  is_retired: Bool = false,    // It isn't tested any more.
+  is_forgotten: Bool = false,  // It's retired, and also left out of every list and waiver.
+}
 
 pub data RecordIndexes { is_failing: store.Index<Bool>, is_retired: store.Index<Bool> }
 

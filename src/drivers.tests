@@ -15,13 +15,17 @@ pub fn report(team: Team, build: Int, scores: [(Combination, F64)]) -> Reply {
   receipt
 }
 
-pub fn waive(team: Team, combination: Combination) -> Text {
+pub fn request_waiver(team: Team, combination: Combination) -> Reply {
   wanted = json.object()
     .put("title", "Banding")
     .put("limit", 0.05)
     .object("until", json.object().put("date", "2027-06-01"))
     .put("combinations", [combination])
-  team.pat.post("/waivers", wanted.finish()).text_at("id")
+  team.pat.post("/waivers", wanted.finish())
+}
+
+pub fn waive(team: Team, combination: Combination) -> Text {
+  request_waiver(team, combination).text_at("id")
 }
 
 // Lets days pass, and signs in again, since sessions end.

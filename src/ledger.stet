@@ -31,9 +31,14 @@ pub fn record_of(state: State, combination: Combination) -> Record {
   state.records.get(combination) else panic("a combination that has been reported keeps its record")
 }
 
-// Fails unless a build has reported each of these, so that a misspelling doesn't go unnoticed.
-pub fn check_reported(state: State, chosen: [Combination]) {
-  if chosen.find_where(combination => not state.records.has(combination)) is some(at) {
+// Whether a build has reported the combination, and it hasn't been forgotten since.
+pub fn is_listed(state: State, combination: Combination) -> Bool {
+  state.records.read(combination, record => record.is_forgotten) == some(false)
+}
+
+// Fails unless each of these is listed, so that a misspelling doesn't go unnoticed.
+pub fn check_listed(state: State, chosen: [Combination]) {
+  if chosen.find_where(combination => not is_listed(state, combination)) is some(at) {
     fail error.conflict("no build has reported combinations[{at}]", code: "unknown_combination")
   }
 }
@@ -61,6 +66,7 @@ pub fn add_outcome(
   var record = state.records.get(combination) else Record { tally: Tally(today) }
   record.history.record(outcome)
   record.is_retired = false
+  record.is_forgotten = false
   state.records.put(combination, record)
   record.history
 }

@@ -13,6 +13,7 @@ import ./access { Role }
 import ./accounts
 import ./blockers
 import ./extensions
+import ./forgetting
 import ./machines
 import ./milestones
 import ./policy
@@ -34,11 +35,13 @@ fn add_routes(edit router: http.Router<Text>) {
     reports.add_routes(edit group)
   })
 
-  // These are sent up to 1,000 combinations at a time. But one replacement may hand over the whole
-  // farm, and a waiver may grow to any size by its successors, so they're given all that they need.
+  // These are sent up to 1,000 combinations at a time. But one request may hand over or forget the
+  // whole farm, and a waiver may grow to any size by its successors, so they're given all that they
+  // need.
   large = http.Options { max_body: 1 << 20, cpu: 60s, memory: system.no_limit }
   router.with(large, group => {
     extensions.add_routes(edit group)
+    forgetting.add_routes(edit group)
     replacements.add_routes(edit group)
     results.add_routes(edit group)
     waiver_routes.add_routes(edit group)

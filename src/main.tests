@@ -75,7 +75,10 @@ fn set_up_team(name: Str) -> Customer {
 
   (fog, water, old_scene) = ("{name}-fog", "{name}-water", "{name}-old")
   _ = studio.set_release(lead, "{name}-beta", "2027-04-01")
-  _ = report(machine, 1, [(fog, 0.1), (water, 0.1), (old_scene, 0.1)])
+  older_scene = "{name}-older"
+  _ = report(machine, 1, [(fog, 0.1), (water, 0.1), (old_scene, 0.1), (older_scene, 0.1)])
+  _ = lead.post("/combinations/retire", "\{\"combinations\":{studio.choice([older_scene])}}")
+  _ = studio.forget(lead, "551.23")
   _ = lead.post("/combinations/retire", "\{\"combinations\":{studio.choice([old_scene])}}")
   id = waive(programmer, [fog, water], "2027-03-03")
   part = studio.split(programmer, id, [fog]).text_at("id")
@@ -156,6 +159,7 @@ test "a write's reply grows with what was sent, and not with what's stored" with
     update = `{"field":"driver","from":"551.23","to":"560.94"}`
     _ = write_cheaply(team.lee, "POST /replacements", update)
     _ = write_cheaply(team.lee, "POST /combinations/retire", "\{{one}}")
+    _ = write_cheaply(team.lee, "POST /combinations/forget", `{"driver":"551.23"}`)
     _ = write_cheaply(team.lee, "PUT /milestones/gold", `{"date":"2027-05-01","is_release":true}`)
     _ = write_cheaply(team.root, "PUT /policy", team.root.get("/policy").body)
     _ = write_cheaply(team.pat, "DELETE /waivers/{id}")

@@ -33,7 +33,7 @@ fn list(_: SignedIn<Text>, request: Request, search: Search) -> Page<Standing> {
   today = day_of(Clock.now())
   database.read(request, state => {
     page = state.records.all().page(search.from, search.limit, (combination, record) => {
-      if search.matches(combination) {
+      if search.matches(combination) and not record.is_forgotten {
         some(standing.of(state, combination, record, today))
       } else {
         none

@@ -164,7 +164,7 @@ data Retirement is Json { combinations: waiver.Choice }
 // result brings a combination back, so it can't be used in place of a waiver.
 fn retire(lead: access.Lead, request: Request, sent: Retirement) -> Response {
   database.write(request, lead.caller, (state, tx) => {
-    ledger.check_reported(state, sent.combinations)
+    ledger.check_listed(state, sent.combinations)
     ledger.retire(edit state, sent.combinations, ledger.day_of(tx.now))
     http.empty(204)
   })

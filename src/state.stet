@@ -101,6 +101,32 @@ pub State is saved_state.Stored {
       retired_by_lead,
     )
 
+    tx.guard_rule(
+      "only a lead forgets a combination, and only a machine brings it back",
+      records.all_changes(before.records, (_, was, now) => {
+        is_forgotten = now?.is_forgotten == some(true)
+        is_forgotten == (was?.is_forgotten == some(true))
+          or if is_forgotten { by_lead } else { by_machine }
+      }),
+    )
+
+    only_retired = records.all_changes(before.records, (_, was, now) => {
+      later = now else return true
+      not later.is_forgotten or (later.is_retired and was?.is_retired == some(true))
+    })
+
+    tx.guard_rule("only what's retired is forgotten", only_retired)
+
+    in_no_waiver = records.all_changes(before.records, (combination, _, now) => {
+      now?.is_forgotten != some(true) or holds.count_by(it => it.held, combination) == 0
+    })
+
+    joins_no_waiver = holds.all_changes(before.holds, ((_, combination), _, now) => {
+      now is none or not changes.is_forgotten(after, combination)
+    })
+
+    tx.guard_rule("no waiver holds what's forgotten", in_no_waiver and joins_no_waiver)
+
     // A new build that got an old number would have its failures taken for late results.
     builds_in_order = builds.all_changes(before.builds, (_, was, now) => {
       was is none and now == before.builds.size() and builds.size() == before.builds.size() + 1
@@ -148,7 +174,8 @@ pub State is saved_state.Stored {
       was != some(:held) or changes.is_accounted_for(before, after, id, combination)
     })
 
-    kept_holds = tx.keeps_rule("an open waiver only loses what's trimmed or split off", holds_stay)
+    kept_holds =
+      tx.keeps_rule("a waiver only loses what's trimmed, split off or forgotten", holds_stay)
     proved require kept_holds
 
     ends_for_cause = waivers.all_changes(before.waivers, (_, was, now) => {

@@ -11,6 +11,8 @@ fn day(number: Int) -> time.Date { time.Date.from_day_number(number) }
 const fog = Combination { scene: "fog", gpu: "rtx", driver: "1", quality: "high" }
 const sky = Combination { ..fog, scene: "sky" }
 const snow = Combination { ..fog, scene: "snow" }
+const dust = Combination { ..fog, scene: "dust" }
+const hail = Combination { ..fog, scene: "hail" }
 const today = 5
 
 const pats = Waiver {
@@ -39,18 +41,22 @@ fn close(edit state: State, ending: waiver.Status, on: Int = today) {
 }
 
 // Fog has failed under the waiver "open" since day 0, and its count was last saved on day 2. That
-// waiver also holds sky, which is over its limit. Snow is retired.
+// waiver also holds sky, which is over its limit. Snow is retired, and so is dust, which the waiver
+// "dusty" holds. Hail is forgotten.
 fn sample() -> State {
   var state = State {}
   report(edit state, fog, 0, 0.1, on: 0)
   report(edit state, sky, 0, 0.9, on: 0)
-  report(edit state, snow, 0, 0.9, on: 0)
-  ledger.retire(edit state, [snow], 0)
+  for combination in [snow, dust, hail] { report(edit state, combination, 0, 0.9, on: 0) }
+  ledger.retire(edit state, [snow, dust, hail], 0)
+  mark_forgotten(edit state, hail)
   state.builds.put("first", 0)
   state.waivers.put("open", pats)
   state.waivers.put("until-gold", Waiver { ..pats, milestone: "gold" })
   state.waivers.put("ended", Waiver { ..pats, status: :withdrawn })
   for combination in [fog, sky] { state.holds.put(("open", combination), :held) }
+  state.waivers.put("dusty", pats)
+  state.holds.put(("dusty", dust), :held)
   ledger.settle(edit state, [fog], 2)
   state.extensions.put("asked", lees_request())
   state.extensions.put("denied", Extension { ..lees_request(), decision: :denied("kim") })
@@ -194,8 +200,8 @@ test "only what has recovered is trimmed" {
   expect broken == if passes == 3 { "" } else { "only what has recovered is trimmed" }
 }
 
-test "an open waiver only loses what's trimmed or split off" {
-  rule = "an open waiver only loses what's trimmed or split off"
+test "a waiver only loses what's trimmed, split off or forgotten" {
+  rule = "a waiver only loses what's trimmed, split off or forgotten"
   expect broken_rule("lee", :lead, state => state.holds.remove(("open", sky))) == rule
   expect broken_rule("lee", :lead, state => state.holds.put(("open", sky), :released)) == rule
   expect broken_rule("lee", :lead, state => close(edit state, :recovered)) == rule
@@ -476,6 +482,59 @@ test "a reported combination takes over only by a new replacement, and never fro
     state.replacements.put("new", Replacement { ..update, field: :scene, from: "fog", to: "sky" })
     state.replacements.put("rollback", Replacement { ..update, from: "2", to: "1" })
     take_over(edit state, successor, fog, path)
+  })
+
+  expect broken == expected
+}
+
+fn mark_forgotten(edit state: State, combination: Combination, is_forgotten: Bool = true) {
+  _ = state.records.update(combination, record => { record.is_forgotten = is_forgotten })
+}
+
+test "only a lead forgets a combination, and only a machine brings it back" {
+  rule = "only a lead forgets a combination, and only a machine brings it back"
+  expect broken_rule("lee", :lead, state => mark_forgotten(edit state, snow)) == ""
+  for caller in ["pat", "key:1", ""] {
+    expect broken_rule(caller, :programmer, state => mark_forgotten(edit state, snow)) == rule
+  }
+
+  expect broken_rule("key:1", :programmer, state => report(edit state, hail, 1, 0.9)) == ""
+  expect broken_rule("lee", :lead, state => mark_forgotten(edit state, hail, false)) == rule
+}
+
+test "only what's retired is forgotten" {
+  rule = "only what's retired is forgotten"
+  retires_it_too = each(false, true)
+  expect broken_rule("lee", :lead, state => {
+    if retires_it_too { ledger.retire(edit state, [sky], today) }
+    state.holds.remove(("open", sky))
+    mark_forgotten(edit state, sky)
+  }) == rule
+
+  expect broken_rule("key:1", :programmer, state => {
+    report(edit state, hail, 1, 0.9)
+    mark_forgotten(edit state, hail)
+  }) == rule
+}
+
+test "no waiver holds what's forgotten" {
+  rule = "no waiver holds what's forgotten"
+  expect broken_rule("lee", :lead, state => mark_forgotten(edit state, dust)) == rule
+  expect broken_rule("pat", :programmer, state => {
+    state.waivers.put("new", pats)
+    state.holds.put(("new", hail), :held)
+  }) == rule
+}
+
+test "a waiver loses a retired combination only as it's forgotten, and that's no recovery" {
+  rule = "a waiver only loses what's trimmed, split off or forgotten"
+  (forgets, status, expected): (Bool, waiver.Status, Str) =
+    each((true, :withdrawn, ""), (false, :withdrawn, rule), (true, :recovered, rule))
+
+  broken = broken_rule("lee", :lead, state => {
+    mark_forgotten(edit state, dust, forgets)
+    state.holds.remove(("dusty", dust))
+    state.waivers.put("dusty", Waiver { ..pats, status })
   })
 
   expect broken == expected

@@ -109,6 +109,10 @@ pub fn ask_to_extend(by: TestClient, id: Str, date: Str) -> scenarios.Reply {
   by.post("/waivers/{id}/extensions", wanted.finish())
 }
 
+pub fn forget(by: TestClient, driver: Str) -> scenarios.Reply {
+  by.post("/combinations/forget", json.object().put("driver", driver).finish())
+}
+
 pub fn replace(
   by: TestClient,
   field: Str,

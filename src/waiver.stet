@@ -61,7 +61,7 @@ pub HoldIndexes is store.Indexes<(Text, Combination), Hold> {
 }
 
 pub fn open(edit state: State, id: Str, waiver: Waiver, chosen: [Combination], today: DayNumber) {
-  ledger.check_reported(state, chosen)
+  ledger.check_listed(state, chosen)
   insert(edit state, id, waiver)
   ledger.settle(edit state, chosen, today)
   for at, combination in chosen {

@@ -140,7 +140,8 @@ pub fn grants_more_time(before: State, id: Str, waiver: Waiver) -> Bool {
 }
 
 // Whether the path leads from the successor back to the predecessor, past no other combination that
-// had been reported, and either the successor or the path's first replacement is new.
+// had been reported, and either the successor is newly listed or the path's first replacement is
+// new.
 pub fn may_take_over(
   before: State,
   after: State,
@@ -159,9 +160,11 @@ pub fn may_take_over(
   }
 
   first = path.first() else return false
-  not (before.records.has(successor) and before.replacements.has(first))
+  was_listed = before.records.has(successor) and not is_forgotten(before, successor)
+  not (was_listed and before.replacements.has(first))
     and successor != predecessor
     and after.records.has(successor)
+    and not is_forgotten(after, successor)
     and before.records.has(predecessor)
     and reached == predecessor
 }

@@ -25,7 +25,7 @@ fn forget(lead: Lead, request: Request, sent: OldDriver) -> Response {
 }
 
 // Returns how many it forgot. A retired combination gains no days, so no count needs settling.
-fn forget_driver(edit state: State, driver: Str, today: DayNumber) -> Int {
+pub fn forget_driver(edit state: State, driver: Str, today: DayNumber) -> Int {
   chosen = retired_on(state, driver)
   if chosen.is_empty() { return 0 }
   for combination in chosen {

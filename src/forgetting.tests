@@ -185,3 +185,59 @@ test "pages pass over what's forgotten" with scenarios {
     expect team.machine.get("/combinations?driver=551").body == `{"items":[],"next":null}`
   })
 }
+
+test "5: after a rollback, a forgotten combination takes over as it's reported again"
+    with scenarios {
+  with_new_driver((team, _) => {
+    _ = report(team, 2, [(sky_552, 0.04)])
+    b = waive(team, sky_552)
+    expect clear_away(team, "551") == 1
+    wait_days(edit team, 2)
+    expect replace(team, "driver", "552", "551") == 0
+    expect standing(team, sky_552) == "excused 3" and shown(team, b) == "open [sky/552 held]"
+
+    _ = report(team, 3, [(sky_551, 0.04)])
+    expect standing(team, sky_551) == "excused 3" and waivers(team, sky_551) == [b]
+    expect replaces(team, sky_551) == [sky_552] and standing(team, sky_552) == "retired 3"
+  })
+}
+
+test "one that's reported again takes over a second time by the same replacement" with scenarios {
+  with_new_driver((team, a) => {
+    _ = report(team, 2, [(fog_552, 0.04)])
+    _ = retire(team, [fog_552])
+    expect clear_away(team, "552") == 1
+    _ = report(team, 3, [(fog_551, 0.04)])
+    wait_days(edit team, 3)
+
+    _ = report(team, 4, [(fog_552, 0.04)])
+    expect standing(team, fog_552) == "excused 13" and waivers(team, fog_552) == [a]
+    expect replaces(team, fog_552) == [fog_551] and standing(team, fog_551) == "retired 13"
+  })
+}
+
+test "one that's reported again may join a waiver that once trimmed it, with its own days"
+    with scenarios {
+  with_new_driver((team, a) => {
+    _ = report(team, 2, [(fog_552, 0.04)])
+    wait_days(edit team, 2)
+    for build in 3..=5 { _ = report(team, build, [(fog_552, 0.0)]) }
+    _ = retire(team, [fog_552])
+    expect clear_away(team, "552") == 1 and shown(team, a) == "open [fog/551 held]"
+
+    _ = report(team, 6, [(fog_552, 0.04)])
+    expect shown(team, a) == "open [fog/551 held, fog/552 held]"
+    expect standing(team, fog_552) == "excused 12" and standing(team, fog_551) == "retired 10"
+  })
+}
+
+test "a late pass brings a forgotten combination back, and doesn't hide its failure"
+    with scenarios {
+  with_new_driver((team, _) => {
+    _ = report(team, 2, [(sky_551, 0.04)])
+    _ = report(team, 3, [(sky_552, 0.0)])
+    expect clear_away(team, "551") == 1
+    expect report(team, 1, [(sky_551, 0.0)]).int_at("superseded") == 1
+    expect standing(team, sky_551) == "no_waiver 0"
+  })
+}

@@ -59,9 +59,9 @@ fn receive(
   takeover.after_batch(before, edit state, named, today)
 
   // Records are never removed, so retiring is what makes room, even in this batch. One that comes
-  // back always may.
+  // back always may, unless it was forgotten.
   tested = state.records.size() - state.records.count_by(it => it.is_retired, true)
-  if state.records.size() > before.records.size() and tested > quota {
+  if tested > quota and named.any(combination => not ledger.is_listed(before, combination)) {
     fail error.conflict("there may be {quota} combinations that aren't retired", code: "quota")
   }
 

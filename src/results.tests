@@ -1,6 +1,7 @@
 import server/scenarios
 import ./replacements
 import ./studio { add_machine, log_in, report, standing, status, waive, with_failures, with_server }
+import ./forgetting
 
 test "a score at the tolerance passes, and one above it fails" with scenarios {
   with_server(() => {
@@ -109,7 +110,7 @@ test "a score that its own batch overrules doesn't use up a day" with scenarios 
 }
 
 type Scene = fog | water | sky | snow | rain | fire
-type Turn = report(Scene, Scene, passes: Bool) | retire(Scene)
+type Turn = report(Scene, Scene, passes: Bool) | retire(Scene) | forget
 
 test "a batch is refused just if it adds a combination, and too many would then be tested" (
   turns: List<Turn>,
@@ -141,6 +142,10 @@ test "a batch is refused just if it adds a combination, and too many would then 
         ledger.retire(edit state, [studio.on_rtx(scene.name)], 0)
         tested.retain(other => other != scene)
       }
+      :forget => {
+        expect forgetting.forget_driver(edit state, "551.23", 0) == known.size - tested.size
+        known = copy tested
+      }
     }
   }
 }
@@ -163,6 +168,25 @@ test "what a batch retires makes room for that same batch" {
   both = failures([old_ones[0], new_ones[0]])
   expect receive(edit discarded, "2", both, 0, quota: 2) fails error.Error { status: 409, .. }
   expect receive(edit state, "2", failures(new_ones), 0, quota: 2).failed == 2
+}
+
+test "a retired combination comes back to a full farm, and a forgotten one needs room" {
+  (fog, water) = (studio.on_rtx("fog"), studio.on_rtx("water"))
+  var state = State {}
+  _ = receive(edit state, "1", failures([fog]), 0, quota: 1)
+  ledger.retire(edit state, [fog], 0)
+  _ = receive(edit state, "2", failures([water]), 0, quota: 1)
+
+  var discarded = copy state
+  expect receive(edit discarded, "3", failures([fog]), 0, quota: 1).failed == 1
+  _ = forgetting.forget_driver(edit state, "551.23", 0)
+  discarded = copy state
+  expect receive(edit discarded, "3", failures([fog]), 0, quota: 1) fails error.Error {
+    status: 409,
+    ..,
+  }
+
+  expect receive(edit state, "3", failures([fog]), 0, quota: 2).failed == 1
 }
 
 fn failures(combinations: [Combination]) -> List<Result> {

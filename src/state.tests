@@ -63,6 +63,7 @@ fn sample() -> State {
   state.replacements.put("update", update)
   state.replacements.put("on-arc", Replacement { ..update, gpu: "arc" })
   state.replacements.put("rename", Replacement { ..update, field: :scene, from: "fog", to: "sky" })
+  state.replacements.put("to-hail", to_hail)
   state
 }
 
@@ -364,6 +365,7 @@ test "an extension lapses with its waiver" {
 }
 
 const update = Replacement { field: :driver, from: "1", to: "2", gpu: none, declared_by: "lee" }
+const to_hail = Replacement { ..update, field: :scene, from: "fog", to: "hail" }
 
 test "only a lead declares a replacement, and it stays as declared" {
   rule = "only a lead declares a replacement, and it stays as declared"
@@ -538,4 +540,17 @@ test "a waiver loses a retired combination only as it's forgotten, and that's no
   })
 
   expect broken == expected
+}
+
+test "a forgotten combination takes over only as it's reported again" {
+  rule = "a combination only takes over from a predecessor"
+  expect broken_rule("key:1", :programmer, state => {
+    report(edit state, hail, 1, 0.9)
+    take_over(edit state, hail, fog, ["to-hail"])
+  }) == ""
+
+  expect broken_rule("lee", :lead, state => {
+    state.replacements.put("new", to_hail)
+    take_over(edit state, hail, fog, ["new"])
+  }) == rule
 }

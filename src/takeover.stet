@@ -6,21 +6,28 @@ import ./replacements { Replacement }
 import ./state { State }
 import ./waiver
 
-// The ids of the replacements that lead from a successor back to a predecessor, in that order. It's
-// saved so that `State.rules` can check a takeover without searching again.
-pub data Takeover { path: List<Text> }
+pub data Takeover {
+  // The ids of the replacements that lead from a successor back to a predecessor, in that order.
+  // It's saved so that `State.rules` can check a takeover without searching again.
+  path: List<Text>,
+
+  // The rules only see a row that changes, and a forgotten successor may come back by the same
+  // path.
+  times: Int = 1,
+}
 
 data Handover { successor: Combination, predecessor: Combination, path: List<Text> }
 
-// Has each combination that a batch was the first to report take over from all its predecessors.
-// `before` is the state that the request found, and `state` has the batch's results.
+// Has each combination that a batch adds, or brings back from being forgotten, take over from all
+// its predecessors. `before` is the state that the request found, and `state` has the batch's
+// results.
 pub fn after_batch(before: State, edit state: State, named: [Combination], today: DayNumber) {
-  new = Set.of(named.filter(combination => not before.records.has(combination))).keys()
+  new = Set.of(named.filter(combination => not ledger.is_listed(before, combination))).keys()
   handovers = new.flat_map(successor => search(before, successor, steps_back(before, successor)))
   hand_over(before, edit state, handovers, today)
 }
 
-// Has each reported combination take over from the predecessors that a replacement leads back to.
+// Has each listed combination take over from the predecessors that a replacement leads back to.
 // `before` is the state that the request found, and `state` has the replacement. Returns how many
 // took over.
 pub fn after_declaring(
@@ -34,6 +41,7 @@ pub fn after_declaring(
   for row in before.records.all() {
     successor = row.key()
     reaches = declared.back_from(successor) else continue
+    if row.value().is_forgotten { continue }
     found = search(state, successor, [Step { replacement: id, reaches }])
     if not found.is_empty() { successors += 1 }
     handovers += found
@@ -51,7 +59,8 @@ fn steps_back(state: State, combination: Combination, previous: Int? = none) -> 
     .map(((replacement, reaches)) => Step { replacement, reaches, previous })
 }
 
-// Goes on from these first steps, stopping at each combination that has been reported.
+// Goes on from these first steps, stopping at each combination that has been reported. That
+// includes one that's forgotten, or its days would be lost to its successors.
 fn search(state: State, successor: Combination, take steps: List<Step>) -> List<Handover> {
   var found = List<Handover>(), seen = Set.of([successor]), at = 0
   while at < steps.size {
@@ -118,7 +127,8 @@ fn inherit(before: State, edit state: State, handover: Handover, today: DayNumbe
   claim only_hands_over(before, old state, state, today)
 
   Handover { successor, predecessor, path } = handover
-  state.takeovers.put((successor, predecessor), Takeover { path })
+  times = (before.takeovers.get((successor, predecessor))?.times else 0) + 1
+  state.takeovers.put((successor, predecessor), Takeover { path, times })
 
   var record = ledger.record_of(state, successor)
   record.tally = record.tally.merged(ledger.count_on(before, predecessor, today))

@@ -20,6 +20,7 @@ type Step =
   | report_alike(Choice, Level)
   | report_twice(Choice, Level, Level)
   | retire(Choice)
+  | forget(Third)
   | waive(Choice, is_loose: Bool, days: Days?)
   | change(Pick, Change)
   | move_release(Days)
@@ -30,6 +31,8 @@ type Step =
 type Story = List<Step> where 25 <= it.size <= 50
 
 type Third = Int where 0 <= it <= 2
+
+const driver_names = ["551.23", "560.94", "572.16"]
 
 // `to` is the next name after `from`, or the one after that. Most are for every card.
 data Declaration { is_driver: Bool, from: Third, skips_one: Bool, card: Pick }
@@ -53,9 +56,9 @@ fn Choice.targets(self, plain: Model) -> List<Target> {
   }
 }
 
-// A waiver or a retirement can only name what has been reported.
-fn Choice.reported(self, plain: Model) -> List<Target> {
-  @targets(plain).filter(target => plain.reported().has(target))
+// A waiver or a retirement can only name what's listed.
+fn Choice.listed(self, plain: Model) -> List<Target> {
+  @targets(plain).filter(target => plain.listed().has(target))
 }
 
 fn combination_of(target: Target) -> Combination {
@@ -187,7 +190,7 @@ fn report(team: Team, edit plain: Model, build: Int, batch: [(Target, Level)]) {
 
 fn declare(team: Team, edit plain: Model, wanted: Declaration) {
   (field, names) = if wanted.is_driver {
-    ("driver", ["551.23", "560.94", "572.16"])
+    ("driver", driver_names)
   } else {
     ("scene", ["fog", "water", "mist"])
   }
@@ -201,6 +204,24 @@ fn declare(team: Team, edit plain: Model, wanted: Declaration) {
   }
 
   plain.mark_today()
+}
+
+fn blocker_lists(team: Team) -> List<Text> {
+  ["today", "release"].map(day => team.machine.get("/blockers/{day}").body)
+}
+
+fn forget(team: Team, edit plain: Model, driver: Str) {
+  blockers = blocker_lists(team)
+  expect studio.forget(team.lee, driver).int_at("forgotten") == plain.forget(driver)
+  expect blocker_lists(team) == blockers
+
+  for waiver in plain.waivers {
+    shown = team.pat.get("/waivers/{waiver.id}")
+    expect shown.text_at("status") == if waiver.targets.is_empty() { "withdrawn" } else { "open" }
+    entries = json.parse(shown.json_at("combinations"))
+    expect entries.root().items().map(entry => entry.at("combination").decode<Combination>())
+      == combinations(model.in_order(Set.of(waiver.targets + waiver.trimmed).keys()))
+  }
 }
 
 fn move_release(team: Team, edit plain: Model, day: Int) {
@@ -232,15 +253,16 @@ fn take_step(edit team: Team, edit plain: Model, step: Step) {
       report(team, edit plain, next_build, batch)
     }
     :retire(choice) => {
-      targets = choice.reported(plain)
+      targets = choice.listed(plain)
       if targets.is_empty() { return }
       chosen = json.object().put("combinations", combinations(targets))
       expect team.lee.post("/combinations/retire", chosen.finish()).status() == 204
       plain.retired += targets
     }
+    :forget(driver) => forget(team, edit plain, driver_names[driver])
     :waive(choice, is_loose, days) => {
       limit = if is_loose { 0.5 } else { 0.1 }
-      waive(team, edit plain, choice.reported(plain), limit, end_after(plain.day, days))
+      waive(team, edit plain, choice.listed(plain), limit, end_after(plain.day, days))
     }
     :change(pick, change) => if not plain.waivers.is_empty() {
       change_waiver(team, edit plain, pick % plain.waivers.size, change)
@@ -310,7 +332,7 @@ fn expect_blockers(reply: Reply, plain: Model) {
 }
 
 fn expect_agreement(team: Team, plain: Model) {
-  expect_items(team.machine.get("/combinations"), plain.reported(), plain)
+  expect_items(team.machine.get("/combinations"), plain.listed(), plain)
   expect_blockers(team.machine.get("/blockers/today"), plain)
   var future = copy plain
   future.wait_until(plain.release)
@@ -362,6 +384,38 @@ test "it still agrees as drivers and scenes are replaced" (
       }
 
       take_step(edit team, edit plain, turn.step)
+      expect_agreement(team, plain)
+    }
+  })
+}
+
+// Some targets are retired and a driver is forgotten, and then they're all reported again.
+data Return {
+  chosen: Choice,
+  driver: Third,
+  meanwhile: [Step; 2],
+  declaration: Declaration?,
+  level: Level,
+}
+
+test "it still agrees as forgotten combinations come back" (
+  ahead: [Declaration; 3],
+  returns: [Return; 5],
+) with scenarios {
+  set_time_limit(5m)
+  studio.with_team(hired => {
+    var team = copy hired, plain = begin(hired, Target.all.size)
+    take_step(edit team, edit plain, :waive(:all, true, 6))
+    for declaration in ahead { declare(team, edit plain, declaration) }
+    for round in returns {
+      steps: List<Step> = [:retire(round.chosen), :forget(round.driver)]
+      for step in steps + round.meanwhile[..] {
+        take_step(edit team, edit plain, step)
+        expect_agreement(team, plain)
+      }
+
+      if round.declaration is some(declaration) { declare(team, edit plain, declaration) }
+      take_step(edit team, edit plain, :report_alike(round.chosen, round.level))
       expect_agreement(team, plain)
     }
   })

@@ -62,6 +62,41 @@ test "a replacement that races with the new driver's first batch ends the same e
   })
 }
 
+fn forget_or_report(team: Team, turn: Int) -> Reply {
+  if turn == 0 {
+    studio.forget(team.lee.with_header("idempotency-key", "key"), "551.23")
+  } else {
+    report(team.machine, 2, [("fog", 0.1)])
+  }
+}
+
+test "forgetting that races with a result never hides it, and takes all or nothing" with scenarios {
+  set_time_limit(5m)
+  with_failures(team => {
+    id = waive(team.pat, ["fog", "water"], "2027-03-20")
+    wait(2 * day)
+    _ = team.lee.post(
+      "/combinations/retire",
+      "\{\"combinations\":{studio.choice(["fog", "water"])}}",
+    )
+    _ = simulate(() => tasks.map_index(2, turn => forget_or_report(team, turn)))
+    replies = tasks.map_index(2, turn => forget_or_report(team, turn))
+    expect replies.map(reply => reply.status()) == [200, 200]
+
+    shown = team.pat.get("/waivers/{id}")
+    outcome = (
+      replies[0].int_at("forgotten"),
+      studio.status(team.pat, "fog"),
+      shown.text_at("status"),
+      shown.int_at("combinations.size"),
+    )
+
+    expect outcome is (2, "no_waiver", "withdrawn", 0) | (1, "excused", "open", 1)
+    expect team.pat.get("/combinations").int_at("items.size") == 1
+    expect standing(team.pat, "fog", "excused_days") == "3"
+  })
+}
+
 // Some people of the one studio, who have used each route that needs a well-formed request.
 fn set_up_team(name: Str) -> Customer {
   root = studio.log_in("root")

@@ -65,6 +65,7 @@ pub data Model {
   policy: Policy = Policy {},
   results: List<Result> = [],
   retired: List<Target> = [],
+  forgotten: List<Target> = [],
   waivers: List<Waiver> = [],
   calendar: List<(Target, Int)> = [],
   in_play: Int = first_targets,  // How many of the targets the story uses.
@@ -74,6 +75,10 @@ pub data Model {
 
 pub fn Model.reported(self) -> List<Target> {
   in_order(Target.all.filter(target => @results.any(result => result.target == target)))
+}
+
+pub fn Model.listed(self) -> List<Target> {
+  @reported().filter(target => not @forgotten.has(target))
 }
 
 pub fn Model.day_of(self, end: End) -> Int {
@@ -167,9 +172,10 @@ pub fn Model.report(edit self, build: Int, batch: [(Target, Level)]) -> List<Tar
     })
 
     @retired.retain(other => other != target)
+    @forgotten.retain(other => other != target)
   }
 
-  for target in @reported().filter(target => not before.reported().has(target)) {
+  for target in @listed().filter(target => not before.listed().has(target)) {
     @take_over(before, target, before.predecessors(target, @replacements))
   }
 
@@ -245,7 +251,7 @@ pub fn Model.declare(edit self, replacement: Replacement) -> Int? {
   @replacements.push(replacement)
   before = copy self
   var handed_over = 0
-  for target in before.reported() {
+  for target in before.listed() {
     predecessors = before.predecessors(target, [replacement])
     if not predecessors.is_empty() { handed_over += 1 }
     @take_over(before, target, predecessors)
@@ -256,4 +262,16 @@ pub fn Model.declare(edit self, replacement: Replacement) -> Int? {
 
 pub fn Model.replaces(self, target: Target) -> List<Target> {
   in_order(@takeovers.filter(pair => pair.0 == target).map(pair => pair.1))
+}
+
+// Returns how many it forgot. Their results and their days stay.
+pub fn Model.forget(edit self, driver: Str) -> Int {
+  gone = @listed().filter(target => target.driver == driver and @retired.has(target))
+  @forgotten += gone
+  for edit waiver in @waivers {
+    waiver.targets.retain(target => not gone.has(target))
+    waiver.trimmed.retain(target => not gone.has(target))
+  }
+
+  gone.size
 }

@@ -11,7 +11,11 @@ import ./state { State, database }
 import ./waiver
 
 pub fn add_routes(edit router: http.Router<Text>) {
-  router.write("POST /combinations/forget", forget)
+  // Forgetting a full farm that's in many waivers can take longer than the usual 30 s.
+  router.with(
+    http.Options { time_limit: 10m },
+    group => group.write("POST /combinations/forget", forget),
+  )
 }
 
 data OldDriver is Json { driver: Name }
@@ -32,8 +36,9 @@ pub fn forget_driver(edit state: State, driver: Str, today: DayNumber) -> Int {
     _ = state.records.update(combination, record => { record.is_forgotten = true })
   }
 
-  for (id, combination) in places_of(state, chosen) {
-    state.holds.remove((id, combination))
+  places = places_of(state, chosen)
+  for place in places { state.holds.remove(place) }
+  for id in Set.of(places.map(place => place.0)) {
     if state.holds.count_by(it => it.held_by, id) == 0 and waiver.is_open(state, id, today) {
       _ = state.waivers.update(id, emptied => { emptied.status = :withdrawn })
     }

@@ -118,7 +118,7 @@ pub State is saved_state.Stored {
     tx.guard_rule("only what's retired is forgotten", only_retired)
 
     in_no_waiver = records.all_changes(before.records, (combination, _, now) => {
-      now?.is_forgotten != some(true) or holds.count_by(it => it.held, combination) == 0
+      now?.is_forgotten != some(true) or ledger.waivers_holding(after, combination).is_empty()
     })
 
     joins_no_waiver = holds.all_changes(before.holds, ((_, combination), _, now) => {

@@ -1,5 +1,5 @@
 #!/usr/bin/env python3
-"""Moves a full quota of combinations to a new driver, and then grows a waiver."""
+"""Moves a full quota of combinations to a new driver, grows a waiver, and forgets the old driver."""
 import sys
 
 from harness import PASSWORD, batch, call, print_times, start
@@ -57,6 +57,13 @@ try:
     assert totals() == (199_000, 1_000)
     call(root, "DELETE /waivers/*", at=waiver, status=204)
     assert totals() == (200_000, 0)
+
+    # One request forgets a whole farm, which then needs room to come back.
+    assert call(root, "POST /combinations/forget", {"driver": driver(551)})["forgotten"] == 200_000
+    assert call(machine, "GET /combinations?driver=*", at=driver(551))["items"] == []
+    assert len(call(root, "GET /waivers/*", at=waiver)["combinations"]) == 29_000
+    assert totals() == (200_000, 0)
+    assert report(600, 0, 551, status=409)["error"] == "quota"
 finally:
     server.kill()
     print_times()

@@ -49,6 +49,9 @@ try:
     report(5, 200, 0.1)
     assert report(5, 201, 0.1, status=409)["error"] == "quota"
 
+    # Forgetting the retired card leaves ten waivers with nothing.
+    assert call(root, "POST /combinations/forget", {"driver": "d" * 64})["forgotten"] == 1000
+
     server.kill()
     server.wait()
     server = start()
@@ -57,6 +60,7 @@ try:
     assert call(machine, "GET /blockers/release?limit=1000")["blocking"] == 199_000
     assert call(pat, "GET /combinations?gpu=none")["items"] == []
     assert len(call(pat, "GET /waivers?status=recovered")["items"]) == 10
+    assert len(call(pat, "GET /waivers?status=withdrawn")["items"]) == 11
     assert len(call(pat, "GET /waivers/*", at=large[1])["combinations"]) == 1000
 
     server.terminate()

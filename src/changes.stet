@@ -34,7 +34,10 @@ pub fn is_accounted_for(before: State, after: State, id: Str, combination: Combi
   match after.holds.get((id, combination)) {
     some(:held) | some(:trimmed) => true
     some(:released) => after.waivers.get(id)?.status is some(:expired) | some(:withdrawn)
-    none if is_forgotten(after, combination) => after.waivers.get(id)?.status != some(:recovered)
+    none if is_forgotten(after, combination) => {
+      status = after.waivers.get(id)?.status
+      status == before.waivers.get(id)?.status or status == some(:withdrawn)
+    }
     none => ledger.waivers_holding(after, combination).any(part => {
       not before.waivers.has(part) and after.waivers.get(part)?.split_from == id
     })

@@ -16,8 +16,8 @@ pub data Record {
   history: History = History(),
   tally: Tally,
   is_retired: Bool = false,    // It isn't tested any more.
-  is_forgotten: Bool = false,  // It's retired, and also left out of every list and waiver.
-}
+  is_forgotten: Bool = false,  // It's left out of every list and waiver.
+} where is_retired or not is_forgotten
 
 pub data RecordIndexes { is_failing: store.Index<Bool>, is_retired: store.Index<Bool> }
 

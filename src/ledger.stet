@@ -49,6 +49,7 @@ pub fn settle(edit state: State, chosen: [Combination], today: DayNumber) {
   for combination in chosen {
     invariant keeps_counts(old state, state)
     invariant keeps_histories(old state, state)
+    invariant forgets_nothing(old state, state)
 
     var record = state.records.get(combination) else continue
     record.tally = tally_on(state, combination, record, today)
@@ -65,8 +66,8 @@ pub fn add_outcome(
 ) -> History {
   var record = state.records.get(combination) else Record { tally: Tally(today) }
   record.history.record(outcome)
-  record.is_retired = false
   record.is_forgotten = false
+  record.is_retired = false
   state.records.put(combination, record)
   record.history
 }
@@ -76,6 +77,7 @@ pub fn retire(edit state: State, chosen: [Combination], today: DayNumber) {
   for combination in chosen {
     invariant keeps_counts(old state, state)
     invariant keeps_histories(old state, state)
+    invariant forgets_nothing(old state, state)
 
     _ = state.records.update(combination, record => { record.is_retired = true })
   }
@@ -103,5 +105,13 @@ pub spec fn keeps_counts(before: State, after: State) -> Bool {
 pub spec fn keeps_histories(before: State, after: State) -> Bool {
   every key: Combination {
     identical(after.records.row(key)?.history, before.records.row(key)?.history)
+  }
+}
+
+pub spec fn forgets_nothing(before: State, after: State) -> Bool {
+  every key: Combination {
+    if after.records.row(key) is some(later) and later.is_forgotten {
+      before.records.row(key) is some(earlier) and earlier.is_forgotten
+    }
   }
 }

@@ -91,6 +91,7 @@ fn save(edit state: State, build: Int, results: [Result], today: DayNumber) -> R
 
     invariant every key: Combination { follows_batch(old state, state, build, results[..at], key) }
     invariant ledger.keeps_counts(old state, state)
+    invariant ledger.forgets_nothing(old state, state)
     invariant every key: Combination {
       if (old state).records.row(key) is some(earlier) {
         state.records.row(key) is some(later)

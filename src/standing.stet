@@ -6,6 +6,7 @@ import ./ledger
 import ./policy { Score }
 import ./state { State }
 import ./takeover
+import ./tally
 import ./terms { Verdict }
 
 pub type Status = passing | excused | blocking | retired
@@ -35,6 +36,34 @@ pub spec fn blocks(state: State, combination: Combination, record: Record, day: 
       and day < waiver.terms.expires_on
       and days_used < waiver.terms.allowance
   }
+}
+
+// Whether a combination blocks depends only on its record, and the terms of the waivers that hold
+// it.
+pub proof fn blocks_alike(
+  one: State,
+  other: State,
+  combination: Combination,
+  record: Record,
+  day: DayNumber,
+) {
+  require every id: Text {
+    one.holds.row((id, combination)) == other.holds.row((id, combination))
+      and identical(one.waivers.row(id)?.terms, other.waivers.row(id)?.terms)
+  }
+
+  claim if is_blocking(one, combination, record, day) returns first
+      and is_blocking(other, combination, record, day) returns second {
+    first == second
+  }
+
+  tally.order_changes_nothing(
+    record.tally,
+    day,
+    record.failing_score(),
+    ledger.terms_of(one, ledger.waivers_holding(one, combination)),
+    ledger.terms_of(other, ledger.waivers_holding(other, combination)),
+  )
 }
 
 // This is much cheaper than `of`, for going through every failure.

@@ -112,10 +112,11 @@ pub State is saved_state.Stored {
 
     only_retired = records.all_changes(before.records, (_, was, now) => {
       later = now else return true
-      not later.is_forgotten or (later.is_retired and was?.is_retired == some(true))
+      not later.is_forgotten or was?.is_retired == some(true)
     })
 
-    tx.guard_rule("only what's retired is forgotten", only_retired)
+    kept_listed = tx.keeps_rule("only what's retired is forgotten", only_retired)
+    proved require kept_listed
 
     in_no_waiver = records.all_changes(before.records, (combination, _, now) => {
       now?.is_forgotten != some(true) or ledger.waivers_holding(after, combination).is_empty()

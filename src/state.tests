@@ -506,16 +506,10 @@ test "only a lead forgets a combination, and only a machine brings it back" {
 
 test "only what's retired is forgotten" {
   rule = "only what's retired is forgotten"
-  retires_it_too = each(false, true)
   expect broken_rule("lee", :lead, state => {
-    if retires_it_too { ledger.retire(edit state, [sky], today) }
+    ledger.retire(edit state, [sky], today)
     state.holds.remove(("open", sky))
     mark_forgotten(edit state, sky)
-  }) == rule
-
-  expect broken_rule("key:1", :programmer, state => {
-    report(edit state, hail, 1, 0.9)
-    mark_forgotten(edit state, hail)
   }) == rule
 }
 

@@ -6,7 +6,6 @@ import ./ledger
 import ./policy { Score }
 import ./state { State }
 import ./takeover
-import ./tally
 import ./terms { Verdict }
 
 pub type Status = passing | excused | blocking | retired
@@ -56,14 +55,6 @@ pub proof fn blocks_alike(
       and is_blocking(other, combination, record, day) returns second {
     first == second
   }
-
-  tally.order_changes_nothing(
-    record.tally,
-    day,
-    record.failing_score(),
-    ledger.terms_of(one, ledger.waivers_holding(one, combination)),
-    ledger.terms_of(other, ledger.waivers_holding(other, combination)),
-  )
 }
 
 // This is much cheaper than `of`, for going through every failure.

@@ -94,22 +94,6 @@ pub proof fn settling_changes_nothing(
   }
 }
 
-// A count depends on which terms there are, and not on their order.
-pub proof fn order_changes_nothing(
-  tally: Tally,
-  day: DayNumber,
-  failing: Score?,
-  one: [Terms],
-  other: [Terms],
-) {
-  require every terms in one { other.has(terms) }
-  require every terms in other { one.has(terms) }
-  claim if tally.as_of(day, failing, one) returns first
-      and tally.as_of(day, failing, other) returns second {
-    first == second
-  }
-}
-
 // Counts the tally's own day, if that's excused.
 fn Tally.judged(self, failing: Score?, waivers: [Terms]) -> Tally {
   excused = failing is some(score) and judge(waivers, score, @day, @days_before) is :excused

@@ -44,6 +44,10 @@ pub fn is_accounted_for(before: State, after: State, id: Str, combination: Combi
   }
 }
 
+fn is_listed(state: State, combination: Combination) -> Bool {
+  state.records.get(combination) is some(record) and not record.is_forgotten
+}
+
 pub fn is_forgotten(state: State, combination: Combination) -> Bool {
   state.records.get(combination) is some(record) and record.is_forgotten
 }
@@ -163,11 +167,9 @@ pub fn may_take_over(
   }
 
   first = path.first() else return false
-  was_listed = before.records.has(successor) and not is_forgotten(before, successor)
-  not (was_listed and before.replacements.has(first))
+  not (before.replacements.has(first) and is_listed(before, successor))
     and successor != predecessor
-    and after.records.has(successor)
-    and not is_forgotten(after, successor)
+    and is_listed(after, successor)
     and before.records.has(predecessor)
     and reached == predecessor
 }

@@ -33,6 +33,20 @@ counts these as `handed_over`. Taking over does three things:
 
 No score or pass is inherited. A combination's `replaces` lists all that it has taken over from.
 
+## Forgetting an old driver
+
+Retired combinations stay in the lists, and keep their waivers open. A lead clears a driver's away by
+sending `{"driver": "551"}` to `POST /combinations/forget`. That forgets those on 551 that are retired,
+and the reply counts them as `forgotten`. It never changes what blocks.
+
+- A forgotten combination is gone from `GET /combinations` and from every waiver, open or ended. A
+  waiver in force that's left holding nothing is withdrawn.
+- A waiver or a retirement that names it gets 409, and a new replacement hands nothing over to it.
+- If a build reports it again, it's listed without its old waivers. Like a new one, it needs room in
+  the quota, and takes over from its predecessors in that batch.
+- **Its excused days and its results are kept.** It comes back with them, and a successor still takes
+  over those days, and names it in `replaces`.
+
 ## Running it
 
     stet build
@@ -70,6 +84,7 @@ A lead may do all that a programmer may, and an admin all that a lead may. Only 
 | `GET /combinations` | people, machines | Each one's status, `excused_days` and what it `replaces`. Filter by `scene`, `gpu`, `driver` or `quality` |
 | `POST /builds/:name/results` | machines | `{results: [{combination, score}]}`. Give each build a new name |
 | `POST /combinations/retire` | leads | `{combinations}` that aren't tested any more, and so shouldn't block |
+| `POST /combinations/forget` | leads | `{driver}`, whose retired combinations leave every list and waiver |
 | `POST /replacements` | leads | `{field, from, to}`, where `field` is `driver` or `scene`. An optional `gpu` limits it to one card |
 | `GET /replacements` | people | Oldest first |
 | `POST /waivers` | people | `{title, limit, until, combinations}` |
@@ -114,6 +129,10 @@ finish, and don't show that a valid request is accepted.
   only tested.
 - A successor retires only what it takes over from, and only if that one's latest result is from an
   earlier build than its own. That those really are its predecessors is checked on every change.
+- Forgetting a driver doesn't change whether any combination blocks, on any day. It forgets just that
+  driver's retired combinations, takes them out of every waiver, and keeps their counts and results.
+  It only withdraws a waiver that's in force and holds nothing. That it withdraws all of those, the
+  number in its reply, and that the lists leave out what's forgotten are only tested.
 - The next release is the earliest that's today or later.
 
 **Of every route and job:**
@@ -123,11 +142,13 @@ finish, and don't show that a valid request is accepted.
   improves on a combination's latest result.
 - None marks a combination as trimmed unless its saved history ends in the required run of passes,
   each from a different build. A combination otherwise leaves a waiver only for a part that's split
-  from it, or as the waiver is marked expired or withdrawn. A waiver that ends is left holding nothing.
+  from it, by being forgotten, or as the waiver is marked expired or withdrawn. A waiver that ends is
+  left holding nothing.
+- None forgets a combination that wasn't retired already.
 - None saves a takeover that leaves the successor with fewer days than its predecessor had.
-- None adds a combination to an existing waiver, unless the waiver is in force, hasn't trimmed it, and
-  holds one that it has taken over from. A part that's split off has its source's terms, and holds
-  only what it took from that source. Any other new waiver has `free_days` at most.
+- None adds a combination to an existing waiver, unless the waiver is in force, doesn't list it as
+  trimmed, and holds one that it has taken over from. A part that's split off has its source's terms,
+  and holds only what it took from that source. Any other new waiver has `free_days` at most.
 - A waiver's terms change only while it's in force, and only to its milestone's date, or to the end
   that a newly approved extension asked for, with `max_days` at most.
 - An extension is saved in its sender's name, isn't edited, and is decided once at most. It's only
@@ -139,7 +160,10 @@ finish, and don't show that a valid request is accepted.
   combination is excused after the change. A successor gets exactly the count that's described above.
   That takes the clock's word for the date.
 - Only a lead declares a replacement, and it's never edited. A combination takes over only from a
-  predecessor, and only as it's first reported or as that replacement is declared.
+  predecessor, and only as it's first reported, as it comes back from being forgotten, or as that
+  replacement is declared.
+- Only a lead forgets a combination. It stays retired, and no waiver holds it, until a machine brings
+  it back.
 - Only a machine changes a combination's results. Only a lead, or a successor with a later build,
   retires one, and only until its next result.
 - Only its owner or a lead withdraws a waiver, none expires early, and one that has ended stays so.
@@ -149,7 +173,8 @@ finish, and don't show that a valid request is accepted.
 that what recovers does get trimmed, the other permissions, and surviving crashes. So is that a
 successor finds every predecessor, joins all their waivers and retires those that it should.
 src/state.tests breaks each stored rule on purpose. Generated stories of batches, waivers, extensions,
-retirements, replacements and changes of policy compare the server with a plain day-by-day model.
+retirements, replacements, forgetting and changes of policy compare the server with a plain day-by-day
+model.
 
 ## At full size
 
@@ -172,3 +197,11 @@ that's declared late or again is a single change, and other writes wait for it:
 **A change that takes over 10 s while other writes are waiting gets 503,** and saves nothing. So hand
 over a farm of that size one `gpu` at a time, or while it's idle. Withdrawing a waiver that had grown
 to 200,000 combinations took 11 s, so the same goes for that.
+
+Forgetting is a single change too, so do that while the farm is idle if its waivers are this large:
+
+| Forgotten at once, with the longest names | Time | Peak memory |
+|-|-|-|
+| 200,000 in no waiver | 6 s | 0.4 GB |
+| 200,000, each in one waiver | 16 s | 1 GB |
+| 200,000, each in ten waivers | 95 s | 7 GB |

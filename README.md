@@ -114,30 +114,34 @@ finish, and don't show that a valid request is accepted.
 **Of the answers:**
 
 - `is_blocked` is true exactly when some stored combination's latest result failed, it isn't retired,
-  and no one waiver that holds it meets all three conditions above. The same goes for each
+  and none of its waivers meets all three conditions at the top of this page. The same goes for each
   combination's `blocking` status. So nothing worse than a waiver's limit is covered by it. Which
   day a route asks about, the `reason`, the totals, the pages and the JSON are only tested.
-- A batch's scores are judged by the tolerance. If its build is the combination's newest yet, the
-  worst of them becomes the latest result, and passes just if it's within the tolerance. Any score
-  over the tolerance is saved as a failure, unless the combination has 20 later builds, and brings a
-  retired combination back. Looking up a build by its name is only tested.
+- When a later build first reports a combination, its worst score in that batch becomes its latest
+  result, which passes exactly when it's within the tolerance. Any score over the tolerance in an
+  accepted batch is saved as a failure, unless the combination has 20 later builds. Looking up a build
+  by its name is only tested.
 - Recording a result loses no failure until there are 20 later builds, and a run of passes that
   counts as a recovery comes wholly after every failure.
-- Given a score and waivers, the count of excused days is the same as going through the calendar a
-  day at a time, whichever days it's saved on, unless the clock is set back. It never falls, and
-  never grows past what one of those waivers allows. That it's given the right score and waivers is
-  only tested.
+- While a combination's score and waivers stay the same, its count of excused days is what going
+  through the calendar a day at a time would give, unless the clock is set back. Passing time never
+  lowers it, or raises it past what one of those waivers allows, though taking over can raise it
+  further. That the counting uses the right score and waivers is only tested.
 - A successor retires only what it takes over from, and only if that one's latest result is from an
   earlier build than its own. That those really are its predecessors is checked on every change.
-- Forgetting a driver doesn't change whether any combination blocks, on any day. It forgets just that
-  driver's retired combinations, takes them out of every waiver, and keeps their counts and results.
-  It only withdraws a waiver that's in force and holds nothing. That it withdraws all of those, the
-  number in its reply, and that the lists leave out what's forgotten are only tested.
+- Forgetting a driver doesn't change what blocks today or in any forecast. It can change what blocks
+  once more results or replacements arrive, as the cases in REVIEWS.md show.
+- Forgetting takes exactly that driver's retired combinations, removes them from every waiver, and
+  keeps their counts and results. It only withdraws a waiver that's in force and holds nothing. That it
+  withdraws all of those, the number in its reply, and that the lists leave out what's forgotten are
+  only tested.
 - The next release is the earliest that's today or later.
 
 **Of every route and job:**
 
-- None lowers or deletes a saved count, or changes a waiver's limit.
+- None lowers or deletes a saved count of excused days. The count that you're shown also has the days
+  since it was last saved, and keeping those is checked on every change.
+- None changes a waiver's limit.
 - None saves a score over the tolerance as a pass, or reorders the builds. Only a later build
   improves on a combination's latest result.
 - None marks a combination as trimmed unless its saved history ends in the required run of passes,
@@ -154,9 +158,10 @@ finish, and don't show that a valid request is accepted.
 - An extension is saved in its sender's name, isn't edited, and is decided once at most. It's only
   asked for or decided while its waiver is in force. Only a lead who didn't ask for it approves it.
 
-**Checked on every change,** before it's saved, and not proved:
+**Checked on every change,** and not proved. A request that would break one of these gets 500, and
+none of it is saved:
 
-- It neither loses nor invents a past excused day, and today counts just if it did already or the
+- No past excused day is lost or invented. Today counts exactly when it did already, or the
   combination is excused after the change. A successor gets exactly the count that's described above.
   That takes the clock's word for the date.
 - Only a lead declares a replacement, and it's never edited. A combination takes over only from a
@@ -165,7 +170,7 @@ finish, and don't show that a valid request is accepted.
 - Only a lead forgets a combination. It stays retired, and no waiver holds it, until a machine brings
   it back.
 - Only a machine changes a combination's results. Only a lead, or a successor with a later build,
-  retires one, and only until its next result.
+  retires one, and a new result brings it back.
 - Only its owner or a lead withdraws a waiver, none expires early, and one that has ended stays so.
 - Only a lead gives a waiver more time or sets a milestone, and only an admin sets the policy.
 

@@ -67,3 +67,61 @@ Each of these was seen, and follows from the tickets, README.md or NOTES.md. The
 
 The sizes at which README.md has every combination in ten waivers weren't run again, and nor was a
 clock that's set back.
+
+## 2027-01-08, a second review, of 233091f
+
+No new bug was found. The code hasn't changed since the review above, so its bug is still open. There
+are six more questions for the owner, with cases written in the same way.
+
+### For the owner to decide
+
+Each of these was seen, and follows from the tickets, README.md or NOTES.md. The worst is first.
+
+1. **Should one repeated result stop a full farm from switching drivers?** Build 1 reports 200,000
+   combinations on 551, at 0. After 551→552, build 2's first batch moves 1,000 of them. One of those
+   1,000 has its result from build 1 sent again, which brings it back and makes 200,001. Build 2's other
+   199 batches, all at 0.9, then get **409 `quota`**, though each retires as many as it adds. So 199,000
+   failures aren't saved, and `is_blocked` is false. Without the repeat, every batch is accepted. A lead
+   can clear it by declaring 551→552 again, but the error doesn't say so.
+2. **Should a disabled admin still be able to unblock the build?** An admin makes a machine's key, and
+   keeps a copy. Build 1 reports fog/551 at 0.9, and the admin is disabled. With that key they report
+   it at 0 in build 2, and nothing blocks. NOTES.md says that the keys stay in force, so each has to be
+   revoked by hand.
+3. **Should renaming a scene put a fixed defect back under its old waiver?** Build 1 reports fog/551 at
+   0.04, and it gets waiver A. After 551→552, fog/552 passes three builds and is trimmed from A. A lead
+   declares fog→mist, and build 5 reports mist/552 at 0.04. **A excuses it,** since the way back also
+   reaches the retired fog/551. Under the old name, the same regression blocks as `no_waiver`.
+4. **Should a lower tolerance apply to the scores that stand now?** An admin sets the tolerance to 1 by
+   mistake, build 1 reports fog/551 at 0.9, and the admin puts it back to 0.01. fog/551 is still
+   `passing`, and nothing blocks until it's reported again.
+5. **Should a late failure undo a trim?** fog/551 has a waiver, and passes builds 2, 3 and 5, which
+   trims it. Build 4 had already begun, and now reports it at 0.04. The waiver stays `recovered`, though
+   `consecutive_passes` is 1, and at 0.04 in build 6 it blocks as `no_waiver`. It also stays trimmed
+   when the build that gave the third pass reports a failure too.
+6. **Should setting the clock back give back days that were really used?** After 15 days in a waiver,
+   with no new result, fog/551 blocks as `out_of_days` with 14. The clock goes back five days, and it's
+   excused with 11. A pass arrives, the clock is put right, and it **stays at 11**, so its next failure
+   is excused. The owner has accepted that a wrong clock can add days, but this takes them away, and
+   NOTES.md's first rule says that a count never goes down. Its line on the clock only covers saved counts.
+
+### What was tried, with nothing else found
+
+- Data saved by 5cb7542 and by c443872, opened by this build, directly and through both upgrades. The
+  lists and waivers read the same, and an old pending extension could be approved.
+- Accounts: a new password, logging out, demoting, disabling, a revoked key after a restart, a new
+  `ADMIN_NAME`, and 100 races of two admins demoting each other. One idempotency key on two builds and
+  from two machines.
+- Pages of 1, 2 and 7, filters and `replaces`, with names that begin with each other. Odd titles,
+  labels and builds' names.
+- In simulation, 40 stories of 150 steps with the clock moved both ways, power failures, extensions,
+  milestones, splits, replacements and forgetting. These only looked for a 5xx, and had no late results.
+  Also a waiver that expires at midnight on a release's day, while the disk is full.
+- Expiring one waiver of 200,000 combinations, and 5,000 waivers at once with a kill just after the
+  start. A scratch build whose calendar was 20 days behind saved the data, and this build opened it.
+- Twelve driver updates of a full farm, each forgotten: no batch took over 0.2 s, and it used 550 MB.
+  After 50 updates declared for each of 200 cards, 1,000 new combinations took 2 s. 10,000 milestones.
+- The late replacement that README.md left unfinished, of 200,000 that each join ten waivers. With
+  short names and an idle farm, it took 73 s and 2.1 GB. Five kills during a smaller one saved none of it.
+- A data folder behind a link, and a second server on it, which is refused. A log that's emptied or has
+  a bit flipped is refused too. So is one cut in half, unless the server had been killed: then it starts
+  without the lost writes, and logs that it removed an incomplete end.

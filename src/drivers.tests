@@ -7,6 +7,8 @@ import ./studio { Scored, Team }
 pub const fog_551 = Combination { scene: "fog", gpu: "rtx", driver: "551", quality: "high" }
 pub const fog_552 = Combination { ..fog_551, driver: "552" }
 pub const fog_553 = Combination { ..fog_551, driver: "553" }
+pub const sky_551 = Combination { ..fog_551, scene: "sky" }
+pub const mist_552 = Combination { ..fog_552, scene: "mist" }
 
 pub fn report(team: Team, build: Int, scores: [(Combination, F64)]) -> Reply {
   results = scores.map(((combination, score)) => Scored { combination, score })
@@ -60,3 +62,25 @@ pub fn replaces(team: Team, combination: Combination) -> List<Combination> {
 pub fn waivers(team: Team, combination: Combination) -> List<Text> {
   json.decode<List<Text>>(look_up(team, combination).json_at("items.0.waivers"))
 }
+
+// Lee forgets a driver. Returns how many combinations that forgot.
+pub fn clear_away(team: Team, driver: Str) -> Int {
+  reply = studio.forget(team.lee, driver)
+  expect reply.status() == 200
+  reply.int_at("forgotten")
+}
+
+pub fn retire(team: Team, combinations: List<Combination>) -> Reply {
+  team.lee.post("/combinations/retire", json.object().put("combinations", combinations).finish())
+}
+
+pub fn name_at(reply: Reply, path: Str) -> Text {
+  "{reply.text_at("{path}.combination.scene")}/{reply.text_at("{path}.combination.driver")}"
+}
+
+pub fn listed(team: Team) -> Text {
+  reply = team.machine.get("/combinations")
+  List.filled_by(reply.int_at("items.size"), at => name_at(reply, "items.{at}")).join(", ")
+}
+
+pub fn blockers(team: Team) -> Int { team.machine.get("/blockers/today").int_at("blocking") }

@@ -1,14 +1,13 @@
 // The numbered cases are those of the ticket that asked for forgetting.
-import json
-import server/scenarios { Reply }
+import server/scenarios
 import ./drivers {
-  fog_551, fog_552, replace, replaces, report, standing, wait_days, waive, waivers,
+  clear_away, fog_551, fog_552, listed, name_at, replace, replaces, report, retire, sky_551,
+  standing, wait_days, waive, waivers,
 }
 import ./studio { Team }
 import ./history
 import ./terms
 
-const sky_551 = Combination { ..fog_551, scene: "sky" }
 const sky_552 = Combination { ..fog_552, scene: "sky" }
 
 // Begins on 10 March, just after 551 is replaced by 552. Sky/551 passes, and fog/551 has had 10
@@ -22,26 +21,6 @@ fn with_new_driver(scene: fn(edit Team, Str)) {
     _ = replace(team, "driver", "551", "552")
     scene(edit team, id)
   })
-}
-
-// Lee forgets a driver. Returns how many combinations that forgot.
-fn clear_away(team: Team, driver: Str) -> Int {
-  reply = studio.forget(team.lee, driver)
-  expect reply.status() == 200
-  reply.int_at("forgotten")
-}
-
-fn retire(team: Team, combinations: List<Combination>) -> Reply {
-  team.lee.post("/combinations/retire", json.object().put("combinations", combinations).finish())
-}
-
-fn name_at(reply: Reply, path: Str) -> Text {
-  "{reply.text_at("{path}.combination.scene")}/{reply.text_at("{path}.combination.driver")}"
-}
-
-fn listed(team: Team) -> Text {
-  reply = team.machine.get("/combinations")
-  List.filled_by(reply.int_at("items.size"), at => name_at(reply, "items.{at}")).join(", ")
 }
 
 // A waiver's status, and all that it lists.

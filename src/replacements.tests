@@ -2,12 +2,10 @@
 import json
 import server/scenarios
 import ./drivers {
-  fog_551, fog_552, fog_553, look_up, replace, replaces, report, standing, wait_days, waive,
-  waivers,
+  blockers, fog_551, fog_552, fog_553, look_up, mist_552, replace, replaces, report, standing,
+  wait_days, waive, waivers,
 }
 import ./studio { Team }
-
-const mist_552 = Combination { ..fog_552, scene: "mist" }
 
 // Begins on 10 March, when fog/551 has had 10 days under the waiver whose id the scene is given.
 fn with_known_defect(scene: fn(edit Team, Str)) {
@@ -19,8 +17,6 @@ fn with_known_defect(scene: fn(edit Team, Str)) {
     scene(edit team, id)
   })
 }
-
-fn blockers(team: Team) -> Int { team.machine.get("/blockers/today").int_at("blocking") }
 
 test "1: a replacement that's declared ahead carries a known defect over" with scenarios {
   with_known_defect((team, a) => {

@@ -1,0 +1,106 @@
+// Results that arrive late or twice, for combinations that are retired or forgotten. The numbered
+// cases are those of the ticket on five faults around a driver switch.
+import server/scenarios { Reply }
+import ./combination { Combination }
+import ./drivers {
+  blockers, clear_away, fog_551, fog_552, listed, replace, report, retire, sky_551, standing, waive,
+  waivers,
+}
+import ./studio { Team, with_team }
+
+const sea_551 = Combination { ..fog_551, scene: "sea" }
+
+// How many results passed, failed and were superseded.
+fn counts(receipt: Reply) -> List<Int> {
+  ["passed", "failed", "superseded"].map(field => receipt.int_at(field))
+}
+
+// Build 2 has begun to report. Build 3 gives fog/552 this score, and then Lee gives up on 552.
+fn abandon_552(team: Team, score: F64) {
+  _ = report(team, 1, [(fog_551, 0.0)])
+  _ = replace(team, "driver", "551", "552")
+  _ = report(team, 2, [(sky_551, 0.0)])
+  _ = report(team, 3, [(fog_552, score)])
+  expect retire(team, [fog_552]).status() == 204 and clear_away(team, "552") == 1
+}
+
+test "1: a late batch is saved, though it names what's forgotten and its predecessor"
+    with scenarios {
+  with_team(team => {
+    abandon_552(team, 0.04)
+    expect counts(report(team, 2, [(fog_551, 0.0), (fog_552, 0.04), (sea_551, 0.9)])) == [1, 2, 1]
+    expect listed(team) == "fog/551, sea/551, sky/551"
+    expect [fog_551, sea_551, sky_551].map(combination => standing(team, combination))
+      == ["passing 0", "no_waiver 0", "passing 0"]
+  })
+}
+
+test "2: a late pass on a forgotten driver unblocks nothing" with scenarios {
+  with_team(team => {
+    abandon_552(team, 0.0)
+    _ = report(team, 2, [(fog_551, 0.9)])
+    expect blockers(team) == 1
+
+    expect counts(report(team, 2, [(fog_552, 0.0)])) == [1, 0, 1]
+    expect blockers(team) == 1 and standing(team, fog_551) == "no_waiver 0"
+    expect listed(team) == "fog/551, sky/551"
+  })
+}
+
+test "7: a retry leaves a combination forgotten, and a worse score brings it back" with scenarios {
+  with_team(team => {
+    _ = report(team, 1, [(fog_551, 0.04)])
+    a = waive(team, fog_551)
+    _ = replace(team, "driver", "551", "552")
+    _ = report(team, 2, [(fog_552, 0.04)])
+    expect clear_away(team, "551") == 1
+
+    expect counts(report(team, 1, [(fog_551, 0.04)])) == [0, 1, 0]
+    expect listed(team) == "fog/552" and blockers(team) == 0
+    expect standing(team, fog_552) == "excused 1" and waivers(team, fog_552) == [a]
+
+    _ = report(team, 1, [(fog_551, 0.06)])
+    expect listed(team) == "fog/551, fog/552" and standing(team, fog_551) == "no_waiver 1"
+  })
+}
+
+test "8: what's retired by hand stays so until a later build reports it" with scenarios {
+  with_team(team => {
+    _ = report(team, 1, [(sky_551, 0.0)])
+    _ = report(team, 2, [(fog_551, 0.04)])
+    _ = retire(team, [fog_551])
+    expect counts(report(team, 1, [(fog_551, 0.0)])) == [1, 0, 1]
+    expect standing(team, fog_551) == "retired 0"
+
+    _ = report(team, 3, [(fog_551, 0.04)])
+    expect standing(team, fog_551) == "no_waiver 0"
+  })
+}
+
+test "a late failure is saved for what stays forgotten, and breaks its run of passes"
+    with scenarios {
+  with_team(team => {
+    for build in 1..=3 { _ = report(team, build, [(fog_551, 0.0)]) }
+    _ = retire(team, [fog_551])
+    _ = clear_away(team, "551")
+    _ = report(team, 2, [(fog_551, 0.9)])
+    expect listed(team) == ""
+
+    _ = report(team, 4, [(fog_551, 0.0)])
+    expect drivers.look_up(team, fog_551).int_at("items.0.consecutive_passes") == 2
+  })
+}
+
+test "a repeat is worse if it now fails by a lower tolerance, whatever its score" with scenarios {
+  with_team(team => {
+    _ = report(team, 1, [(fog_551, 0.01)])
+    _ = retire(team, [fog_551])
+    _ = report(team, 1, [(fog_551, 0.01)])
+    expect standing(team, fog_551) == "retired 0"
+
+    strict = `{"tolerance":0,"passes_to_trim":3,"free_days":14,"max_days":90}`
+    expect team.root.put("/policy", strict).status() == 200
+    _ = report(team, 1, [(fog_551, each(0.005, 0.01))])
+    expect standing(team, fog_551) == "no_waiver 0"
+  })
+}

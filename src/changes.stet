@@ -18,6 +18,13 @@ pub fn keeps_latest(earlier: History, later: History) -> Bool {
     or (now.build == was.build and now.score >= was.score and (was.passed or not now.passed))
 }
 
+// Whether it's still as retired and as forgotten as it was, or else has another latest result.
+pub fn comes_back_for_cause(earlier: Record, later: Record) -> Bool {
+  ((later.is_retired or not earlier.is_retired)
+      and (later.is_forgotten or not earlier.is_forgotten))
+    or later.history.outcomes.first() != earlier.history.outcomes.first()
+}
+
 // A pass that was saved earlier may have been judged by another tolerance.
 pub fn passes_are_within(tolerance: Score, was: Record?, later: Record) -> Bool {
   later.history.outcomes.all(outcome => {

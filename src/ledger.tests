@@ -421,6 +421,57 @@ test "it still agrees as forgotten combinations come back" (
   })
 }
 
+// A batch for one of the last few builds, which may be all that the build has sent so far.
+type Straggler = again | mixed(Batch) | alike(Choice, Level)
+
+fn Straggler.sent(self, plain: Model, build: Int) -> List<(Target, Level)> {
+  match self {
+    :again => plain.results.filter(result => result.build == build).map(result => {
+      level = Level.all.first_where(it => it.score == result.score) else panic("it was sent so")
+      (result.target, level)
+    })
+    :mixed(batch) => batch.sent(plain)
+    :alike(choice, level) => choice.targets(plain).map(target => (target, level))
+  }
+}
+
+// A build reports, some targets are retired, a driver is forgotten, and then old batches arrive.
+data Lag {
+  fresh: Batch,
+  retired: Choice,
+  driver: Third,
+  meanwhile: Step,
+  stragglers: [(Straggler, Pick); 2],
+}
+
+test "it still agrees as late and repeated batches name what's retired or forgotten" (
+  ahead: [Declaration; 3],
+  lags: [Lag; 5],
+) with scenarios {
+  set_time_limit(5m)
+  studio.with_team(hired => {
+    var team = copy hired, plain = begin(hired, Target.all.size)
+    take_step(edit team, edit plain, :waive(:all, true, 6))
+    for declaration in ahead { declare(team, edit plain, declaration) }
+    for lag in lags {
+      steps: List<Step> = [
+        :report(lag.fresh),
+        :retire(lag.retired),
+        :forget(lag.driver),
+        lag.meanwhile,
+      ]
+      for step in steps { take_step(edit team, edit plain, step) }
+      for (straggler, back) in lag.stragglers {
+        build = max(plain.build - back, 1)
+        report(team, edit plain, build, straggler.sent(plain, build))
+        plain.drop_ended_waivers()
+        plain.mark_today()
+        expect_agreement(team, plain)
+      }
+    }
+  })
+}
+
 // Generated stories seldom have the steps of the next three in the right order.
 test "both parts of a split follow the milestone" with scenarios {
   play([:waive(:all, true, none), :change(0, :split(:only(:fog))), :move_release(1), :wait(0)])

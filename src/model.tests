@@ -160,19 +160,23 @@ pub fn Model.wait_until(edit self, day: Int) {
   }
 }
 
+// Whether it's from a later build, or is worse in the same one.
+fn Result.is_news_after(self, latest: Result) -> Bool {
+  is_worse = @score > latest.score or (latest.passed and not @passed)
+  @build > latest.build or (@build == latest.build and is_worse)
+}
+
 // Returns the targets that some waiver lost.
 pub fn Model.report(edit self, build: Int, batch: [(Target, Level)]) -> List<Target> {
   before = copy self
   for (target, level) in batch {
-    @results.push(Result {
-      build,
-      target,
-      score: level.score,
-      passed: level.score <= @policy.tolerance,
-    })
+    result = Result { build, target, score: level.score, passed: level.score <= @policy.tolerance }
+    if @retired.has(target) and result.is_news_after(@latest(target)) {
+      @retired.retain(other => other != target)
+      @forgotten.retain(other => other != target)
+    }
 
-    @retired.retain(other => other != target)
-    @forgotten.retain(other => other != target)
+    @results.push(result)
   }
 
   for target in @listed().filter(target => not before.listed().has(target)) {

@@ -92,12 +92,12 @@ pub State is saved_state.Stored {
       later = now else return true
       not later.is_retired
         or (was is some(earlier)
-          and later.history == earlier.history
+          and later.history.outcomes.first() == earlier.history.outcomes.first()
           and (earlier.is_retired or by_hand or overtaken.has(combination)))
     })
 
     tx.guard_rule(
-      "only a lead or a newer successor retires a combination, until its next result",
+      "only a lead or a newer successor retires a combination, until its result changes",
       retired_by_lead,
     )
 
@@ -107,6 +107,15 @@ pub State is saved_state.Stored {
         is_forgotten = now?.is_forgotten == some(true)
         is_forgotten == (was?.is_forgotten == some(true))
           or if is_forgotten { by_lead } else { by_machine }
+      }),
+    )
+
+    // Takeovers follow from coming back, so a result that's no news can't retire anything either.
+    tx.guard_rule(
+      "only a change to its latest result brings a combination back",
+      records.all_changes(before.records, (_, was, now) => {
+        earlier = was else return true
+        now is some(later) and changes.comes_back_for_cause(earlier, later)
       }),
     )
 

@@ -131,8 +131,8 @@ test "only a machine reports results" {
     == "only a machine reports results"
 }
 
-test "only a lead or a newer successor retires a combination, until its next result" {
-  rule = "only a lead or a newer successor retires a combination, until its next result"
+test "only a lead or a newer successor retires a combination, until its result changes" {
+  rule = "only a lead or a newer successor retires a combination, until its result changes"
   expect broken_rule("lee", :lead, state => ledger.retire(edit state, [sky], today)) == ""
   for caller in ["pat", "key:1", ""] {
     expect broken_rule(caller, :programmer, state => ledger.retire(edit state, [sky], today))
@@ -460,7 +460,7 @@ test "a successor only joins a waiver that's in force and holds its predecessor"
 }
 
 test "a takeover only retires its own predecessor, and only if that's from an earlier build" {
-  rule = "only a lead or a newer successor retires a combination, until its next result"
+  rule = "only a lead or a newer successor retires a combination, until its result changes"
   (build, retired, expected) = each((1, fog, ""), (0, fog, rule), (1, sky, rule))
   broken = broken_rule("key:1", :programmer, state => {
     report(edit state, new_fog, build, 0.9)
@@ -502,6 +502,26 @@ test "only a lead forgets a combination, and only a machine brings it back" {
 
   expect broken_rule("key:1", :programmer, state => report(edit state, hail, 1, 0.9)) == ""
   expect broken_rule("lee", :lead, state => mark_forgotten(edit state, hail, false)) == rule
+}
+
+test "only a change to its latest result brings a combination back" {
+  rule = "only a change to its latest result brings a combination back"
+
+  // Snow and hail each failed build 0, with a score of 0.9.
+  (combination, is_retired) = each((snow, false), (hail, false), (hail, true))
+  (build, score, is_news) =
+    each((0, 0.9, false), (0, 0.5, false), (-1, 1.0, false), (0, 1.0, true), (1, 0.5, true))
+  if is_news and is_retired { return }  // That breaks the rule on retiring.
+
+  broken = broken_rule("key:1", :programmer, state => {
+    _ = state.records.update(combination, record => {
+      record.history.record(Outcome { build, score, passed: false })
+      record.is_forgotten = false
+      record.is_retired = is_retired
+    })
+  })
+
+  expect broken == if is_news { "" } else { rule }
 }
 
 test "only what's retired is forgotten" {

@@ -22,7 +22,7 @@
    has had all the days that the waiver allows.
 5. Only a lead can give a waiver more time, and nobody approves their own extension.
 6. Every failing combination that no waiver excuses is reported as blocking, unless a lead, or a
-   lead's replacement, has retired it since its last result.
+   lead's replacement, has retired it since its latest result last changed.
 7. A combination that takes over never has fewer excused days than any of those predecessors had at
    that moment.
 8. An existing waiver gains a combination only as the successor of one that it holds, under a
@@ -31,6 +31,8 @@
    successor's, or newer.
 10. Only a lead can forget a combination, and only one that's retired.
 11. A request to forget never changes what blocks today's build or the next release.
+12. A result that doesn't change its combination's latest result brings nothing back and retires
+    nothing.
 
 ## Other rules that a user would notice
 - A name is 1 to 64 of `a-z 0-9 . _ -`, and begins with a letter or a digit. Others are refused, so
@@ -54,8 +56,10 @@
   split, it applies only to what was left behind.
 - A milestone can only be set to a day after today. Its open waivers follow it, earlier or later.
 - The next release is the earliest that's today or later. With none, its forecast gets 409.
-- A retired combination keeps its count, and its waivers until it's forgotten. Its next result brings
-  it back, even if that's a late one.
+- A retired combination keeps its count, and its waivers until it's forgotten. A late pass that leaves
+  it retired can still trim it from them.
+- A repeat in the same build is worse if its score is higher, or if it fails where the other passed,
+  as it may once the tolerance is lowered.
 - A change of policy applies to later results, waivers and approvals, and not to earlier ones.
 - If the clock is set back, counts stay as they were saved. The repeated days count again from a
   combination's next result or new waiver. Until then it's excused without being counted.
@@ -97,4 +101,4 @@
 - A late replacement adds a successor that has already recovered to a waiver, and its next pass trims
   it. If it fails instead, that waiver can excuse it.
 - A retired successor still retires a predecessor from an earlier build. Neither then blocks until
-  its next result.
+  its latest result changes.

@@ -15,6 +15,11 @@ A day counts if the combination was failing and excused at any time in it. The c
 combination, so no new, renamed, split or overlapping waiver resets it. Passes in three builds in a
 row trim a combination from its waivers. An admin can change all of these numbers.
 
+A lead can retire a combination that isn't tested any more, and it then doesn't block. A result brings
+a retired or forgotten combination back only if it changes its latest result, by being from a later
+build, or worse in the same build. Any other is saved and counted in the receipt, but its combination
+stays as it was, needs no room and takes over nothing. So it's safe to send a batch again.
+
 ## A new driver, or a scene's new name
 
 A lead declares the change once, ideally before the farm switches, by sending
@@ -42,7 +47,7 @@ and the reply counts them as `forgotten`. It never changes what blocks.
 - A forgotten combination is gone from `GET /combinations` and from every waiver, open or ended. A
   waiver in force that's left holding nothing is withdrawn.
 - A waiver or a retirement that names it gets 409, and a new replacement hands nothing over to it.
-- If a build reports it again, it's listed without its old waivers. Like a new one, it needs room in
+- If a result brings it back, it's listed without its old waivers. Like a new one, it needs room in
   the quota, and takes over from its predecessors in that batch.
 - **Its excused days and its results are kept.** It comes back with them, and a successor still takes
   over those days, and names it in `replaces`.
@@ -170,7 +175,7 @@ none of it is saved:
 - Only a lead forgets a combination. It stays retired, and no waiver holds it, until a machine brings
   it back.
 - Only a machine changes a combination's results. Only a lead, or a successor with a later build,
-  retires one, and a new result brings it back.
+  retires one. It comes back exactly when its latest result changes.
 - Only its owner or a lead withdraws a waiver, none expires early, and one that has ended stays so.
 - Only a lead gives a waiver more time or sets a milestone, and only an admin sets the policy.
 

@@ -210,13 +210,15 @@ test "one that's reported again may join a waiver that once trimmed it, with its
   })
 }
 
-test "a late pass brings a forgotten combination back, and doesn't hide its failure"
-    with scenarios {
+test "a late pass leaves a combination forgotten, and a worse failure doesn't" with scenarios {
   with_new_driver((team, _) => {
     _ = report(team, 2, [(sky_551, 0.04)])
     _ = report(team, 3, [(sky_552, 0.0)])
     expect clear_away(team, "551") == 1
     expect report(team, 1, [(sky_551, 0.0)]).int_at("superseded") == 1
+    expect listed(team) == "fog/551, sky/552"
+
+    _ = report(team, 2, [(sky_551, 0.05)])
     expect standing(team, sky_551) == "no_waiver 0"
   })
 }

@@ -58,6 +58,7 @@ pub fn settle(edit state: State, chosen: [Combination], today: DayNumber) {
 }
 
 // Saves a result, and returns the combination's history with it. Its count has to be settled.
+// Only a change to its latest result brings back one that's retired or forgotten.
 pub fn add_outcome(
   edit state: State,
   combination: Combination,
@@ -65,9 +66,13 @@ pub fn add_outcome(
   today: DayNumber,
 ) -> History {
   var record = state.records.get(combination) else Record { tally: Tally(today) }
+  latest = record.history.outcomes.first()
   record.history.record(outcome)
-  record.is_forgotten = false
-  record.is_retired = false
+  if record.history.outcomes.first() != latest {
+    record.is_forgotten = false
+    record.is_retired = false
+  }
+
   state.records.put(combination, record)
   record.history
 }

@@ -56,12 +56,13 @@ fn receive(
   named = results.map(result => result.combination)
   build = build_number(edit state, name)
   var receipt = save(edit state, build, results, today)
-  takeover.after_batch(before, edit state, named, today)
+  added = newly_listed(before, state, named)
+  takeover.after_batch(before, edit state, added, today)
 
   // Records are never removed, so retiring is what makes room, even in this batch. One that comes
   // back always may, unless it was forgotten.
   tested = state.records.size() - state.records.count_by(it => it.is_retired, true)
-  if tested > quota and named.any(combination => not ledger.is_listed(before, combination)) {
+  if tested > quota and not added.is_empty() {
     fail error.conflict("there may be {quota} combinations that aren't retired", code: "quota")
   }
 
@@ -70,11 +71,20 @@ fn receive(
   receipt
 }
 
+// Those that are new, or are back from being forgotten, once each.
+fn newly_listed(before: State, after: State, named: [Combination]) -> List<Combination> {
+  Set.of(named.filter(it => not ledger.is_listed(before, it) and ledger.is_listed(after, it)))
+    .keys()
+}
+
 fn save(edit state: State, build: Int, results: [Result], today: DayNumber) -> Receipt {
   // **No failure goes unrecorded,** wherever it comes in the batch.
   claim every sent in results {
     if sent.score > state.policy.tolerance { records_failure(state, build, sent) }
   }
+
+  // **A combination comes back exactly when its latest result changes.**
+  claim every key: Combination { is_back_for_news(old state, state, key) }
 
   // A new build decides how each combination that it names stands, and leaves the others alone.
   claim every key: Combination { follows_batch(old state, state, build, results, key) }
@@ -90,6 +100,7 @@ fn save(edit state: State, build: Int, results: [Result], today: DayNumber) -> R
     }
 
     invariant every key: Combination { follows_batch(old state, state, build, results[..at], key) }
+    invariant every key: Combination { is_back_for_news(old state, state, key) }
     invariant ledger.keeps_counts(old state, state)
     invariant ledger.forgets_nothing(old state, state)
     invariant every key: Combination {
@@ -118,7 +129,6 @@ fn save(edit state: State, build: Int, results: [Result], today: DayNumber) -> R
 // The failure breaks any run of passes. It's also the latest result, unless a later build has one.
 spec fn records_failure(state: State, build: Int, sent: Result) -> Bool {
   state.records.row(sent.combination) is some(record)
-    and not record.is_retired
     and record.history.accounts_for_failure(build)
     and record.history.outcomes.first() is some(latest)
     and (latest.build > build
@@ -127,6 +137,15 @@ spec fn records_failure(state: State, build: Int, sent: Result) -> Bool {
 
 spec fn latest_of(state: State, key: Combination) -> Outcome? {
   (try state.records.row(key)).history.outcomes.first()
+}
+
+spec fn is_back_for_news(before: State, after: State, key: Combination) -> Bool {
+  later = after.records.row(key) else return true
+  if before.records.row(key) is some(earlier) and latest_of(after, key) == latest_of(before, key) {
+    later.is_retired == earlier.is_retired and later.is_forgotten == earlier.is_forgotten
+  } else {
+    not later.is_retired and not later.is_forgotten
+  }
 }
 
 // If the build is new to the combination, its latest result is its worst score in the batch, and
@@ -162,7 +181,7 @@ fn build_number(edit state: State, name: Str) -> Int {
 data Retirement is Json { combinations: waiver.Choice }
 
 // Without this, the last failure on a card that has left the farm would block every build. The next
-// result brings a combination back, so it can't be used in place of a waiver.
+// build's result brings a combination back, so it can't be used in place of a waiver.
 fn retire(lead: access.Lead, request: Request, sent: Retirement) -> Response {
   database.write(request, lead.caller, (state, tx) => {
     ledger.check_listed(state, sent.combinations)

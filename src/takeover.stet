@@ -21,9 +21,8 @@ data Handover { successor: Combination, predecessor: Combination, path: List<Tex
 // Has each combination that a batch adds, or brings back from being forgotten, take over from all
 // its predecessors. `before` is the state that the request found, and `state` has the batch's
 // results.
-pub fn after_batch(before: State, edit state: State, named: [Combination], today: DayNumber) {
-  new = Set.of(named.filter(combination => not ledger.is_listed(before, combination))).keys()
-  handovers = new.flat_map(successor => search(before, successor, steps_back(before, successor)))
+pub fn after_batch(before: State, edit state: State, added: [Combination], today: DayNumber) {
+  handovers = added.flat_map(successor => search(before, successor, steps_back(before, successor)))
   hand_over(before, edit state, handovers, today)
 }
 

@@ -150,24 +150,45 @@ test "a batch is refused just if it adds a combination, and too many would then 
   }
 }
 
+const update = replacements.Replacement {
+  field: :driver,
+  from: "551.23",
+  to: "560.94",
+  gpu: none,
+  declared_by: "lee",
+}
+
 test "what a batch retires makes room for that same batch" {
   old_ones = ["fog", "water"].map(scene => studio.on_rtx(scene))
   new_ones = old_ones.map(combination => Combination { ..combination, driver: "560.94" })
   var state = State {}
   _ = receive(edit state, "1", failures(old_ones), 0, quota: 2)
-  state.replacements.insert("update", replacements.Replacement {
-    field: :driver,
-    from: "551.23",
-    to: "560.94",
-    gpu: none,
-    declared_by: "lee",
-  })
+  state.replacements.insert("update", update)
 
   // Side by side, they retire nothing.
   var discarded = copy state
   both = failures([old_ones[0], new_ones[0]])
   expect receive(edit discarded, "2", both, 0, quota: 2) fails error.Error { status: 409, .. }
   expect receive(edit state, "2", failures(new_ones), 0, quota: 2).failed == 2
+}
+
+test "a farm that's over the quota still switches drivers, and grows no further" {
+  old_ones = ["fog", "water", "sky"].map(scene => studio.on_rtx(scene))
+  new_ones = old_ones.map(combination => Combination { ..combination, driver: "560.94" })
+  var state = State {}
+  _ = receive(edit state, "1", failures(old_ones), 0, quota: 3)
+  state.replacements.insert("update", update)
+  _ = receive(edit state, "2", failures(new_ones[..1]), 0, quota: 3)
+  _ = receive(edit state, "2", failures(old_ones[..1]), 0, quota: 3)
+
+  expect receive(edit state, "2", failures(new_ones[1..]), 0, quota: 3).failed == 2
+  expect receive(
+    edit state,
+    "2",
+    failures([studio.on_rtx("snow")]),
+    0,
+    quota: 3,
+  ) fails error.Error { status: 409, .. }
 }
 
 test "a retired combination comes back to a full farm, and a forgotten one needs room" {

@@ -112,7 +112,7 @@ test "a score that its own batch overrules doesn't use up a day" with scenarios 
 type Scene = fog | water | sky | snow | rain | fire
 type Turn = report(Scene, Scene, passes: Bool) | retire(Scene) | forget
 
-test "a batch is refused just if it adds a combination, and too many would then be tested" (
+test "with no replacement, a batch is refused just if it adds one and too many would be tested" (
   turns: List<Turn>,
 ) {
   quota = 3
@@ -170,6 +170,77 @@ test "what a batch retires makes room for that same batch" {
   both = failures([old_ones[0], new_ones[0]])
   expect receive(edit discarded, "2", both, 0, quota: 2) fails error.Error { status: 409, .. }
   expect receive(edit state, "2", failures(new_ones), 0, quota: 2).failed == 2
+}
+
+type Third = Int where 0 <= it <= 2
+
+// One of three scenes, on one of three drivers.
+data Spot { scene: Third, driver: Third }
+
+fn Spot.combination(self) -> Combination {
+  Combination { ..studio.on_rtx("{@scene}"), driver: "{@driver}" }
+}
+
+// A batch may be for one of the two builds before the newest.
+type Move =
+  | report(spots: [Spot; 3], last: Third, back: Third, passes: Bool)
+  | retire_and_forget(Spot)
+
+fn those_where(state: State, is_wanted: fn(Record) -> Bool) -> Set<Combination> {
+  Set.of(state.records.all().keys().filter(key => is_wanted(ledger.record_of(state, key))))
+}
+
+test "a batch is refused just if it leaves too many, and adds more than it retires" (
+  moves: [Move; 15],
+) {
+  quota = 3
+  var state = State {}
+  _ = receive(
+    edit state,
+    "0",
+    failures(List.filled_by(3, scene => { Spot { scene, driver: 0 }.combination() })),
+    0,
+    quota,
+  )
+
+  // These give some successors two predecessors, and some predecessors two successors.
+  for (from, to) in [("0", "1"), ("0", "2"), ("1", "2")] {
+    state.replacements.insert("{from}-{to}", replacements.Replacement { ..update, from, to })
+  }
+
+  for move in moves {
+    match move {
+      :report(spots, last, back, passes) => {
+        build = "{max(state.builds.size() - back, 0)}"
+        batch = spots[..last + 1].map(spot => Result {
+          combination: spot.combination(),
+          score: if passes { 0.0 } else { 0.5 },
+        })
+
+        // What the batch would do if there were no quota.
+        var roomy = copy state
+        _ = receive(edit roomy, build, batch, 0, max_combinations)
+        tested = those_where(roomy, record => not record.is_retired)
+        added = tested.difference(those_where(state, record => not record.is_forgotten))
+        retired = those_where(state, record => not record.is_retired).difference(tested)
+
+        if tested.size > quota and added.size > retired.size {
+          var discarded = copy state
+          expect receive(edit discarded, build, batch, 0, quota) fails error.Error {
+            status: 409,
+            ..,
+          }
+        } else {
+          _ = receive(edit state, build, batch, 0, quota)
+          expect state.records.all().to_list() == roomy.records.all().to_list()
+        }
+      }
+      :retire_and_forget(spot) => {
+        ledger.retire(edit state, [spot.combination()], 0)
+        _ = forgetting.forget_driver(edit state, spot.combination().driver, 0)
+      }
+    }
+  }
 }
 
 test "a farm that's over the quota still switches drivers, and grows no further" {

@@ -33,6 +33,7 @@
 11. A request to forget never changes what blocks today's build or the next release.
 12. A result that doesn't change its combination's latest result brings nothing back and retires
     nothing.
+13. A valid batch is saved whole, however late or often it arrives, unless the quota refuses it.
 
 ## Other rules that a user would notice
 - A name is 1 to 64 of `a-z 0-9 . _ -`, and begins with a letter or a digit. Others are refused, so
@@ -70,9 +71,9 @@
 - Taking over may take a waiver past 1,000 combinations, or a combination past ten waivers. A new
   waiver is still refused for a combination that's in ten or more.
 - Retired combinations don't count toward the quota, so a lead makes room by retiring, and so does a
-  batch for itself by what it retires. A batch that would add one past the quota is refused whole.
-  One that only names listed combinations is never refused for room, even if it brings retired ones
-  back. A forgotten one needs room, like a new one.
+  batch for itself by what it retires. A batch is refused, whole, only if it leaves more than 200,000
+  that aren't retired, and also adds more new or forgotten combinations than it retires. Bringing back
+  one that's only retired isn't adding, so that can take a farm past the quota.
 - A replacement can't be edited or withdrawn. Its `handed_over` stays as it was when it was declared,
   and includes successors that gained nothing.
 - Being trimmed only keeps a successor out of that one waiver. If it's split off from its

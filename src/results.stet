@@ -57,18 +57,24 @@ fn receive(
   build = build_number(edit state, name)
   var receipt = save(edit state, build, results, today)
   added = newly_listed(before, state, named)
+  with_results = count_tested(state)
   takeover.after_batch(before, edit state, added, today)
 
-  // Records are never removed, so retiring is what makes room, even in this batch. One that comes
-  // back always may, unless it was forgotten.
-  tested = state.records.size() - state.records.count_by(it => it.is_retired, true)
-  if tested > quota and not added.is_empty() {
+  // One that's only retired may always come back, so a farm can be past the quota. It may then
+  // still swap old combinations for new ones.
+  tested = count_tested(state)
+  retired = with_results - tested
+  if tested > quota and added.size > retired {
     fail error.conflict("there may be {quota} combinations that aren't retired", code: "quota")
   }
 
   // This waits for the whole batch, which may name a combination twice.
   receipt.trimmed = waiver.trim(edit state, named, today)
   receipt
+}
+
+fn count_tested(state: State) -> Int {
+  state.records.size() - state.records.count_by(it => it.is_retired, true)
 }
 
 // Those that are new, or are back from being forgotten, once each.

@@ -33,6 +33,7 @@ type Story = List<Step> where 25 <= it.size <= 50
 type Third = Int where 0 <= it <= 2
 
 const driver_names = ["551.23", "560.94", "572.16"]
+const scene_names = ["fog", "water", "mist"]
 
 // `to` is the next name after `from`, or the one after that. Most are for every card.
 data Declaration { is_driver: Bool, from: Third, skips_one: Bool, card: Pick }
@@ -189,11 +190,7 @@ fn report(team: Team, edit plain: Model, build: Int, batch: [(Target, Level)]) {
 }
 
 fn declare(team: Team, edit plain: Model, wanted: Declaration) {
-  (field, names) = if wanted.is_driver {
-    ("driver", driver_names)
-  } else {
-    ("scene", ["fog", "water", "mist"])
-  }
+  (field, names) = if wanted.is_driver { ("driver", driver_names) } else { ("scene", scene_names) }
 
   (from, to) = (names[wanted.from], names[(wanted.from + if wanted.skips_one { 2 } else { 1 }) % 3])
   gpu: Str? = if wanted.card == 3 { "xe" } else { none }
@@ -468,6 +465,46 @@ test "it still agrees as late and repeated batches name what's retired or forgot
         plain.mark_today()
         expect_agreement(team, plain)
       }
+    }
+  })
+}
+
+// One of the nine targets on one card is reported, perhaps after a declaration. With so few, the
+// ways back often cross.
+data Hop { declaration: Declaration?, scene: Third, driver: Third, sequel: Sequel }
+type Sequel = stays | is_waived | recovers | is_abandoned
+
+fn take_hop(edit team: Team, edit plain: Model, hop: Hop) {
+  wanted = (scene_names[hop.scene], "rtx", driver_names[hop.driver], "high")
+  target = Target.all.first_where(it => (it.scene, it.gpu, it.driver, it.quality) == wanted)
+    else panic("all nine are targets")
+
+  if hop.declaration is some(declaration) { declare(team, edit plain, declaration) }
+  only = Choice.only(target)
+  take_step(edit team, edit plain, :report_alike(only, :slight))
+  steps: List<Step> = match hop.sequel {
+    :stays => []
+    :is_waived => [:waive(only, true, 6), :wait(0)]
+    :recovers => [:report_alike(only, :clean), :report_alike(only, :clean)]
+    :is_abandoned => [:retire(only), :forget(hop.driver)]
+  }
+
+  for step in steps { take_step(edit team, edit plain, step) }
+}
+
+test "it still agrees as the ways back cross what has recovered or is forgotten" (hops: [Hop; 12])
+    with scenarios {
+  set_time_limit(5m)
+  studio.with_team(hired => {
+    var team = copy hired, plain = begin(hired, Target.all.size)
+    take_step(edit team, edit plain, :waive(:only(:fog), true, 6))
+    for (is_driver, from) in [(true, 0), (true, 1), (false, 0), (false, 1)] {
+      declare(team, edit plain, Declaration { is_driver, from, skips_one: false, card: 0 })
+    }
+
+    for hop in hops {
+      take_hop(edit team, edit plain, hop)
+      expect_agreement(team, plain)
     }
   })
 }

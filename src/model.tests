@@ -218,7 +218,7 @@ fn Model.predecessors(self, target: Target, first: [Replacement]) -> List<Target
   for _ in 0..9 {
     for other in alike.filter(other => reached.has((other.scene, other.driver))) {
       if other != target { found.push_unique(other) }
-      reached.retain(pair => pair != (other.scene, other.driver))
+      if not @forgotten.has(other) { reached.retain(pair => pair != (other.scene, other.driver)) }
     }
 
     reached = led_back(reached, target.gpu, @replacements)

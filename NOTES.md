@@ -6,8 +6,8 @@
   forgetting frees little memory. The alternative is to delete it, which would let one lead reset a
   count by retiring and forgetting.
 - **Is a forgotten combination still a predecessor?** Here it is, so forgetting 551 before 552 reports
-  gives 552 no fresh days. It has no waivers to hand on, the way back ends at it, and a replacement
-  can still be declared from it. The alternative is to treat it as never reported.
+  gives 552 no fresh days. It has no waivers to hand on, the way back goes on past it, and a
+  replacement can still be declared from it. The alternative is to treat it as never reported.
 - **Should forgetting also forget that a combination was trimmed?** Here it does. If it's reported
   again, it joins its predecessor's waiver like any new combination, even one that once trimmed it.
   The alternative is to keep it out of that waiver for good.

@@ -24,8 +24,9 @@ stays as it was, needs no room and takes over nothing. So it's safe to send a ba
 
 A lead declares the change once, ideally before the farm switches, by sending
 `{"field": "driver", "from": "551", "to": "552"}` to `POST /replacements`. That leads from each
-combination on 552 back to the same one on 551, its **predecessor**. If that was never reported,
-every replacement that leads further back is followed, as far as a combination that was.
+combination on 552 back to the same one on 551, its **predecessor**. If that was never reported, or
+has been forgotten, every replacement that leads further back is followed, as far as a combination
+that's listed. Each forgotten one on the way is a predecessor too.
 
 A combination takes over from all its predecessors in the batch that first reports it. One that has
 been reported already takes over from those that a new replacement leads back to, and the reply

@@ -154,7 +154,7 @@ pub fn grants_more_time(before: State, id: Str, waiver: Waiver) -> Bool {
 }
 
 // Whether the path leads from the successor back to the predecessor, past no other combination that
-// had been reported, and either the successor is newly listed or the path's first replacement is
+// was listed, and either the successor is newly listed or the path's first replacement is
 // new.
 pub fn may_take_over(
   before: State,
@@ -165,7 +165,7 @@ pub fn may_take_over(
 ) -> Bool {
   var reached = successor
   for at, id in path {
-    if at > 0 and before.records.has(reached) { return false }
+    if at > 0 and is_listed(before, reached) { return false }
     declared = after.replacements.get(id) else return false
     if declared.gpu is some(gpu) and gpu != reached.gpu { return false }
     edit name = if declared.field is :driver { reached.driver } else { reached.scene }

@@ -64,6 +64,7 @@ fn sample() -> State {
   state.replacements.put("on-arc", Replacement { ..update, gpu: "arc" })
   state.replacements.put("rename", Replacement { ..update, field: :scene, from: "fog", to: "sky" })
   state.replacements.put("to-hail", to_hail)
+  state.replacements.put("to-snow", Replacement { ..to_hail, to: "snow" })
   state
 }
 
@@ -567,4 +568,16 @@ test "a forgotten combination takes over only as it's reported again" {
     state.replacements.put("new", to_hail)
     take_over(edit state, hail, fog, ["new"])
   }) == rule
+}
+
+test "a takeover may lead past what's forgotten, but not past what's only retired" {
+  (passed, expected) = each((hail, ""), (snow, "a combination only takes over from a predecessor"))
+  successor = Combination { ..passed, driver: "2" }
+  path: List<Text> = ["update", "to-{passed.scene}"]
+  broken = broken_rule("key:1", :programmer, state => {
+    report(edit state, successor, 1, 0.9)
+    take_over(edit state, successor, fog, path)
+  })
+
+  expect broken == expected
 }

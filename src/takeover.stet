@@ -58,8 +58,9 @@ fn steps_back(state: State, combination: Combination, previous: Int? = none) -> 
     .map(((replacement, reaches)) => Step { replacement, reaches, previous })
 }
 
-// Goes on from these first steps, stopping at each combination that has been reported. That
-// includes one that's forgotten, or its days would be lost to its successors.
+// Goes on from these first steps, stopping at each combination that's listed. One that's forgotten
+// is a predecessor too, as it has days of its own. But it's been handed none since, so the search
+// goes on past it.
 fn search(state: State, successor: Combination, take steps: List<Step>) -> List<Handover> {
   var found = List<Handover>(), seen = Set.of([successor]), at = 0
   while at < steps.size {
@@ -67,9 +68,9 @@ fn search(state: State, successor: Combination, take steps: List<Step>) -> List<
     if seen.add(reached) {
       if state.records.has(reached) {
         found.push(Handover { successor, predecessor: reached, path: path_to(steps, at) })
-      } else {
-        steps += steps_back(state, reached, at)
       }
+
+      if not ledger.is_listed(state, reached) { steps += steps_back(state, reached, at) }
     }
 
     at += 1

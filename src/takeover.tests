@@ -2,8 +2,8 @@
 // the ticket on five faults around a driver switch.
 import server/scenarios
 import ./drivers {
-  clear_away, fog_551, fog_552, fog_553, listed, replace, replaces, report, retire, standing,
-  wait_days, waive, waivers,
+  clear_away, fog_551, fog_552, fog_553, listed, mist_552, replace, replaces, report, retire,
+  standing, wait_days, waive, waivers,
 }
 import ./forgetting
 import ./history
@@ -46,6 +46,60 @@ test "a replacement that's declared late leads past a forgotten driver too" with
     expect replace(team, "driver", "552", "553") == 1
     expect standing(team, fog_553) == "out_of_days 14" and waivers(team, fog_553) == [a]
     expect replaces(team, fog_553) == [fog_551, fog_552] and standing(team, fog_551) == "retired 14"
+  })
+}
+
+const mist_551 = Combination { ..fog_551, scene: "mist" }
+
+// Fog/551 failed build 1, and has the waiver whose id the scene is given. Then 552 replaced 551.
+fn with_new_driver(scene: fn(Team, Str)) {
+  with_team(team => {
+    _ = report(team, 1, [(fog_551, 0.04)])
+    id = waive(team, fog_551)
+    _ = replace(team, "driver", "551", "552")
+    scene(team, id)
+  })
+}
+
+// Fog/552 passes builds 2 to 4, which trims it, and then fog is renamed.
+fn fix_and_rename(team: Team) {
+  receipts = [2, 3, 4].map(build => report(team, build, [(fog_552, 0.0)]))
+  expect receipts[2].int_at("trimmed.size") == 1
+  _ = replace(team, "scene", "fog", "mist")
+}
+
+test "5: a scene that's renamed after a fix blocks when it regresses" with scenarios {
+  with_new_driver((team, _) => {
+    fix_and_rename(team)
+    _ = report(team, 5, [(mist_552, 0.04)])
+    expect standing(team, mist_552) == "no_waiver 1" and waivers(team, mist_552).is_empty()
+    expect replaces(team, mist_552) == [fog_551, fog_552]
+    for old_name in [fog_551, fog_552] { expect standing(team, old_name) == "retired 1" }
+  })
+}
+
+test "5: it blocks even if the waiver holds another predecessor that's as near" with scenarios {
+  with_new_driver((team, a) => {
+    fix_and_rename(team)
+    _ = report(team, 5, [(mist_551, 0.04)])
+    expect standing(team, mist_551) == "excused 1" and waivers(team, mist_551) == [a]
+
+    _ = report(team, 5, [(mist_552, 0.04)])
+    expect standing(team, mist_552) == "no_waiver 1" and waivers(team, mist_552).is_empty()
+    expect replaces(team, mist_552) == [fog_552, mist_551]
+  })
+}
+
+test "6: a scene that's renamed while it fails keeps a waiver that trimmed an older driver"
+    with scenarios {
+  with_new_driver((team, a) => {
+    _ = report(team, 2, [(fog_552, 0.04)])
+    for build in 3..=5 { _ = report(team, build, [(fog_551, 0.0)]) }
+    expect waivers(team, fog_551).is_empty()
+
+    _ = replace(team, "scene", "fog", "mist")
+    _ = report(team, 6, [(mist_552, 0.04)])
+    expect standing(team, mist_552) == "excused 1" and waivers(team, mist_552) == [a]
   })
 }
 

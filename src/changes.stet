@@ -192,6 +192,28 @@ fn new_takeovers(before: State, after: State) -> Map<Combination, List<Combinati
   taken
 }
 
+// Each combination that takes over in this change, with the nearest that it takes over from,
+// leaving out those that were forgotten.
+pub fn nearest_predecessors(before: State, after: State) -> Map<Combination, List<Combination>> {
+  var nearest = Map<Combination, List<Combination>>(), distances = Map<Combination, Int>()
+  _ = after.takeovers.all_changes(before.takeovers, ((successor, predecessor), _, now) => {
+    if now is some(taken) and is_listed(before, predecessor) {
+      edit fewest = distances.get_or_insert(successor, taken.path.size)
+      edit found = nearest.get_or_insert(successor, [])
+      if taken.path.size < fewest {
+        fewest = taken.path.size
+        found.clear()
+      }
+
+      if taken.path.size == fewest { found.push(predecessor) }
+    }
+
+    true
+  })
+
+  nearest
+}
+
 // Each combination that's taken over in this change by one that has a result from a later build.
 pub fn overtaken(before: State, after: State) -> Set<Combination> {
   var found = Set<Combination>()

@@ -44,7 +44,8 @@ pub fn replace(team: Team, field: Str, from: Str, to: Str, gpu: Str? = none) -> 
 }
 
 pub fn look_up(team: Team, wanted: Combination) -> Reply {
-  team.machine.get("/combinations?scene={wanted.scene}&gpu={wanted.gpu}&driver={wanted.driver}")
+  Combination { scene, gpu, driver, quality } = wanted
+  team.machine.get("/combinations?scene={scene}&gpu={gpu}&driver={driver}&quality={quality}")
 }
 
 // Why a combination blocks, or else its status, and then its excused days.

@@ -1,6 +1,7 @@
 // Runs generated stories on the server and on model.tests, and compares them after each step.
 import json
 import server/scenarios { Reply }
+import ./drivers
 import ./model { End, Level, Model, Target }
 import ./studio { Scored, Team }
 
@@ -492,6 +493,24 @@ fn take_hop(edit team: Team, edit plain: Model, hop: Hop) {
   for step in steps { take_step(edit team, edit plain, step) }
 }
 
+// Whatever has happened, giving each scene a new name leaves it in just the waivers that it was in.
+fn expect_renaming_changes_no_waiver(team: Team, plain: Model) {
+  for scene in Set.of(plain.listed().map(target => target.scene)) {
+    expect studio.replace(team.lee, "scene", scene, "new-{scene}").status() == 201
+  }
+
+  results = plain.listed().map(target => Scored {
+    combination: Combination { ..combination_of(target), scene: "new-{target.scene}" },
+    score: Level.slight.score,
+  })
+
+  expect studio.submit(team.machine, plain.build + 1, results).status() == 200
+  for at, target in plain.listed() {
+    expect drivers.waivers(team, results[at].combination).sorted()
+      == plain.waivers_for(target).map(waiver => waiver.id).sorted()
+  }
+}
+
 test "it still agrees as the ways back cross what has recovered or is forgotten" (hops: [Hop; 12])
     with scenarios {
   set_time_limit(5m)
@@ -506,6 +525,8 @@ test "it still agrees as the ways back cross what has recovered or is forgotten"
       take_hop(edit team, edit plain, hop)
       expect_agreement(team, plain)
     }
+
+    expect_renaming_changes_no_waiver(team, plain)
   })
 }
 

@@ -210,14 +210,16 @@ fn led_back(from: [(Text, Text)], gpu: Str, by: [Replacement]) -> List<(Text, Te
   reached
 }
 
-fn Model.predecessors(self, target: Target, first: [Replacement]) -> List<Target> {
+// Each with the fewest replacements that lead back to it.
+fn Model.predecessors(self, target: Target, first: [Replacement]) -> Map<Target, Int> {
   alike = @reported().filter(other => other.gpu == target.gpu and other.quality == target.quality)
-  var found = List<Target>(), reached = led_back([(target.scene, target.driver)], target.gpu, first)
+  var found = Map<Target, Int>()
+  var reached = led_back([(target.scene, target.driver)], target.gpu, first)
 
   // There are nine pairs of a scene and a driver, so a longer way back only repeats itself.
-  for _ in 0..9 {
+  for distance in 1..=9 {
     for other in alike.filter(other => reached.has((other.scene, other.driver))) {
-      if other != target { found.push_unique(other) }
+      if other != target and not found.has(other) { found[other] = distance }
       if not @forgotten.has(other) { reached.retain(pair => pair != (other.scene, other.driver)) }
     }
 
@@ -227,8 +229,18 @@ fn Model.predecessors(self, target: Target, first: [Replacement]) -> List<Target
   found
 }
 
-fn Model.take_over(edit self, before: Model, target: Target, predecessors: [Target]) {
-  for predecessor in predecessors {
+fn Model.take_over(edit self, before: Model, target: Target, predecessors: Map<Target, Int>) {
+  remembered = predecessors.filter((other, _) => not before.forgotten.has(other))
+  nearest =
+    remembered.filter((_, distance) => remembered.all((_, other) => distance <= other)).keys()
+  for at, waiver in before.waivers {
+    has_trimmed = waiver.trimmed.any(other => other == target or nearest.has(other))
+    if nearest.any(other => waiver.targets.has(other)) and not has_trimmed {
+      @waivers[at].targets.push_unique(target)
+    }
+  }
+
+  for predecessor, _ in predecessors {
     @takeovers.push_unique((target, predecessor))
     if before.past_days(predecessor).size > @past_days(target).size {
       today = @day
@@ -237,12 +249,6 @@ fn Model.take_over(edit self, before: Model, target: Target, predecessors: [Targ
     }
 
     if before.calendar.has((predecessor, @day)) { @calendar.push_unique((target, @day)) }
-    for at, waiver in before.waivers {
-      if waiver.targets.has(predecessor) and not waiver.trimmed.has(target) {
-        @waivers[at].targets.push_unique(target)
-      }
-    }
-
     if @latest(predecessor).build < @latest(target).build { @retired.push(predecessor) }
   }
 }

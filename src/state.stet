@@ -280,5 +280,15 @@ pub State is saved_state.Stored {
           and changes.may_take_over(before, after, successor, predecessor, taken.path)
       }),
     )
+
+    nearest = changes.nearest_predecessors(before, after)
+    tx.guard_rule(
+      "a successor only joins its nearest predecessors' waivers, and none that trimmed one",
+      holds.all_changes(before.holds, ((id, successor), was, _) => {
+        if was is not none or not before.waivers.has(id) { return true }
+        theirs = (nearest.get(successor) else return false).map(it => before.holds.get((id, it)))
+        theirs.has(some(:held)) and not theirs.has(some(:trimmed))
+      }),
+    )
   }
 }

@@ -69,8 +69,13 @@ fn sample() -> State {
 }
 
 // Returns the name of the rule that stops this member from making this edit to the sample, or "".
-fn broken_rule(member: Str, role: Role, make_edit: fn(edit State), on: Int = today) -> Text {
-  before = sample()
+fn broken_rule(
+  member: Str,
+  role: Role,
+  make_edit: fn(edit State),
+  on: Int = today,
+  before: State = sample(),
+) -> Text {
   var after = copy before, tx = saved_state.fake_tx(member, day(on).start_of_day(), role.rank)
   make_edit(edit after)
   saved_state.run_rules(before, after, edit tx)
@@ -578,6 +583,31 @@ test "a takeover may lead past what's forgotten, but not past what's only retire
     report(edit state, successor, 1, 0.9)
     take_over(edit state, successor, fog, path)
   })
+
+  expect broken == expected
+}
+
+test "a successor only joins its nearest predecessors' waivers, and none that trimmed one" {
+  rule = "a successor only joins its nearest predecessors' waivers, and none that trimmed one"
+
+  // The waiver "open" holds fog, and has trimmed snow. It never held dust, and hail is forgotten.
+  (other, fog_is_farther, expected) =
+    each((dust, false, ""), (snow, false, rule), (dust, true, rule), (hail, true, ""))
+
+  var before = sample()
+  before.holds.put(("open", snow), :trimmed)
+  for (from, to) in [("fog", "rain"), ("fog", "haze"), ("haze", "rain"), (other.scene, "rain")] {
+    before.replacements.put("{from}-{to}", Replacement { ..to_hail, from, to })
+  }
+
+  rain = Combination { ..fog, scene: "rain" }
+  to_fog: List<Text> = if fog_is_farther { ["haze-rain", "fog-haze"] } else { ["fog-rain"] }
+  broken = broken_rule("key:1", :programmer, state => {
+    report(edit state, rain, 1, 0.9)
+    take_over(edit state, rain, other, ["{other.scene}-rain"])
+    take_over(edit state, rain, fog, to_fog)
+    state.holds.put(("open", rain), :held)
+  }, before: before)
 
   expect broken == expected
 }

@@ -34,6 +34,7 @@
 12. A result that doesn't change its combination's latest result brings nothing back and retires
     nothing.
 13. A valid batch is saved whole, however late or often it arrives, unless the quota refuses it.
+14. A successor never joins a waiver that has trimmed one of its nearest predecessors.
 
 ## Other rules that a user would notice
 - A name is 1 to 64 of `a-z 0-9 . _ -`, and begins with a letter or a digit. Others are refused, so
@@ -76,8 +77,11 @@
   one that's only retired isn't adding, so that can take a farm past the quota.
 - A replacement can't be edited or withdrawn. Its `handed_over` stays as it was when it was declared,
   and includes successors that gained nothing.
-- Being trimmed only keeps a successor out of that one waiver. If it's split off from its
-  predecessor, or its predecessor from it, declaring again adds it to the predecessor's waiver.
+- Being trimmed only keeps a successor out of that one waiver, and not out of a part that's split from
+  it. If a successor is split off from its predecessor, or its predecessor from it, declaring again
+  adds it to the predecessor's waiver.
+- A takeover goes by what was held, trimmed and forgotten before its request. So a successor still
+  joins a waiver that trims its predecessor in the same batch.
 
 ### Decided by the owner
 - Without a replacement, a renamed scene or a new driver is a new combination, counted from 0.

@@ -33,11 +33,24 @@ been reported already takes over from those that a new replacement leads back to
 counts these as `handed_over`. Taking over does three things:
 
 - Its days before today become the largest of its own and theirs, and today counts if it did for any.
-- It joins each waiver in force that holds a predecessor, unless it was trimmed from that waiver.
+- It joins each waiver in force that holds one of the **nearest**, unless that waiver has trimmed it
+  or one of them. Of those that it takes over from in that request, and that aren't forgotten, the
+  nearest are all that are the fewest replacements away.
 - A predecessor is retired if its latest result is from an earlier build than the successor's. So two
   drivers can run side by side, and declaring the replacement again finishes the switch.
 
 No score or pass is inherited. A combination's `replaces` lists all that it has taken over from.
+
+**The rule on waivers has a limit: it only sees a trim of one of the nearest.** Say that a waiver holds
+fog/551 and has trimmed fog/552, and fog is renamed to mist. Then mist/552 stays out of that waiver. But
+a successor joins it, and a regression can be excused, in each of these cases:
+
+- fog/552 is forgotten before mist/552 is first reported.
+- 551→552 is declared again afterward. That leads back to fog/551, and not to fog/552.
+- Another that the waiver holds is nearer. If it holds mist/551, and both 551→553 and 552→553 are
+  declared, mist/553 joins it, since fog/552 is two replacements away.
+
+It cuts the other way too. If the nearest has no waiver, a successor gets none from further back.
 
 ## Forgetting an old driver
 

@@ -16,13 +16,18 @@ pub data Takeover {
   times: Int = 1,
 }
 
-data Handover { successor: Combination, predecessor: Combination, path: List<Text> }
+// `path` is one of the shortest.
+data Predecessor { combination: Combination, path: List<Text> }
+
+// All that one successor takes over from in a request.
+data Handover { successor: Combination, predecessors: List<Predecessor> }
 
 // Has each combination that a batch adds, or brings back from being forgotten, take over from all
 // its predecessors. `before` is the state that the request found, and `state` has the batch's
 // results.
 pub fn after_batch(before: State, edit state: State, added: [Combination], today: DayNumber) {
-  handovers = added.flat_map(successor => search(before, successor, steps_back(before, successor)))
+  handovers =
+    added.filter_map(successor => search(before, successor, steps_back(before, successor)))
   hand_over(before, edit state, handovers, today)
 }
 
@@ -36,18 +41,16 @@ pub fn after_declaring(
   declared: Replacement,
   today: DayNumber,
 ) -> Int {
-  var handovers = List<Handover>(), successors = 0
+  var handovers = List<Handover>()
   for row in before.records.all() {
     successor = row.key()
     reaches = declared.back_from(successor) else continue
     if row.value().is_forgotten { continue }
-    found = search(state, successor, [Step { replacement: id, reaches }])
-    if not found.is_empty() { successors += 1 }
-    handovers += found
+    handovers.push(search(state, successor, [Step { replacement: id, reaches }]) else continue)
   }
 
   hand_over(before, edit state, handovers, today)
-  successors
+  handovers.size
 }
 
 // One replacement, followed back. `previous` is the position of the step that led to it.
@@ -60,14 +63,14 @@ fn steps_back(state: State, combination: Combination, previous: Int? = none) -> 
 
 // Goes on from these first steps, stopping at each combination that's listed. One that's forgotten
 // is a predecessor too, as it has days of its own. But it's been handed none since, so the search
-// goes on past it.
-fn search(state: State, successor: Combination, take steps: List<Step>) -> List<Handover> {
-  var found = List<Handover>(), seen = Set.of([successor]), at = 0
+// goes on past it. Returns none if there are no predecessors.
+fn search(state: State, successor: Combination, take steps: List<Step>) -> Handover? {
+  var found = List<Predecessor>(), seen = Set.of([successor]), at = 0
   while at < steps.size {
     reached = steps[at].reaches
     if seen.add(reached) {
       if state.records.has(reached) {
-        found.push(Handover { successor, predecessor: reached, path: path_to(steps, at) })
+        found.push(Predecessor { combination: reached, path: path_to(steps, at) })
       }
 
       if not ledger.is_listed(state, reached) { steps += steps_back(state, reached, at) }
@@ -76,7 +79,7 @@ fn search(state: State, successor: Combination, take steps: List<Step>) -> List<
     at += 1
   }
 
-  found
+  if found.is_empty() { none } else { Handover { successor, predecessors: found } }
 }
 
 fn path_to(steps: [Step], last: Int) -> List<Text> {
@@ -93,9 +96,7 @@ fn hand_over(before: State, edit state: State, handovers: [Handover], today: Day
   // **Nothing as new as its successor is retired,** and nothing but a predecessor.
   claim every key: Combination {
     if is_retired(state, key) and not is_retired(old state, key) {
-      any handover in handovers {
-        handover.predecessor == key and has_later_result(old state, handover.successor, key)
-      }
+      any handover in handovers { handover.is_overtaken(old state, key) }
     }
   }
 
@@ -103,8 +104,8 @@ fn hand_over(before: State, edit state: State, handovers: [Handover], today: Day
 
   // Both of these settle, which mustn't happen once a count or a hold has changed.
   ledger.settle(edit state, handovers.map(handover => handover.successor), today)
-  outdated = handovers.filter(handover => handover.retires(state))
-  ledger.retire(edit state, outdated.map(handover => handover.predecessor), today)
+  outdated = handovers.flat_map(handover => handover.outdated(state))
+  ledger.retire(edit state, outdated, today)
 
   spec retired = state
   for handover in handovers {
@@ -115,10 +116,15 @@ fn hand_over(before: State, edit state: State, handovers: [Handover], today: Day
   }
 }
 
-// Whether the predecessor is still tested, though its successor has a result from a later build.
-fn Handover.retires(self, state: State) -> Bool {
-  record = ledger.record_of(state, @predecessor)
-  not record.is_retired and record.history.ends_before(ledger.record_of(state, @successor).history)
+// The predecessors that are still tested, though their successor has a result from a later build.
+fn Handover.outdated(self, state: State) -> List<Combination> {
+  claim every key in result { @is_overtaken(state, key) }
+
+  newer = ledger.record_of(state, @successor).history
+  @predecessors.map(predecessor => predecessor.combination).filter(combination => {
+    record = ledger.record_of(state, combination)
+    not record.is_retired and record.history.ends_before(newer)
+  })
 }
 
 // Days and waivers come from `before`, so the order of a request's handovers makes no difference.
@@ -126,24 +132,56 @@ fn Handover.retires(self, state: State) -> Bool {
 fn inherit(before: State, edit state: State, handover: Handover, today: DayNumber) {
   claim only_hands_over(before, old state, state, today)
 
-  Handover { successor, predecessor, path } = handover
-  times = (before.takeovers.get((successor, predecessor))?.times else 0) + 1
-  state.takeovers.put((successor, predecessor), Takeover { path, times })
+  successor = handover.successor
+  for predecessor in handover.predecessors {
+    inherit_days(before, edit state, successor, predecessor, today)
+  }
 
-  var record = ledger.record_of(state, successor)
-  record.tally = record.tally.merged(ledger.count_on(before, predecessor, today))
-  state.records.put(successor, record)
-
-  for id in ledger.waivers_holding(before, predecessor) {
-    invariant every key: (Text, Combination) {
-      state.holds.row(key) == (old state).holds.row(key) or has_joined(before, state, key, today)
-    }
-
+  for id in handover.waivers(before) {
     // One that was trimmed from the waiver still has its row, and stays out.
     if waiver.is_open(before, id, today) and not before.holds.has((id, successor)) {
       state.holds.put((id, successor), :held)
     }
   }
+}
+
+fn inherit_days(
+  before: State,
+  edit state: State,
+  successor: Combination,
+  predecessor: Predecessor,
+  today: DayNumber,
+) {
+  pair = (successor, predecessor.combination)
+  times = (before.takeovers.get(pair)?.times else 0) + 1
+  state.takeovers.put(pair, Takeover { path: predecessor.path, times })
+
+  var record = ledger.record_of(state, successor)
+  record.tally = record.tally.merged(ledger.count_on(before, predecessor.combination, today))
+  state.records.put(successor, record)
+}
+
+// The waivers that hold one of the nearest predecessors, and have trimmed none of them. One that's
+// further back may still be held for a defect that has been fixed since.
+fn Handover.waivers(self, state: State) -> List<Text> {
+  nearest = @nearest(state)
+  nearest
+    .flat_map(combination => ledger.waivers_holding(state, combination))
+    .filter(
+      id => not nearest.any(combination => state.holds.get((id, combination)) == some(:trimmed))
+    )
+}
+
+// Of the predecessors that aren't forgotten, those that are the fewest replacements away.
+fn Handover.nearest(self, state: State) -> List<Combination> {
+  listed = @predecessors.filter(predecessor => ledger.is_listed(state, predecessor.combination))
+  fewest = listed.map(predecessor => predecessor.path.size).min()
+  listed.filter(predecessor => predecessor.path.size == fewest).map(it => it.combination)
+}
+
+spec fn Handover.is_overtaken(self, state: State, key: Combination) -> Bool {
+  (any predecessor in @predecessors { predecessor.combination == key })
+    and has_later_result(state, @successor, key)
 }
 
 spec fn is_retired(state: State, key: Combination) -> Bool {

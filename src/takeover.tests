@@ -103,6 +103,39 @@ test "6: a scene that's renamed while it fails keeps a waiver that trimmed an ol
   })
 }
 
+// These three show the rule's limit, which README.md gives.
+test "a trim doesn't keep a successor out once what was trimmed is forgotten" with scenarios {
+  with_new_driver((team, a) => {
+    fix_and_rename(team)
+    _ = retire(team, [fog_552])
+    expect clear_away(team, "552") == 1
+    _ = report(team, 5, [(mist_552, 0.04)])
+    expect standing(team, mist_552) == "excused 1" and waivers(team, mist_552) == [a]
+  })
+}
+
+test "a replacement that's declared again only weighs those that it leads back to" with scenarios {
+  with_new_driver((team, a) => {
+    fix_and_rename(team)
+    _ = report(team, 5, [(mist_552, 0.04)])
+    expect replace(team, "scene", "fog", "mist") == 1 and waivers(team, mist_552).is_empty()
+    _ = replace(team, "driver", "551", "552")
+    expect standing(team, mist_552) == "excused 1" and waivers(team, mist_552) == [a]
+  })
+}
+
+test "a trim doesn't keep a successor out if the waiver holds one that's nearer" with scenarios {
+  with_new_driver((team, a) => {
+    fix_and_rename(team)
+    _ = report(team, 5, [(mist_551, 0.04)])
+    for from in ["551", "552"] { _ = replace(team, "driver", from, "553") }
+
+    mist_553 = Combination { ..fog_553, scene: "mist" }
+    _ = report(team, 6, [(mist_553, 0.04)])
+    expect replaces(team, mist_553).has(fog_552) and waivers(team, mist_553) == [a]
+  })
+}
+
 type Third = Int where 0 <= it <= 2
 
 // One of three scenes, on one of three drivers.

@@ -181,47 +181,43 @@ pub fn may_take_over(
     and reached == predecessor
 }
 
-// Each combination that takes over in this change, with those that it takes over from.
-fn new_takeovers(before: State, after: State) -> Map<Combination, List<Combination>> {
-  var taken = Map<Combination, List<Combination>>()
-  _ = after.takeovers.all_changes(before.takeovers, ((successor, predecessor), _, _) => {
-    taken.get_or_insert(successor, []).push(predecessor)
+// A predecessor, and how many replacements away it is.
+pub data Taken { predecessor: Combination, distance: Int }
+
+// Each combination that takes over in a change, with those that it takes over from.
+pub type Takeovers = Map<Combination, List<Taken>>
+
+pub fn new_takeovers(before: State, after: State) -> Takeovers {
+  var taken = Takeovers()
+  _ = after.takeovers.all_changes(before.takeovers, ((successor, predecessor), _, now) => {
+    if now is some(takeover) {
+      taken.get_or_insert(successor, []).push(Taken { predecessor, distance: takeover.path.size })
+    }
+
     true
   })
 
   taken
 }
 
-// Each combination that takes over in this change, with the nearest that it takes over from,
-// leaving out those that were forgotten.
-pub fn nearest_predecessors(before: State, after: State) -> Map<Combination, List<Combination>> {
-  var nearest = Map<Combination, List<Combination>>(), distances = Map<Combination, Int>()
-  _ = after.takeovers.all_changes(before.takeovers, ((successor, predecessor), _, now) => {
-    if now is some(taken) and is_listed(before, predecessor) {
-      edit fewest = distances.get_or_insert(successor, taken.path.size)
-      edit found = nearest.get_or_insert(successor, [])
-      if taken.path.size < fewest {
-        fewest = taken.path.size
-        found.clear()
-      }
-
-      if taken.path.size == fewest { found.push(predecessor) }
-    }
-
-    true
-  })
-
-  nearest
+// Whether the waiver held one of the nearest of these, and had trimmed none of the nearest. Those
+// that were forgotten are left out.
+pub fn follows_nearest(before: State, id: Str, taken: [Taken]) -> Bool {
+  listed = taken.filter(it => is_listed(before, it.predecessor))
+  fewest = listed.map(it => it.distance).min()
+  holds =
+    listed.filter(it => it.distance == fewest).map(it => before.holds.get((id, it.predecessor)))
+  holds.has(some(:held)) and not holds.has(some(:trimmed))
 }
 
 // Each combination that's taken over in this change by one that has a result from a later build.
-pub fn overtaken(before: State, after: State) -> Set<Combination> {
+pub fn overtaken(after: State, takeovers: Takeovers) -> Set<Combination> {
   var found = Set<Combination>()
-  for successor, predecessors in new_takeovers(before, after) {
+  for successor, taken in takeovers {
     newest = latest_build(after, successor) else continue
-    for predecessor in predecessors {
-      if latest_build(after, predecessor) is some(build) and build < newest {
-        found.add(predecessor)
+    for it in taken {
+      if latest_build(after, it.predecessor) is some(build) and build < newest {
+        found.add(it.predecessor)
       }
     }
   }
@@ -235,10 +231,9 @@ fn latest_build(state: State, combination: Combination) -> Int? {
 
 // The days since a count was saved are worked out from the current score and waivers. This catches
 // a change that edits those without `ledger.settle`, or that settles halfway through its edits.
-pub fn counts_exactly(before: State, after: State, today: DayNumber) -> Bool {
-  taken = new_takeovers(before, after)
+pub fn counts_exactly(before: State, after: State, takeovers: Takeovers, today: DayNumber) -> Bool {
   var touched = touched_combinations(before, after, today)
-  touched.extend(taken.keys())
+  touched.extend(takeovers.keys())
   touched.all(combination => {
     earlier = before.records.get(combination) else Record { tally: Tally(today) }
     later = after.records.get(combination) else return false
@@ -252,8 +247,8 @@ pub fn counts_exactly(before: State, after: State, today: DayNumber) -> Bool {
 
     // Its own count before the change, and those that it takes over.
     var counts: List<Tally> = [ledger.tally_on(before, combination, earlier, today)]
-    if taken.get(combination) is some(predecessors) {
-      counts += predecessors.map(predecessor => ledger.count_on(before, predecessor, today))
+    if takeovers.get(combination) is some(taken) {
+      counts += taken.map(it => ledger.count_on(before, it.predecessor, today))
     }
 
     counts.map(was => was.days_before).max() == now.days_before

@@ -76,7 +76,11 @@ pub State is saved_state.Stored {
     kept_days = tx.keeps_rule("a successor has at least its predecessor's days", days_go_along)
     proved require kept_days
 
-    tx.guard_rule("no change loses or invents a day", changes.counts_exactly(before, after, today))
+    taken_over = changes.new_takeovers(before, after)
+    tx.guard_rule(
+      "no change loses or invents a day",
+      changes.counts_exactly(before, after, taken_over, today),
+    )
 
     by_machine = access.is_machine(tx)
     tx.guard_rule(
@@ -87,7 +91,7 @@ pub State is saved_state.Stored {
 
     // A lead who's declaring a replacement retires only what that does.
     by_hand = by_lead and declared.size() == before.replacements.size()
-    overtaken = changes.overtaken(before, after)
+    overtaken = changes.overtaken(after, taken_over)
     retired_by_lead = records.all_changes(before.records, (combination, was, now) => {
       later = now else return true
       not later.is_retired
@@ -281,13 +285,11 @@ pub State is saved_state.Stored {
       }),
     )
 
-    nearest = changes.nearest_predecessors(before, after)
     tx.guard_rule(
       "a successor only joins its nearest predecessors' waivers, and none that trimmed one",
       holds.all_changes(before.holds, ((id, successor), was, _) => {
         if was is not none or not before.waivers.has(id) { return true }
-        theirs = (nearest.get(successor) else return false).map(it => before.holds.get((id, it)))
-        theirs.has(some(:held)) and not theirs.has(some(:trimmed))
+        taken_over.get(successor) is some(taken) and changes.follows_nearest(before, id, taken)
       }),
     )
   }

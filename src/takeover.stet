@@ -165,11 +165,8 @@ fn inherit_days(
 // further back may still be held for a defect that has been fixed since.
 fn Handover.waivers(self, state: State) -> List<Text> {
   nearest = @nearest(state)
-  nearest
-    .flat_map(combination => ledger.waivers_holding(state, combination))
-    .filter(
-      id => not nearest.any(combination => state.holds.get((id, combination)) == some(:trimmed))
-    )
+  holding = Set.of(nearest.flat_map(combination => ledger.waivers_holding(state, combination)))
+  holding.keys().filter(id => not nearest.any(it => state.holds.get((id, it)) == some(:trimmed)))
 }
 
 // Of the predecessors that aren't forgotten, those that are the fewest replacements away.

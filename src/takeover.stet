@@ -131,13 +131,36 @@ fn Handover.outdated(self, state: State) -> List<Combination> {
 // The successor's count has to be settled.
 fn inherit(before: State, edit state: State, handover: Handover, today: DayNumber) {
   claim only_hands_over(before, old state, state, today)
+  claim every key: Combination { is_retired(state, key) == is_retired(old state, key) }
+
+  // **It joins just the waivers that its nearest predecessors hand on,** and loses none.
+  claim every key: (Text, Combination) {
+    state.holds.row(key)
+      == if handover.joins(before, key, today) { some(:held) } else { (old state).holds.row(key) }
+  }
 
   successor = handover.successor
-  for predecessor in handover.predecessors {
+  for at, predecessor in handover.predecessors {
+    invariant only_hands_over(before, old state, state, today)
+    invariant every key: Combination { is_retired(state, key) == is_retired(old state, key) }
+    invariant every done in handover.predecessors[..at] {
+      state.takeovers.row((successor, done.combination)) is not none
+    }
+
     inherit_days(before, edit state, successor, predecessor, today)
   }
 
-  for id in handover.waivers(before) {
+  ids = handover.waivers(before)
+  for at, id in ids {
+    invariant every key: (Text, Combination) {
+      state.holds.row(key)
+        == if handover.joins(before, key, today) and ids[..at].has(key.0) {
+          some(:held)
+        } else {
+          (old state).holds.row(key)
+        }
+    }
+
     // One that was trimmed from the waiver still has its row, and stays out.
     if waiver.is_open(before, id, today) and not before.holds.has((id, successor)) {
       state.holds.put((id, successor), :held)
@@ -164,16 +187,67 @@ fn inherit_days(
 // The waivers that hold one of the nearest predecessors, and have trimmed none of them. One that's
 // further back may still be held for a defect that has been fixed since.
 fn Handover.waivers(self, state: State) -> List<Text> {
+  claim every id: Text { result.has(id) == @hands_on(state, id) }
+
   nearest = @nearest(state)
-  holding = Set.of(nearest.flat_map(combination => ledger.waivers_holding(state, combination)))
+  var holding = Set<Text>()
+  for at, combination in nearest {
+    invariant every id: Text {
+      holding.has(id) == any done in nearest[..at] { state.holds.row((id, done)) == some(:held) }
+    }
+
+    holding.extend(ledger.waivers_holding(state, combination))
+  }
+
   holding.keys().filter(id => not nearest.any(it => state.holds.get((id, it)) == some(:trimmed)))
 }
 
 // Of the predecessors that aren't forgotten, those that are the fewest replacements away.
 fn Handover.nearest(self, state: State) -> List<Combination> {
+  claim every key: Combination { result.has(key) == @is_nearest(state, key) }
+
   listed = @predecessors.filter(predecessor => ledger.is_listed(state, predecessor.combination))
-  fewest = listed.map(predecessor => predecessor.path.size).min()
-  listed.filter(predecessor => predecessor.path.size == fewest).map(it => it.combination)
+  closest = listed.min_by(predecessor => predecessor.path.size) else return []
+  prove every other in @predecessors {
+    if is_remembered(state, other.combination) { closest.path.size <= other.path.size }
+  }
+
+  nearest = listed.filter(predecessor => predecessor.path.size == closest.path.size)
+  prove every one in nearest {
+    @predecessors.has(one) and is_remembered(state, one.combination)
+  }
+
+  prove every one in nearest { @is_nearest(state, one.combination) }
+  nearest.map(predecessor => predecessor.combination)
+}
+
+spec fn Handover.is_nearest(self, state: State, key: Combination) -> Bool {
+  is_remembered(state, key) and any one in @predecessors {
+    one.combination == key and every other in @predecessors {
+      if is_remembered(state, other.combination) { one.path.size <= other.path.size }
+    }
+  }
+}
+
+spec fn Handover.hands_on(self, state: State, id: Text) -> Bool {
+  (any key: Combination {
+    @is_nearest(state, key) and state.holds.row((id, key)) == some(:held)
+  })
+    and not any key: Combination {
+      @is_nearest(state, key) and state.holds.row((id, key)) == some(:trimmed)
+    }
+}
+
+spec fn Handover.joins(self, before: State, key: (Text, Combination), today: DayNumber) -> Bool {
+  key.1 == @successor
+    and @hands_on(before, key.0)
+    and before.holds.row(key) is none
+    and before.waivers.row(key.0) is some(joined)
+    and joined.status_on(today) is :open
+}
+
+spec fn is_remembered(state: State, key: Combination) -> Bool {
+  state.records.row(key) is some(record) and not record.is_forgotten
 }
 
 spec fn Handover.is_overtaken(self, state: State, key: Combination) -> Bool {

@@ -50,6 +50,7 @@ pub fn settle(edit state: State, chosen: [Combination], today: DayNumber) {
     invariant keeps_counts(old state, state)
     invariant keeps_histories(old state, state)
     invariant forgets_nothing(old state, state)
+    invariant brings_nothing_back(old state, state)
 
     var record = state.records.get(combination) else continue
     record.tally = tally_on(state, combination, record, today)
@@ -83,6 +84,7 @@ pub fn retire(edit state: State, chosen: [Combination], today: DayNumber) {
     invariant keeps_counts(old state, state)
     invariant keeps_histories(old state, state)
     invariant forgets_nothing(old state, state)
+    invariant brings_nothing_back(old state, state)
 
     _ = state.records.update(combination, record => { record.is_retired = true })
   }
@@ -117,6 +119,15 @@ pub spec fn forgets_nothing(before: State, after: State) -> Bool {
   every key: Combination {
     if after.records.row(key) is some(later) and later.is_forgotten {
       before.records.row(key) is some(earlier) and earlier.is_forgotten
+    }
+  }
+}
+
+pub spec fn brings_nothing_back(before: State, after: State) -> Bool {
+  every key: Combination {
+    if before.records.row(key) is some(earlier) and after.records.row(key) is some(later) {
+      (later.is_retired or not earlier.is_retired)
+        and (later.is_forgotten or not earlier.is_forgotten)
     }
   }
 }

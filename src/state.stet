@@ -115,13 +115,14 @@ pub State is saved_state.Stored {
     )
 
     // Takeovers follow from coming back, so a result that's no news can't retire anything either.
-    tx.guard_rule(
-      "only a change to its latest result brings a combination back",
-      records.all_changes(before.records, (_, was, now) => {
-        earlier = was else return true
-        now is some(later) and changes.comes_back_for_cause(earlier, later)
-      }),
-    )
+    back_for_cause = records.all_changes(before.records, (_, was, now) => {
+      earlier = was else return true
+      now is some(later) and changes.comes_back_for_cause(earlier, later)
+    })
+
+    kept_away =
+      tx.keeps_rule("only a change to its latest result brings a combination back", back_for_cause)
+    proved require kept_away
 
     only_retired = records.all_changes(before.records, (_, was, now) => {
       later = now else return true

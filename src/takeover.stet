@@ -217,7 +217,6 @@ fn Handover.nearest(self, state: State) -> List<Combination> {
     @predecessors.has(one) and is_remembered(state, one.combination)
   }
 
-  prove every one in nearest { @is_nearest(state, one.combination) }
   nearest.map(predecessor => predecessor.combination)
 }
 

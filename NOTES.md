@@ -1,21 +1,15 @@
 # Notes
 
 ## Open questions for the owner
-- **Should a forgotten combination start afresh when it's reported again?** Here it keeps its excused
-  days, its earlier results and its `replaces`, since rule 1 says that a count never goes down. So
-  forgetting frees little memory. The alternative is to delete it, which would let one lead reset a
-  count by retiring and forgetting.
-- **Is a forgotten combination still a predecessor?** Here it is, so forgetting 551 before 552 reports
-  gives 552 no fresh days. It has no waivers to hand on, the way back goes on past it, and a
-  replacement can still be declared from it. The alternative is to treat it as never reported.
-- **Should forgetting also forget that a combination was trimmed?** Here it does. If it's reported
-  again, it joins its predecessor's waiver like any new combination, even one that once trimmed it.
-  The alternative is to keep it out of that waiver for good.
+- **Should declaring a replacement again be able to undo a trim after a rename?** Here it can, since
+  the nearest are chosen from those that one request leads back to. So mist/552 stays out of the waiver
+  that trimmed fog/552, until 551→552 is declared again, which is also the usual way to finish a switch.
+  README.md gives that as a limit. The alternative is to weigh its earlier predecessors too.
 
 ## Rules that must always hold
 1. A combination's count of excused days never goes down, however its waivers are renamed, split,
-   overlapped, withdrawn or replaced, and even if it's forgotten. Each excused day counts once, if the
-   clock is right.
+   overlapped, withdrawn or replaced, and even if it's forgotten. Each excused day counts once. Both
+   take the clock to be right, though a count that has been saved never goes down even if it's wrong.
 2. A waiver never covers a difference worse than its stated limit.
 3. Trimming removes only combinations with the required run of consecutive passes.
 4. No defect hides forever. A waiver excuses nothing once it has expired, or once the combination
@@ -49,8 +43,7 @@
 - A waiver or a retirement can only name combinations that a build has reported, and that haven't
   been forgotten since. A waiver for a combination that has no days left is accepted, so that an
   extension can be asked for, but excuses nothing until then.
-- A trimmed combination that fails again needs a new waiver, even if that failure just arrived late.
-  A waiver that loses the last that it holds ends as `recovered` if that was trimmed, and as
+- A waiver that loses the last that it holds ends as `recovered` if that was trimmed, and as
   `withdrawn` if it was forgotten.
 - A waiver that has ended can't be changed or extended, and its pending extension lapses. What it
   held then blocks as `no_waiver`, so `waiver_expired` mostly shows in the release's forecast.
@@ -65,7 +58,6 @@
 - A change of policy applies to later results, waivers and approvals, and not to earlier ones.
 - If the clock is set back, counts stay as they were saved. The repeated days count again from a
   combination's next result or new waiver. Until then it's excused without being counted.
-- A disabled member's waivers stay in force, and so do the machines' keys that they made.
 - The quotas are 200,000 combinations, 1,000 in a request or a page, 5,000 open waivers, 10 of them
   on one combination, 10,000 milestones and 1,000 machines. `passes_to_trim` is 20 at most. Ended
   waivers, replacements and builds' names are kept for good.
@@ -107,3 +99,17 @@
   it. If it fails instead, that waiver can excuse it.
 - A retired successor still retires a predecessor from an earlier build. Neither then blocks until
   its latest result changes.
+- A forgotten combination that comes back keeps its excused days, its earlier results and its
+  `replaces`, so forgetting frees little memory. Its earlier passes count toward trimming it.
+- A forgotten combination is still a predecessor, with no waivers to hand on, and a replacement can
+  still be declared from it.
+- Forgetting also forgets that a combination was trimmed. If it comes back, it joins its nearest
+  predecessors' waivers like any new one, even a waiver that once trimmed it.
+- Forgetting a large farm can't be done in parts, and may get 503 while the farm is busy.
+- A disabled member's waivers stay in force, and so do the machines' keys that they made. So a
+  disabled admin who kept a key can report passes, until it's revoked.
+- Lowering the tolerance leaves a score that passed as passing, until it's reported again.
+- A late failure doesn't undo a trim, even if it breaks the run of passes. A trimmed combination that
+  fails again needs a new waiver.
+- Setting the clock back can lose excused days that hadn't been saved yet, and they stay lost once the
+  clock is put right.

@@ -1,5 +1,8 @@
 # Reviews
 
+Nothing below is still open. The first review's bug and its questions 1 to 3 have been fixed, and so
+have the second's questions 1 and 3. The owner accepted the rest, and NOTES.md lists them as decided.
+
 ## 2027-01-08, of b499c66
 
 One bug was found, and there are five questions for the owner. Each case starts afresh, with the first

@@ -148,8 +148,10 @@ finish, and don't show that a valid request is accepted.
   further. That the counting uses the right score and waivers is only tested.
 - A successor retires only what it takes over from, and only if that one's latest result is from an
   earlier build than its own. That those really are its predecessors is checked on every change.
+- Given a successor's predecessors and how far away each is, it joins exactly the waivers that are
+  described above. Finding the predecessors, and the shortest way to each, is only tested.
 - Forgetting a driver doesn't change what blocks today or in any forecast. It can change what blocks
-  once more results or replacements arrive, as the cases in REVIEWS.md show.
+  once more results or replacements arrive, since what's forgotten loses its waivers and its trims.
 - Forgetting takes exactly that driver's retired combinations, removes them from every waiver, and
   keeps their counts and results. It only withdraws a waiver that's in force and holds nothing. That it
   withdraws all of those, the number in its reply, and that the lists leave out what's forgotten are
@@ -167,7 +169,8 @@ finish, and don't show that a valid request is accepted.
   each from a different build. A combination otherwise leaves a waiver only for a part that's split
   from it, by being forgotten, or as the waiver is marked expired or withdrawn. A waiver that ends is
   left holding nothing.
-- None forgets a combination that wasn't retired already.
+- None forgets a combination that wasn't retired already, or brings back one that's retired or
+  forgotten without changing its latest result.
 - None saves a takeover that leaves the successor with fewer days than its predecessor had.
 - None adds a combination to an existing waiver, unless the waiver is in force, doesn't list it as
   trimmed, and holds one that it has taken over from. A part that's split off has its source's terms,
@@ -185,20 +188,21 @@ none of it is saved:
   That takes the clock's word for the date.
 - Only a lead declares a replacement, and it's never edited. A combination takes over only from a
   predecessor, and only as it's first reported, as it comes back from being forgotten, or as that
-  replacement is declared.
+  replacement is declared. It only joins a waiver that held one of the nearest, and had trimmed none
+  of them.
 - Only a lead forgets a combination. It stays retired, and no waiver holds it, until a machine brings
   it back.
 - Only a machine changes a combination's results. Only a lead, or a successor with a later build,
-  retires one. It comes back exactly when its latest result changes.
+  retires one. Any change to its latest result brings it back.
 - Only its owner or a lead withdraws a waiver, none expires early, and one that has ended stays so.
 - Only a lead gives a waiver more time or sets a milestone, and only an admin sets the policy.
 
 **Only tested:** the rest, including that valid requests are accepted and saved as they were sent,
-that what recovers does get trimmed, the other permissions, and surviving crashes. So is that a
-successor finds every predecessor, joins all their waivers and retires those that it should.
+which batches the quota refuses, that what recovers does get trimmed, the other permissions, and
+surviving crashes. So is that a successor finds every predecessor, and retires those that it should.
 src/state.tests breaks each stored rule on purpose. Generated stories of batches, waivers, extensions,
 retirements, replacements, forgetting and changes of policy compare the server with a plain day-by-day
-model.
+model. Their batches may be late or repeated.
 
 ## At full size
 
@@ -221,6 +225,10 @@ that's declared late or again is a single change, and other writes wait for it:
 **A change that takes over 10 s while other writes are waiting gets 503,** and saves nothing. So hand
 over a farm of that size one `gpu` at a time, or while it's idle. Withdrawing a waiver that had grown
 to 200,000 combinations took 11 s, so the same goes for that.
+
+test/over_quota.py switches a farm that's one past the quota. A successor takes over from every
+forgotten driver on its way back, so a long run of those costs more. Past 13, a batch of 1,000 took
+0.5 s, and a full farm 0.7 GB more. Past 100, with the longest names, a batch took up to 7 s and 1.1 GB.
 
 Forgetting is a single change too, so do that while the farm is idle if its waivers are this large:
 

@@ -41,6 +41,14 @@ test "a member replaces the password that the admin gave them" with scenarios {
   })
 }
 
+test "logging out ends that member's session, and nobody else's" with scenarios {
+  studio.with_team(team => {
+    sam = hire(team.root, "sam", "programmer")
+    expect team.pat.post("/logout", "").status() == 204
+    expect team.pat.get("/policy").status() == 401 and sam.get("/policy").status() == 200
+  })
+}
+
 test "an admin who leaves is shut out" with scenarios {
   with_server(() => {
     root = studio.log_in("root")

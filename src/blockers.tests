@@ -56,6 +56,16 @@ test "the next release is the earliest that hasn't passed" with scenarios {
   })
 }
 
+test "of two releases on one day, the next is the first by name" with scenarios {
+  studio.with_team(team => {
+    for name in ["gold", "beta"] {
+      expect set_release(team.lee, name, "2027-04-01").status() == 200
+    }
+
+    expect team.pat.get("/blockers/release").text_at("release") == "beta"
+  })
+}
+
 type Mark = passing | excused | blocking
 
 test "the pages list each blocker once, whatever lies between them" (marks: [Mark; 6])

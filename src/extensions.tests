@@ -1,6 +1,7 @@
 import tasks
 import server/scenarios { day, wait }
 import ./studio { ask_to_extend, standing, status, waive, with_failures }
+import ./drivers
 
 test "an approved extension goes past the free days, as far as the maximum" with scenarios {
   with_failures(team => {
@@ -48,6 +49,26 @@ test "a denied or lapsed request changes nothing" with scenarios {
     expect team.lee.post("/extensions/{late}/approve", "").text_at("error") == "waiver_ended"
     expect team.lee.get("/extensions?status=lapsed").text_at("items.0.id") == late
     expect status(team.pat, "fog") == "no_waiver"
+  })
+}
+
+test "a lead takes back a request by denying it, and the list says who decided each"
+    with scenarios {
+  studio.with_team(team => {
+    _ = drivers.report(team, 1, [(studio.on_rtx("fog"), 0.04)])
+    id = waive(team.lee, ["fog"], "2027-06-01", limit: 0.05)
+    first = ask_to_extend(team.lee, id, "2027-07-01").text_at("id")
+    expect team.lee.post("/extensions/{first}/deny", "").status() == 200
+    second = ask_to_extend(team.lee, id, "2027-07-01").text_at("id")
+    expect team.root.post("/extensions/{second}/approve", "").status() == 200
+
+    members = team.pat.get("/members")
+    (root, lee) = (members.text_at("members.0.id"), members.text_at("members.1.id"))
+    for (decision, asked, decider) in [("denied", first, lee), ("approved", second, root)] {
+      page = team.pat.get("/extensions?status={decision}")
+      expect page.int_at("items.size") == 1 and page.text_at("items.0.id") == asked
+      expect page.text_at("items.0.decided_by") == decider
+    }
   })
 }
 

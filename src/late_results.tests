@@ -1,5 +1,6 @@
 // Results that arrive late or twice, for combinations that are retired or forgotten. The numbered
 // cases are those of the ticket on five faults around a driver switch.
+import json
 import server/scenarios { Reply }
 import ./combination { Combination }
 import ./drivers {
@@ -74,6 +75,22 @@ test "8: what's retired by hand stays so until a later build reports it" with sc
 
     _ = report(team, 3, [(fog_551, 0.04)])
     expect standing(team, fog_551) == "no_waiver 0"
+  })
+}
+
+test "a late pass trims what's retired, and leaves it retired" with scenarios {
+  with_team(team => {
+    _ = report(team, 1, [(fog_551, 0.04)])
+    a = waive(team, fog_551)
+    _ = report(team, 2, [(sky_551, 0.0)])
+    for build in 3..=4 { _ = report(team, build, [(fog_551, 0.0)]) }
+    expect retire(team, [fog_551]).status() == 204
+
+    receipt = report(team, 2, [(fog_551, 0.0)])
+    expect receipt.int_at("superseded") == 1
+      and receipt.json_at("trimmed") == json.encode([fog_551])
+    expect standing(team, fog_551) == "retired 1"
+    expect team.pat.get("/waivers/{a}").text_at("status") == "recovered"
   })
 }
 

@@ -2,6 +2,7 @@ import server/scenarios
 import ./replacements
 import ./studio { add_machine, log_in, report, standing, status, waive, with_failures, with_server }
 import ./forgetting
+import ./drivers
 
 test "a score at the tolerance passes, and one above it fails" with scenarios {
   with_server(() => {
@@ -21,6 +22,18 @@ test "builds are ordered by when they first reported, and not by name" with scen
     _ = report(machine, 2, [("fog", 0.5), ("water", 0.5)])
     expect report(machine, 999_999, [("water", 0.0)]).int_at("superseded") == 1
     for scene in ["fog", "water"] { expect standing(machine, scene, "score") == "0.5" }
+  })
+}
+
+test "a batch that's refused takes no place among the builds" with scenarios {
+  studio.with_team(team => {
+    refusal = report(team.machine, 1, [("fog", 0.0), ("sky", -1.0)])
+    expect refusal.status() == 400 and refusal.text_at("field") == "results[1].score"
+    expect drivers.listed(team) == ""
+
+    expect report(team.machine, 2, [("fog", 0.04)]).status() == 200
+    expect report(team.machine, 1, [("fog", 0.0)]).int_at("superseded") == 0
+    expect status(team.pat, "fog") == "passing"
   })
 }
 

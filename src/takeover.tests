@@ -1,5 +1,6 @@
 // Which predecessors a successor finds, and whose waivers it joins. The numbered cases are those of
 // the ticket on five faults around a driver switch.
+import json
 import server/scenarios
 import ./drivers {
   clear_away, fog_551, fog_552, fog_553, listed, mist_552, replace, replaces, report, retire,
@@ -100,6 +101,32 @@ test "6: a scene that's renamed while it fails keeps a waiver that trimmed an ol
     _ = replace(team, "scene", "fog", "mist")
     _ = report(team, 6, [(mist_552, 0.04)])
     expect standing(team, mist_552) == "excused 1" and waivers(team, mist_552) == [a]
+  })
+}
+
+test "a trim keeps a successor out of that waiver, but not out of a part that's split from it"
+    with scenarios {
+  with_team(team => {
+    _ = report(team, 1, [(fog_551, 0.04), (drivers.sky_551, 0.04)])
+    wanted = json.object()
+      .put("title", "Banding")
+      .put("limit", 0.05)
+      .object("until", json.object().put("date", "2027-06-01"))
+      .put("combinations", [fog_551, drivers.sky_551])
+    a = team.pat.post("/waivers", wanted.finish()).text_at("id")
+    _ = replace(team, "driver", "551", "552")
+    receipts = [2, 3, 4].map(build => report(team, build, [(fog_552, 0.0)]))
+    expect receipts[2].json_at("trimmed") == json.encode([fog_552])
+
+    part = json.object().put("title", "Part").put("combinations", [fog_551])
+    b = team.pat.post("/waivers/{a}/split", part.finish()).text_at("id")
+    expect replace(team, "driver", "551", "552") == 1
+    _ = report(team, 5, [(fog_552, 0.04)])
+    expect standing(team, fog_552) == "excused 1" and waivers(team, fog_552) == [b]
+
+    shown = team.pat.get("/waivers/{a}")
+    expect drivers.name_at(shown, "combinations.0") == "fog/552"
+    expect shown.text_at("combinations.0.hold") == "trimmed"
   })
 }
 

@@ -1,0 +1,13 @@
+import server/scenarios
+import ./drivers { fog_551, report, retire, sky_551, standing }
+import ./studio { with_team }
+
+test "a retirement that names an unknown combination retires none" with scenarios {
+  with_team(team => {
+    _ = report(team, 1, [(fog_551, 0.04)])
+    refusal = retire(team, [fog_551, sky_551])
+    expect refusal.status() == 409 and refusal.text_at("error") == "unknown_combination"
+    expect refusal.text_at("message").contains("combinations[1]")
+    expect standing(team, fog_551) == "no_waiver 0"
+  })
+}

@@ -95,6 +95,8 @@ fn save(edit state: State, build: Int, results: [Result], today: DayNumber) -> R
   // A new build decides how each combination that it names stands, and leaves the others alone.
   claim every key: Combination { follows_batch(old state, state, build, results, key) }
 
+  claim saves_fairly(old state, state)
+
   // This is done once for the batch. If it were done for each result, a score that a later one in
   // the batch overrules could count as an excused day.
   ledger.settle(edit state, results.map(result => result.combination), today)
@@ -107,20 +109,7 @@ fn save(edit state: State, build: Int, results: [Result], today: DayNumber) -> R
 
     invariant every key: Combination { follows_batch(old state, state, build, results[..at], key) }
     invariant every key: Combination { is_back_for_news(old state, state, key) }
-    invariant ledger.keeps_counts(old state, state)
-    invariant ledger.forgets_nothing(old state, state)
-    invariant every key: Combination {
-      if (old state).records.row(key) is some(earlier) {
-        state.records.row(key) is some(later)
-          and changes.keeps_latest(earlier.history, later.history)
-      }
-    }
-
-    invariant every key: Combination {
-      if state.records.row(key) is some(later) {
-        changes.passes_are_within(state.policy.tolerance, (old state).records.row(key), later)
-      }
-    }
+    invariant saves_fairly(old state, state)
 
     passed = result.score <= state.policy.tolerance
     outcome = Outcome { build, score: result.score, passed }
@@ -130,6 +119,23 @@ fn save(edit state: State, build: Int, results: [Result], today: DayNumber) -> R
   }
 
   receipt
+}
+
+// What the stored rules need of a batch.
+spec fn saves_fairly(before: State, after: State) -> Bool {
+  ledger.keeps_counts(before, after)
+    and ledger.forgets_nothing(before, after)
+    and (every key: Combination {
+      if before.records.row(key) is some(earlier) {
+        after.records.row(key) is some(later)
+          and changes.keeps_latest(earlier.history, later.history)
+      }
+    })
+    and (every key: Combination {
+      if after.records.row(key) is some(later) {
+        changes.passes_are_within(after.policy.tolerance, before.records.row(key), later)
+      }
+    })
 }
 
 // The failure breaks any run of passes. It's also the latest result, unless a later build has one.

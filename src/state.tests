@@ -5,6 +5,7 @@ import ./access { Role }
 import ./history { History, Outcome }
 import ./tally { Tally }
 import ./terms { Terms }
+import ./ledger
 
 fn day(number: Int) -> time.Date { time.Date.from_day_number(number) }
 
@@ -105,7 +106,11 @@ test "a saved count never goes down" {
 
 test "days that aren't saved yet can't be lost" {
   rule = "no change loses or invents a day"
-  expect broken_rule("pat", :programmer, state => state.holds.put(("open", fog), :released)) == rule
+  expect broken_rule("pat", :programmer, state => {
+    for combination in [fog, sky] { state.holds.put(("open", combination), :released) }
+    state.waivers.put("open", Waiver { ..pats, status: :withdrawn })
+  }) == rule
+
   shortened = Waiver { ..pats, terms: Terms { ..pats.terms, expires_on: today } }
   expect broken_rule("pat", :programmer, state => state.waivers.put("open", shortened)) == rule
 

@@ -2,7 +2,7 @@
 """Moves a full quota of combinations to a new driver, grows a waiver, and forgets the old driver."""
 import sys
 
-from harness import PASSWORD, batch, call, print_times, start
+from harness import batch, call, print_times, report, sign_in, start
 
 # The length of each name. slow/full_farm.sh passes the longest.
 WIDTH = int(sys.argv[1]) if len(sys.argv) > 1 else 3
@@ -12,9 +12,8 @@ def driver(version):
     return f"{version:0{WIDTH}}"
 
 
-def report(build, gpu, version, status=200):
-    results = [{"combination": each, "score": 0.04} for each in batch(gpu, driver(version), WIDTH)]
-    return call(machine, "POST /builds/*/results", {"results": results}, str(build), status)
+def card(gpu, version):
+    return batch(gpu, driver(version), WIDTH)
 
 
 def update_to(version):
@@ -29,19 +28,18 @@ def totals():
 
 server = start()
 try:
-    root = call(None, "POST /login", {"name": "root", "password": PASSWORD})["token"]
-    machine = call(root, "POST /machines", {"label": "farm"}, status=201)["key"]
+    root, machine = sign_in()
     for gpu in range(200):
-        report(1, gpu, 551)
+        report(machine, 1, card(gpu, 551), 0.04)
     wanted = {"title": "t", "limit": 0.05, "until": {"date": "9999-01-01"}}
-    wanted["combinations"] = batch(0, driver(551), WIDTH)
+    wanted["combinations"] = card(0, 551)
     waiver = call(root, "POST /waivers", wanted, status=201)["id"]
 
     # Each batch makes its own room. They all fail, so the totals show that all of 551 is retired.
-    assert report(2, 0, 552, status=409)["error"] == "quota"
+    assert report(machine, 2, card(0, 552), 0.04, status=409)["error"] == "quota"
     assert update_to(552) == 0
     for gpu in range(200):
-        report(2, gpu, 552)
+        report(machine, 2, card(gpu, 552), 0.04)
     assert totals() == (199_000, 1_000)
 
     # One request hands over all of them again.
@@ -50,7 +48,7 @@ try:
     # The waiver keeps each predecessor, so it grows far past what a request can name.
     for version in range(553, 581):
         assert update_to(version) == 0
-        report(version, 0, version)
+        report(machine, version, card(0, version), 0.04)
     held = call(root, "GET /waivers/*", at=waiver)["combinations"]
     assert [entry["hold"] for entry in held] == ["held"] * 30_000
     assert sum(entry["status"] == "retired" for entry in held) == 29_000
@@ -63,7 +61,7 @@ try:
     assert call(machine, "GET /combinations?driver=*", at=driver(551))["items"] == []
     assert len(call(root, "GET /waivers/*", at=waiver)["combinations"]) == 29_000
     assert totals() == (200_000, 0)
-    assert report(600, 0, 551, status=409)["error"] == "quota"
+    assert report(machine, 600, card(0, 551), 0.04, status=409)["error"] == "quota"
 finally:
     server.kill()
     print_times()

@@ -36,6 +36,21 @@ def call(token, route, body=None, at="", status=200):
     return json.loads(text) if text else None
 
 
+def log_in(name):
+    return call(None, "POST /login", {"name": name, "password": PASSWORD})["token"]
+
+
+def sign_in():
+    """Returns the admin's token, and the key of a new build machine."""
+    root = log_in("root")
+    return root, call(root, "POST /machines", {"label": "farm"}, status=201)["key"]
+
+
+def report(machine, build, combinations, score, status=200):
+    results = [{"combination": each, "score": score} for each in combinations]
+    return call(machine, "POST /builds/*/results", {"results": results}, str(build), status)
+
+
 def batch(gpu, driver="d" * 64, width=64):
     """The 1,000 combinations on one graphics card."""
     return [

@@ -1,11 +1,6 @@
 #!/usr/bin/env python3
 """Fills the quotas of combinations and waivers, with the longest names, and then kills and restarts."""
-from harness import PASSWORD, batch, call, print_times, start
-
-
-def report(build, gpu, score, status=200):
-    results = [{"combination": each, "score": score} for each in batch(gpu)]
-    return call(machine, "POST /builds/*/results", {"results": results}, str(build), status)
+from harness import PASSWORD, batch, call, log_in, print_times, report, sign_in, start
 
 
 def waive(combinations, status=201):
@@ -15,17 +10,15 @@ def waive(combinations, status=201):
 
 server = start()
 try:
-    root = call(None, "POST /login", {"name": "root", "password": PASSWORD})["token"]
-    login = {"name": "pat", "password": PASSWORD}
-    call(root, "POST /members", dict(login, role="programmer"), status=201)
-    pat = call(None, "POST /login", login)["token"]
-    machine = call(root, "POST /machines", {"label": "farm"}, status=201)["key"]
+    root, machine = sign_in()
+    call(root, "POST /members", {"name": "pat", "password": PASSWORD, "role": "programmer"}, status=201)
+    pat = log_in("pat")
     call(root, "PUT /milestones/gold", {"date": "9999-01-01", "is_release": True})
 
     # 200,000 failing combinations.
     for gpu in range(200):
-        report(1, gpu, 0.1)
-    assert report(1, 200, 0.1, status=409)["error"] == "quota"
+        report(machine, 1, batch(gpu), 0.1)
+    assert report(machine, 1, batch(200), 0.1, status=409)["error"] == "quota"
 
     # The largest waivers at the deepest overlap, and then small ones up to 5,000.
     large = [waive(batch(gpu))["id"] for gpu in range(3) for _ in range(10)]
@@ -42,12 +35,13 @@ try:
     call(root, "PUT /milestones/gold", {"date": "9999-02-01", "is_release": True})
 
     # One batch trims 10,000 holds.
-    assert [len(report(build, 1, 0)["trimmed"]) for build in (2, 3, 4)] == [0, 0, 1000]
+    receipts = [report(machine, build, batch(1), 0) for build in (2, 3, 4)]
+    assert [len(receipt["trimmed"]) for receipt in receipts] == [0, 0, 1000]
     call(root, "POST /combinations/retire", {"combinations": batch(2)}, status=204)
 
     # A new card takes the retired one's room, and no more.
-    report(5, 200, 0.1)
-    assert report(5, 201, 0.1, status=409)["error"] == "quota"
+    report(machine, 5, batch(200), 0.1)
+    assert report(machine, 5, batch(201), 0.1, status=409)["error"] == "quota"
 
     # Forgetting the retired card leaves ten waivers with nothing.
     assert call(root, "POST /combinations/forget", {"driver": "d" * 64})["forgotten"] == 1000

@@ -1,11 +1,6 @@
 #!/usr/bin/env python3
 """Switches a full farm's driver, after one result on the old driver has taken it past the quota."""
-from harness import PASSWORD, batch, call, print_times, start
-
-
-def report(build, combinations, score, status=200):
-    results = [{"combination": each, "score": score} for each in combinations]
-    return call(machine, "POST /builds/*/results", {"results": results}, str(build), status)
+from harness import batch, call, print_times, report, sign_in, start
 
 
 def card(gpu, driver):
@@ -23,20 +18,19 @@ def count_tested():
 
 server = start()
 try:
-    root = call(None, "POST /login", {"name": "root", "password": PASSWORD})["token"]
-    machine = call(root, "POST /machines", {"label": "farm"}, status=201)["key"]
+    root, machine = sign_in()
     for gpu in range(200):
-        report(1, card(gpu, "551"), 0)
+        report(machine, 1, card(gpu, "551"), 0)
     call(root, "POST /replacements", {"field": "driver", "from": "551", "to": "552"}, status=201)
-    report(2, card(0, "552"), 0)
-    report(2, card(0, "551")[:1], 0)
+    report(machine, 2, card(0, "552"), 0)
+    report(machine, 2, card(0, "551")[:1], 0)
 
     # Each of these retires as many as it adds.
     for gpu in range(1, 200):
-        report(2, card(gpu, "552"), 0.9)
+        report(machine, 2, card(gpu, "552"), 0.9)
     assert call(machine, "GET /blockers/today")["blocking"] == 199_000
     assert count_tested() == 200_001
-    assert report(2, card(200, "552")[:1], 0, status=409)["error"] == "quota"
+    assert report(machine, 2, card(200, "552")[:1], 0, status=409)["error"] == "quota"
 finally:
     server.kill()
     print_times()

@@ -4,12 +4,6 @@ import server/scenarios { Reply }
 import ./combination { Combination }
 import ./studio { Scored, Team }
 
-pub const fog_551 = Combination { scene: "fog", gpu: "rtx", driver: "551", quality: "high" }
-pub const fog_552 = Combination { ..fog_551, driver: "552" }
-pub const fog_553 = Combination { ..fog_551, driver: "553" }
-pub const sky_551 = Combination { ..fog_551, scene: "sky" }
-pub const mist_552 = Combination { ..fog_552, scene: "mist" }
-
 pub fn report(team: Team, build: Int, scores: [(Combination, F64)]) -> Reply {
   results = scores.map(((combination, score)) => Scored { combination, score })
   receipt = studio.submit(team.machine, build, results)

@@ -1,7 +1,8 @@
 import tasks
 import server/scenarios { day, wait }
-import ./studio { ask_to_extend, standing, status, waive, with_failures }
 import ./drivers
+import ./samples { fog_551 }
+import ./studio { ask_to_extend, standing, status, waive, with_failures }
 
 test "an approved extension goes past the free days, as far as the maximum" with scenarios {
   with_failures(team => {
@@ -55,7 +56,7 @@ test "a denied or lapsed request changes nothing" with scenarios {
 test "a lead takes back a request by denying it, and the list says who decided each"
     with scenarios {
   studio.with_team(team => {
-    _ = drivers.report(team, 1, [(studio.on_rtx("fog"), 0.04)])
+    _ = drivers.report(team, 1, [(fog_551, 0.04)])
     id = waive(team.lee, ["fog"], "2027-06-01", limit: 0.05)
     first = ask_to_extend(team.lee, id, "2027-07-01").text_at("id")
     expect team.lee.post("/extensions/{first}/deny", "").status() == 200

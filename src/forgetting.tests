@@ -1,14 +1,13 @@
 // The numbered cases are those of the ticket that asked for forgetting.
 import server/scenarios
 import ./drivers {
-  clear_away, fog_551, fog_552, listed, name_at, replace, replaces, report, retire, sky_551,
-  standing, wait_days, waive, waivers,
+  clear_away, listed, name_at, replace, replaces, report, retire, standing, wait_days, waive,
+  waivers,
 }
-import ./studio { Team }
 import ./history
+import ./samples { fog_551, fog_552, fog_553, sky_551, sky_552 }
+import ./studio { Team }
 import ./terms
-
-const sky_552 = Combination { ..fog_552, scene: "sky" }
 
 // Begins on 10 March, just after 551 is replaced by 552. Sky/551 passes, and fog/551 has had 10
 // days under the waiver whose id the scene is given.
@@ -145,11 +144,11 @@ test "forgetting a predecessor gives its successor no fresh days" with scenarios
   with_new_driver((team, _) => {
     _ = retire(team, [fog_551, sky_551])
     expect clear_away(team, "551") == 2
-    _ = report(team, 2, [(fog_552, 0.04), (drivers.fog_553, 0.04)])
+    _ = report(team, 2, [(fog_552, 0.04), (fog_553, 0.04)])
     expect standing(team, fog_552) == "no_waiver 10" and replaces(team, fog_552) == [fog_551]
 
     expect replace(team, "driver", "551", "553") == 1
-    expect standing(team, drivers.fog_553) == "no_waiver 10"
+    expect standing(team, fog_553) == "no_waiver 10"
     expect listed(team) == "fog/552, fog/553"
   })
 }

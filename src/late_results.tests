@@ -2,14 +2,11 @@
 // cases are those of the ticket on five faults around a driver switch.
 import json
 import server/scenarios { Reply }
-import ./combination { Combination }
-import ./drivers {
-  blockers, clear_away, fog_551, fog_552, listed, replace, report, retire, sky_551, standing, waive,
-  waivers,
-}
+import ./drivers { blockers, clear_away, listed, replace, report, retire, standing, waive, waivers }
+import ./samples { fog_551, fog_552, on_rtx, sky_551 }
 import ./studio { Team, with_team }
 
-const sea_551 = Combination { ..fog_551, scene: "sea" }
+const sea_551 = on_rtx("sea")
 
 // How many results passed, failed and were superseded.
 fn counts(receipt: Reply) -> List<Int> {

@@ -3,6 +3,7 @@ import json
 import server/scenarios { Reply }
 import ./drivers
 import ./model { End, Level, Model, Target }
+import ./samples { Third }
 import ./studio { Scored, Team }
 
 type Days = Int where 1 <= it <= 6
@@ -30,8 +31,6 @@ type Step =
   | crash
 
 type Story = List<Step> where 25 <= it.size <= 50
-
-type Third = Int where 0 <= it <= 2
 
 const driver_names = ["551.23", "560.94", "572.16"]
 const scene_names = ["fog", "water", "mist"]

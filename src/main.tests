@@ -4,8 +4,8 @@ import tasks
 import server/access_test { Customer }
 import server/request_search
 import server/scenarios { Reply, day, wait }
+import ./samples { fog_552, on_rtx }
 import ./studio { Team, report, standing, waive, with_failures, with_server }
-import ./combination { Combination }
 
 fn act(team: Team, id: Str, turn: Int) -> Reply {
   pat = team.pat.with_header("idempotency-key", "key-{turn}")
@@ -35,11 +35,10 @@ test "whatever fails or races, retries leave one of each change and the same cou
 }
 
 fn switch_driver(team: Team, turn: Int) -> Reply {
-  updated = Combination { ..studio.on_rtx("fog"), driver: "560.94" }
   if turn == 0 {
-    studio.replace(team.lee.with_header("idempotency-key", "key"), "driver", "551.23", "560.94")
+    studio.replace(team.lee.with_header("idempotency-key", "key"), "driver", "551", "552")
   } else {
-    studio.submit(team.machine, 2, [studio.Scored { combination: updated, score: 0.1 }])
+    studio.submit(team.machine, 2, [studio.Scored { combination: fog_552, score: 0.1 }])
   }
 }
 
@@ -64,7 +63,7 @@ test "a replacement that races with the new driver's first batch ends the same e
 
 fn forget_or_report(team: Team, turn: Int) -> Reply {
   if turn == 0 {
-    studio.forget(team.lee.with_header("idempotency-key", "key"), "551.23")
+    studio.forget(team.lee.with_header("idempotency-key", "key"), "551")
   } else {
     report(team.machine, 2, [("fog", 0.1)])
   }
@@ -113,7 +112,7 @@ fn set_up_team(name: Str) -> Customer {
   older_scene = "{name}-older"
   _ = report(machine, 1, [(fog, 0.1), (water, 0.1), (old_scene, 0.1), (older_scene, 0.1)])
   _ = lead.post("/combinations/retire", "\{\"combinations\":{studio.choice([older_scene])}}")
-  _ = studio.forget(lead, "551.23")
+  _ = studio.forget(lead, "551")
   _ = lead.post("/combinations/retire", "\{\"combinations\":{studio.choice([old_scene])}}")
   id = waive(programmer, [fog, water], "2027-03-03")
   part = studio.split(programmer, id, [fog]).text_at("id")
@@ -175,7 +174,7 @@ test "a write's reply grows with what was sent, and not with what's stored" with
 
     one = "\"combinations\":{studio.choice(["scene-0"])}"
     passing = json.object()
-      .put("results", [studio.Scored { combination: studio.on_rtx("scene-0"), score: 0.0 }])
+      .put("results", [studio.Scored { combination: on_rtx("scene-0"), score: 0.0 }])
       .finish()
     terms = "\"title\":\"t\",\"limit\":1,\"until\":{until}"
     _ = write_cheaply(team.pat, "POST /waivers", "\{{terms},{one}}")
@@ -191,10 +190,10 @@ test "a write's reply grows with what was sent, and not with what's stored" with
       _ = write_cheaply(team.machine, "POST /builds/{build}/results", passing)
     }
 
-    update = `{"field":"driver","from":"551.23","to":"560.94"}`
+    update = `{"field":"driver","from":"551","to":"552"}`
     _ = write_cheaply(team.lee, "POST /replacements", update)
     _ = write_cheaply(team.lee, "POST /combinations/retire", "\{{one}}")
-    _ = write_cheaply(team.lee, "POST /combinations/forget", `{"driver":"551.23"}`)
+    _ = write_cheaply(team.lee, "POST /combinations/forget", `{"driver":"551"}`)
     _ = write_cheaply(team.lee, "PUT /milestones/gold", `{"date":"2027-05-01","is_release":true}`)
     _ = write_cheaply(team.root, "PUT /policy", team.root.get("/policy").body)
     _ = write_cheaply(team.pat, "DELETE /waivers/{id}")

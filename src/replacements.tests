@@ -2,9 +2,9 @@
 import json
 import server/scenarios
 import ./drivers {
-  blockers, fog_551, fog_552, fog_553, look_up, mist_552, replace, replaces, report, standing,
-  wait_days, waive, waivers,
+  blockers, look_up, replace, replaces, report, standing, wait_days, waive, waivers,
 }
+import ./samples { fog_551, fog_552, fog_553, mist_552, on_rtx }
 import ./studio { Team }
 
 // Begins on 10 March, when fog/551 has had 10 days under the waiver whose id the scene is given.
@@ -176,7 +176,7 @@ test "a new combination takes the days of the nearest that was reported on each 
 
     // Now fog/553 ends that way back. The other goes through mist/554 and mist/553.
     _ = replace(team, "driver", "553", "554")
-    fog_554 = Combination { ..fog_551, driver: "554" }
+    fog_554 = on_rtx("fog", "554")
     _ = report(team, 4, [(fog_554, 0.06)])
     expect replaces(team, fog_554) == [fog_553, mist_552]
   })

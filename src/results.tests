@@ -1,8 +1,9 @@
 import server/scenarios
-import ./replacements
-import ./studio { add_machine, log_in, report, standing, status, waive, with_failures, with_server }
-import ./forgetting
 import ./drivers
+import ./forgetting
+import ./replacements
+import ./samples { Spot, Third, fog_551, on_rtx, water_551 }
+import ./studio { add_machine, log_in, report, standing, status, waive, with_failures, with_server }
 
 test "a score at the tolerance passes, and one above it fails" with scenarios {
   with_server(() => {
@@ -52,7 +53,7 @@ test "combinations are filtered and paged" with scenarios {
     machine = add_machine(log_in("root"))
     _ = report(machine, 1, [("water", 0.0), ("fog", 0.0)])
     expect machine.get("/combinations?gpu=arc").int_at("items.size") == 0
-    first = machine.get("/combinations?gpu=rtx&driver=551.23&quality=high&limit=1")
+    first = machine.get("/combinations?gpu=rtx&driver=551&quality=high&limit=1")
     expect first.text_at("items.0.combination.scene") == "fog"
     second = machine.get("/combinations?limit=1&from={first.text_at("next")}")
     expect second.text_at("items.0.combination.scene") == "water"
@@ -135,7 +136,7 @@ test "with no replacement, a batch is refused just if it adds one and too many w
       :report(first, second, passes) => {
         named = Set.of([first, second])
         batch = [first, second].map(scene => Result {
-          combination: studio.on_rtx(scene.name),
+          combination: on_rtx(scene.name),
           score: if passes { 0.0 } else { 0.5 },
         })
 
@@ -152,11 +153,11 @@ test "with no replacement, a batch is refused just if it adds one and too many w
         }
       }
       :retire(scene) => {
-        ledger.retire(edit state, [studio.on_rtx(scene.name)], 0)
+        ledger.retire(edit state, [on_rtx(scene.name)], 0)
         tested.retain(other => other != scene)
       }
       :forget => {
-        expect forgetting.forget_driver(edit state, "551.23", 0) == known.size - tested.size
+        expect forgetting.forget_driver(edit state, "551", 0) == known.size - tested.size
         known = copy tested
       }
     }
@@ -165,15 +166,15 @@ test "with no replacement, a batch is refused just if it adds one and too many w
 
 const update = replacements.Replacement {
   field: :driver,
-  from: "551.23",
-  to: "560.94",
+  from: "551",
+  to: "552",
   gpu: none,
   declared_by: "lee",
 }
 
 test "what a batch retires makes room for that same batch" {
-  old_ones = ["fog", "water"].map(scene => studio.on_rtx(scene))
-  new_ones = old_ones.map(combination => Combination { ..combination, driver: "560.94" })
+  old_ones = ["fog", "water"].map(scene => on_rtx(scene))
+  new_ones = old_ones.map(combination => Combination { ..combination, driver: "552" })
   var state = State {}
   _ = receive(edit state, "1", failures(old_ones), 0, quota: 2)
   state.replacements.insert("update", update)
@@ -183,15 +184,6 @@ test "what a batch retires makes room for that same batch" {
   both = failures([old_ones[0], new_ones[0]])
   expect receive(edit discarded, "2", both, 0, quota: 2) fails error.Error { status: 409, .. }
   expect receive(edit state, "2", failures(new_ones), 0, quota: 2).failed == 2
-}
-
-type Third = Int where 0 <= it <= 2
-
-// One of three scenes, on one of three drivers.
-data Spot { scene: Third, driver: Third }
-
-fn Spot.combination(self) -> Combination {
-  Combination { ..studio.on_rtx("{@scene}"), driver: "{@driver}" }
 }
 
 // A batch may be for one of the two builds before the newest.
@@ -257,8 +249,8 @@ test "a batch is refused just if it leaves too many, and adds more than it retir
 }
 
 test "a farm that's over the quota still switches drivers, and grows no further" {
-  old_ones = ["fog", "water", "sky"].map(scene => studio.on_rtx(scene))
-  new_ones = old_ones.map(combination => Combination { ..combination, driver: "560.94" })
+  old_ones = ["fog", "water", "sky"].map(scene => on_rtx(scene))
+  new_ones = old_ones.map(combination => Combination { ..combination, driver: "552" })
   var state = State {}
   _ = receive(edit state, "1", failures(old_ones), 0, quota: 3)
   state.replacements.insert("update", update)
@@ -266,17 +258,14 @@ test "a farm that's over the quota still switches drivers, and grows no further"
   _ = receive(edit state, "2", failures(old_ones[..1]), 0, quota: 3)
 
   expect receive(edit state, "2", failures(new_ones[1..]), 0, quota: 3).failed == 2
-  expect receive(
-    edit state,
-    "2",
-    failures([studio.on_rtx("snow")]),
-    0,
-    quota: 3,
-  ) fails error.Error { status: 409, .. }
+  expect receive(edit state, "2", failures([on_rtx("snow")]), 0, quota: 3) fails error.Error {
+    status: 409,
+    ..,
+  }
 }
 
 test "a retired combination comes back to a full farm, and a forgotten one needs room" {
-  (fog, water) = (studio.on_rtx("fog"), studio.on_rtx("water"))
+  (fog, water) = (fog_551, water_551)
   var state = State {}
   _ = receive(edit state, "1", failures([fog]), 0, quota: 1)
   ledger.retire(edit state, [fog], 0)
@@ -284,7 +273,7 @@ test "a retired combination comes back to a full farm, and a forgotten one needs
 
   var discarded = copy state
   expect receive(edit discarded, "3", failures([fog]), 0, quota: 1).failed == 1
-  _ = forgetting.forget_driver(edit state, "551.23", 0)
+  _ = forgetting.forget_driver(edit state, "551", 0)
   discarded = copy state
   expect receive(edit discarded, "3", failures([fog]), 0, quota: 1) fails error.Error {
     status: 409,

@@ -1,5 +1,6 @@
 import server/scenarios
-import ./drivers { fog_551, report, retire, sky_551, standing }
+import ./drivers { report, retire, standing }
+import ./samples { fog_551, sky_551 }
 import ./studio { with_team }
 
 test "a retirement that names an unknown combination retires none" with scenarios {

@@ -4,6 +4,7 @@ import json
 import server/scenarios { TestClient, anonymous, as_user }
 import ./combination { Combination }
 import ./main
+import ./samples { on_rtx }
 
 pub fn with_server(scene: fn()) {
   scenarios.run(main.main, settings: ["ADMIN_NAME=root", "ADMIN_PASSWORD=root password"], scene)
@@ -30,11 +31,6 @@ pub fn hire(admin: TestClient, name: Str, role: Str) -> TestClient {
 
 pub fn add_machine(admin: TestClient) -> TestClient {
   as_user("machine").with_login(admin.post("/machines", `{"label":"farm"}`), token_at: "key")
-}
-
-// Outside ledger.tests, the tests' combinations differ only in their scenes.
-pub fn on_rtx(scene: Str) -> Combination {
-  Combination { scene, gpu: "rtx", driver: "551.23", quality: "high" }
 }
 
 pub data Scored is json.Json { combination: Combination, score: F64 }

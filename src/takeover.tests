@@ -3,14 +3,14 @@
 import json
 import server/scenarios
 import ./drivers {
-  clear_away, fog_551, fog_552, fog_553, listed, mist_552, replace, replaces, report, retire,
-  standing, wait_days, waive, waivers,
+  clear_away, listed, replace, replaces, report, retire, standing, wait_days, waive, waivers,
 }
 import ./forgetting
 import ./history
+import ./samples { Spot, Third, fog_551, fog_552, fog_553, mist_551, mist_552, on_rtx, sky_551 }
+import ./studio { Team, with_team }
 import ./tally
 import ./terms
-import ./studio { Team, with_team }
 
 // Fog/552 was tried and forgotten. Fog/551 has since used up its days, under the waiver whose id
 // the scene is given.
@@ -49,8 +49,6 @@ test "a replacement that's declared late leads past a forgotten driver too" with
     expect replaces(team, fog_553) == [fog_551, fog_552] and standing(team, fog_551) == "retired 14"
   })
 }
-
-const mist_551 = Combination { ..fog_551, scene: "mist" }
 
 // Fog/551 failed build 1, and has the waiver whose id the scene is given. Then 552 replaced 551.
 fn with_new_driver(scene: fn(Team, Str)) {
@@ -107,12 +105,12 @@ test "6: a scene that's renamed while it fails keeps a waiver that trimmed an ol
 test "a trim keeps a successor out of that waiver, but not out of a part that's split from it"
     with scenarios {
   with_team(team => {
-    _ = report(team, 1, [(fog_551, 0.04), (drivers.sky_551, 0.04)])
+    _ = report(team, 1, [(fog_551, 0.04), (sky_551, 0.04)])
     wanted = json.object()
       .put("title", "Banding")
       .put("limit", 0.05)
       .object("until", json.object().put("date", "2027-06-01"))
-      .put("combinations", [fog_551, drivers.sky_551])
+      .put("combinations", [fog_551, sky_551])
     a = team.pat.post("/waivers", wanted.finish()).text_at("id")
     _ = replace(team, "driver", "551", "552")
     receipts = [2, 3, 4].map(build => report(team, build, [(fog_552, 0.0)]))
@@ -157,19 +155,10 @@ test "a trim doesn't keep a successor out if the waiver holds one that's nearer"
     _ = report(team, 5, [(mist_551, 0.04)])
     for from in ["551", "552"] { _ = replace(team, "driver", from, "553") }
 
-    mist_553 = Combination { ..fog_553, scene: "mist" }
+    mist_553 = on_rtx("mist", "553")
     _ = report(team, 6, [(mist_553, 0.04)])
     expect replaces(team, mist_553).has(fog_552) and waivers(team, mist_553) == [a]
   })
-}
-
-type Third = Int where 0 <= it <= 2
-
-// One of three scenes, on one of three drivers.
-data Spot { scene: Third, driver: Third }
-
-fn Spot.combination(self) -> Combination {
-  Combination { ..fog_551, scene: "{@scene}", driver: "{@driver}" }
 }
 
 type Event = report(Spot) | declare(replacements.Field, from: Third, to: Third)

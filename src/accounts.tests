@@ -2,7 +2,8 @@ import json
 import tasks
 import server/scenarios { anonymous }
 import ./access { Role }
-import ./studio { add_member, hire, set_release, with_server }
+import ./api
+import ./studio { add_member, hire, with_server, with_team }
 
 test "only an admin adds people" with scenarios {
   with_server(() => {
@@ -20,11 +21,11 @@ test "a change of access applies to a session that has begun" with scenarios {
     root = studio.log_in("root")
     path = "/members/{add_member(root, "pat", "programmer").text_at("id")}"
     pat = studio.log_in("pat")
-    expect set_release(pat, "beta", "2027-04-01").status() == 403
+    expect api.set_release(pat, "beta", "2027-04-01").status() == 403
     expect pat.put(path, `{"role":"lead","is_disabled":false}`).status() == 403
 
     expect root.put(path, `{"role":"lead","is_disabled":false}`).status() == 200
-    expect set_release(pat, "beta", "2027-04-01").status() == 200
+    expect api.set_release(pat, "beta", "2027-04-01").status() == 200
 
     expect root.put(path, `{"role":"lead","is_disabled":true}`).status() == 200
     expect pat.get("/milestones").status() == 401
@@ -42,7 +43,7 @@ test "a member replaces the password that the admin gave them" with scenarios {
 }
 
 test "logging out ends that member's session, and nobody else's" with scenarios {
-  studio.with_team(team => {
+  with_team(team => {
     sam = hire(team.root, "sam", "programmer")
     expect team.pat.post("/logout", "").status() == 204
     expect team.pat.get("/policy").status() == 401 and sam.get("/policy").status() == 200
@@ -79,7 +80,7 @@ test "whatever access a member has, an admin can replace it with any other" with
     } else {
       sam = scenarios.as_user("sam").with_login(login)
       expect sam.get("/machines").status() == if role is :admin { 200 } else { 403 }
-      expect set_release(sam, "beta", "2027-04-01").status()
+      expect api.set_release(sam, "beta", "2027-04-01").status()
         == if role is :programmer { 403 } else { 200 }
     }
   })

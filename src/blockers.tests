@@ -1,5 +1,8 @@
 import server/scenarios { day, wait }
-import ./studio { report, request_waiver, set_release, waive, with_failures }
+import ./api
+import ./farm { report, waive, with_failures }
+import ./samples { fog_551, on_rtx, water_551 }
+import ./studio { with_team }
 
 test "today's blockers are the failures that nothing excuses" with scenarios {
   with_failures(team => {
@@ -8,8 +11,8 @@ test "today's blockers are the failures that nothing excuses" with scenarios {
     second = team.machine.get("/blockers/today?from={first.text_at("next")}")
     expect second.text_at("items.0.combination.scene") == "water"
 
-    _ = waive(team.pat, ["fog"], "2027-03-02")
-    _ = report(team.machine, 2, [("water", 0.0)])
+    _ = waive(team, [fog_551], "2027-03-02")
+    _ = report(team, 2, [(water_551, 0.0)])
     clear = team.machine.get("/blockers/today")
     expect clear.json_at("is_blocked") == "false" and clear.int_at("excused") == 1
 
@@ -20,9 +23,9 @@ test "today's blockers are the failures that nothing excuses" with scenarios {
 
 test "a release is blocked by the waivers that expire by its day" with scenarios {
   with_failures(team => {
-    _ = set_release(team.lee, "beta", "2027-03-10")
-    expect request_waiver(team.pat, ["fog"], `{"milestone":"beta"}`).status() == 201
-    _ = waive(team.pat, ["water"], "2027-03-11")
+    _ = api.set_release(team.lee, "beta", "2027-03-10")
+    expect api.request_waiver(team.pat, [fog_551], :milestone("beta")).status() == 201
+    _ = waive(team, [water_551], "2027-03-11")
     expect team.pat.get("/blockers/today").int_at("blocking") == 0
 
     forecast = team.pat.get("/blockers/release")
@@ -34,10 +37,10 @@ test "a release is blocked by the waivers that expire by its day" with scenarios
 
 test "a release is blocked by what will have run out of days" with scenarios {
   with_failures(team => {
-    _ = waive(team.pat, ["fog", "water"], "2028-01-01")
-    _ = set_release(team.lee, "beta", "2027-03-14")
+    _ = waive(team, [fog_551, water_551], "2028-01-01")
+    _ = api.set_release(team.lee, "beta", "2027-03-14")
     expect team.pat.get("/blockers/release").int_at("blocking") == 0
-    _ = set_release(team.lee, "beta", "2027-03-15")
+    _ = api.set_release(team.lee, "beta", "2027-03-15")
     expect team.pat.get("/blockers/release").text_at("items.1.reason") == "out_of_days"
   })
 }
@@ -47,8 +50,8 @@ test "the next release is the earliest that hasn't passed" with scenarios {
     _ = team.lee.put("/milestones/art-lock", `{"date":"2027-03-02","is_release":false}`)
     expect team.pat.get("/blockers/release").text_at("error") == "no_release"
 
-    _ = set_release(team.lee, "gold", "2027-04-01")
-    _ = set_release(team.lee, "preview", "2027-03-03")
+    _ = api.set_release(team.lee, "gold", "2027-04-01")
+    _ = api.set_release(team.lee, "preview", "2027-03-03")
     wait(2 * day)
     expect team.pat.get("/blockers/release").text_at("release") == "preview"
     wait(day)
@@ -57,9 +60,9 @@ test "the next release is the earliest that hasn't passed" with scenarios {
 }
 
 test "of two releases on one day, the next is the first by name" with scenarios {
-  studio.with_team(team => {
+  with_team(team => {
     for name in ["gold", "beta"] {
-      expect set_release(team.lee, name, "2027-04-01").status() == 200
+      expect api.set_release(team.lee, name, "2027-04-01").status() == 200
     }
 
     expect team.pat.get("/blockers/release").text_at("release") == "beta"
@@ -70,13 +73,13 @@ type Mark = passing | excused | blocking
 
 test "the pages list each blocker once, whatever lies between them" (marks: [Mark; 6])
     with scenarios {
-  studio.with_team(team => {
+  with_team(team => {
     scenes = ["a", "b", "c", "d", "e", "f"]
-    _ = set_release(team.lee, "beta", "2027-03-05")
+    _ = api.set_release(team.lee, "beta", "2027-03-05")
     var blockers = List<Text>()
     for at, mark in marks {
-      _ = report(team.machine, 1, [(scenes[at], if mark is :passing { 0.0 } else { 0.1 })])
-      if mark is :excused { _ = waive(team.pat, [scenes[at]], "2027-03-10") }
+      _ = report(team, 1, [(on_rtx(scenes[at]), if mark is :passing { 0.0 } else { 0.04 })])
+      if mark is :excused { _ = waive(team, [on_rtx(scenes[at])], "2027-03-10") }
       if mark is :blocking { blockers.push(scenes[at]) }
     }
 

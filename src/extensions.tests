@@ -1,35 +1,36 @@
 import tasks
 import server/scenarios { day, wait }
-import ./drivers
+import ./api
+import ./farm { excused_days, report, status, waive, with_failures }
 import ./samples { fog_551 }
-import ./studio { ask_to_extend, standing, status, waive, with_failures }
+import ./studio { with_team }
 
 test "an approved extension goes past the free days, as far as the maximum" with scenarios {
   with_failures(team => {
     _ = team.root.put("/policy", `{"tolerance":0,"passes_to_trim":3,"free_days":2,"max_days":5}`)
-    id = waive(team.pat, ["fog"], "2027-03-10")
-    asked = ask_to_extend(team.pat, id, "2027-06-01").text_at("id")
+    id = waive(team, [fog_551], "2027-03-10")
+    asked = api.request_extension(team.pat, id, :date("2027-06-01")).text_at("id")
     wait(4 * day)
-    expect status(team.pat, "fog") == "out_of_days"
+    expect status(team, fog_551) == "out_of_days"
     expect team.lee.get("/extensions?status=pending").text_at("items.0.id") == asked
 
     // The two days on which it was blocking aren't counted afterward.
     expect team.lee.post("/extensions/{asked}/approve", "").text_at("status") == "approved"
-    expect status(team.pat, "fog") == "excused" and standing(team.pat, "fog", "excused_days") == "3"
+    expect status(team, fog_551) == "excused" and excused_days(team, fog_551) == 3
     expect team.pat.get("/waivers/{id}").text_at("expires_on") == "2027-06-01"
 
     wait(3 * day)
-    again = ask_to_extend(team.pat, id, "2028-06-01").text_at("id")
+    again = api.request_extension(team.pat, id, :date("2028-06-01")).text_at("id")
     expect team.lee.post("/extensions/{again}/approve", "").status() == 200
-    expect status(team.pat, "fog") == "out_of_days"
+    expect status(team, fog_551) == "out_of_days"
   })
 }
 
 test "an extension needs a lead who didn't ask for it" with scenarios {
   with_failures(team => {
-    id = waive(team.lee, ["fog"], "2027-03-10")
-    expect ask_to_extend(team.pat, id, "2027-04-01").status() == 403
-    asked = ask_to_extend(team.lee, id, "2027-04-01").text_at("id")
+    id = api.request_waiver(team.lee, [fog_551], :date("2027-03-10")).text_at("id")
+    expect api.request_extension(team.pat, id, :date("2027-04-01")).status() == 403
+    asked = api.request_extension(team.lee, id, :date("2027-04-01")).text_at("id")
     expect team.pat.post("/extensions/{asked}/approve", "").status() == 403
     expect team.lee.post("/extensions/{asked}/approve", "").text_at("error") == "own_extension"
     expect team.root.post("/extensions/{asked}/approve", "").status() == 200
@@ -38,29 +39,31 @@ test "an extension needs a lead who didn't ask for it" with scenarios {
 
 test "a denied or lapsed request changes nothing" with scenarios {
   with_failures(team => {
-    id = waive(team.pat, ["fog"], "2027-03-03")
-    expect ask_to_extend(team.pat, id, "2027-03-02").text_at("error") == "ends_sooner"
-    denied = ask_to_extend(team.pat, id, "2027-04-01").text_at("id")
-    expect ask_to_extend(team.pat, id, "2027-05-01").text_at("error") == "already_pending"
+    id = waive(team, [fog_551], "2027-03-03")
+    expect api.request_extension(team.pat, id, :date("2027-03-02")).text_at("error")
+      == "ends_sooner"
+    denied = api.request_extension(team.pat, id, :date("2027-04-01")).text_at("id")
+    expect api.request_extension(team.pat, id, :date("2027-05-01")).text_at("error")
+      == "already_pending"
     expect team.lee.post("/extensions/{denied}/deny", "").text_at("status") == "denied"
     expect team.lee.post("/extensions/{denied}/approve", "").text_at("error") == "already_decided"
 
-    late = ask_to_extend(team.pat, id, "2027-04-01").text_at("id")
+    late = api.request_extension(team.pat, id, :date("2027-04-01")).text_at("id")
     wait(2 * day)
     expect team.lee.post("/extensions/{late}/approve", "").text_at("error") == "waiver_ended"
     expect team.lee.get("/extensions?status=lapsed").text_at("items.0.id") == late
-    expect status(team.pat, "fog") == "no_waiver"
+    expect status(team, fog_551) == "no_waiver"
   })
 }
 
 test "a lead takes back a request by denying it, and the list says who decided each"
     with scenarios {
-  studio.with_team(team => {
-    _ = drivers.report(team, 1, [(fog_551, 0.04)])
-    id = waive(team.lee, ["fog"], "2027-06-01", limit: 0.05)
-    first = ask_to_extend(team.lee, id, "2027-07-01").text_at("id")
+  with_team(team => {
+    _ = report(team, 1, [(fog_551, 0.04)])
+    id = api.request_waiver(team.lee, [fog_551]).text_at("id")
+    first = api.request_extension(team.lee, id, :date("2027-07-01")).text_at("id")
     expect team.lee.post("/extensions/{first}/deny", "").status() == 200
-    second = ask_to_extend(team.lee, id, "2027-07-01").text_at("id")
+    second = api.request_extension(team.lee, id, :date("2027-07-01")).text_at("id")
     expect team.root.post("/extensions/{second}/approve", "").status() == 200
 
     members = team.pat.get("/members")
@@ -75,8 +78,8 @@ test "a lead takes back a request by denying it, and the list says who decided e
 
 test "when two leads decide at once, one decision stands" with scenarios {
   with_failures(team => {
-    id = waive(team.pat, ["fog"], "2027-03-03")
-    asked = ask_to_extend(team.pat, id, "2027-04-01").text_at("id")
+    id = waive(team, [fog_551], "2027-03-03")
+    asked = api.request_extension(team.pat, id, :date("2027-04-01")).text_at("id")
     calls = [
       team.lee.new_request("POST", "/extensions/{asked}/approve", ""),
       team.root.new_request("POST", "/extensions/{asked}/deny", ""),
@@ -91,8 +94,8 @@ test "when two leads decide at once, one decision stands" with scenarios {
 
 test "a request that has lapsed can't be denied" with scenarios {
   with_failures(team => {
-    id = waive(team.pat, ["fog"], "2027-03-03")
-    asked = ask_to_extend(team.pat, id, "2027-04-01").text_at("id")
+    id = waive(team, [fog_551], "2027-03-03")
+    asked = api.request_extension(team.pat, id, :date("2027-04-01")).text_at("id")
     wait(2 * day)
     denial = team.lee.post("/extensions/{asked}/deny", "")
     expect denial.status() == 409 and denial.text_at("error") == "waiver_ended"

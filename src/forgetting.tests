@@ -1,12 +1,12 @@
 // The numbered cases are those of the ticket that asked for forgetting.
 import server/scenarios
-import ./drivers {
-  clear_away, listed, name_at, replace, replaces, report, retire, standing, wait_days, waive,
-  waivers,
+import ./api
+import ./farm {
+  clear_away, listed, name_at, replace, replaces, report, retire, standing, waive, waivers,
 }
 import ./history
 import ./samples { fog_551, fog_552, fog_553, sky_551, sky_552 }
-import ./studio { Team }
+import ./studio { Team, wait_days }
 import ./terms
 
 // Begins on 10 March, just after 551 is replaced by 552. Sky/551 passes, and fog/551 has had 10
@@ -15,7 +15,7 @@ fn with_new_driver(scene: fn(edit Team, Str)) {
   studio.with_team(hired => {
     var team = copy hired
     _ = report(team, 1, [(fog_551, 0.04), (sky_551, 0.0)])
-    id = waive(team, fog_551)
+    id = waive(team, [fog_551])
     wait_days(edit team, 9)
     _ = replace(team, "driver", "551", "552")
     scene(edit team, id)
@@ -35,7 +35,7 @@ fn shown(team: Team, id: Str) -> Text {
 test "1: after a switch, the old driver is gone from the lists" with scenarios {
   with_new_driver((team, a) => {
     _ = report(team, 2, [(fog_552, 0.04), (sky_552, 0.0)])
-    expect studio.forget(team.lee, "551").body == `{"forgotten":2}`
+    expect api.request_forgetting(team.lee, "551").body == `{"forgotten":2}`
     scenarios.kill()
     scenarios.start([])
 
@@ -58,7 +58,7 @@ test "3: a waiver that's left holding nothing is withdrawn" with scenarios {
   with_new_driver((team, a) => {
     for build in 2..=4 { _ = report(team, build, [(fog_552, 0.0)]) }
     expect shown(team, a) == "open [fog/551 held, fog/552 trimmed]"
-    expect studio.ask_to_extend(team.pat, a, "2027-07-01").status() == 201
+    expect api.request_extension(team.pat, a, :date("2027-07-01")).status() == 201
 
     expect clear_away(team, "551") == 1
     expect shown(team, a) == "withdrawn [fog/552 trimmed]"
@@ -71,7 +71,10 @@ test "4: a forgotten combination is unknown until it's reported again" with scen
   with_new_driver((team, _) => {
     _ = report(team, 2, [(sky_552, 0.0)])
     expect clear_away(team, "551") == 1
-    for refusal in [drivers.request_waiver(team, sky_551), retire(team, [sky_551])] {
+    for refusal in [
+      api.request_waiver(team.pat, [sky_551]),
+      api.request_retirement(team.lee, [sky_551]),
+    ] {
       expect refusal.status() == 409 and refusal.text_at("error") == "unknown_combination"
     }
 
@@ -83,9 +86,9 @@ test "4: a forgotten combination is unknown until it's reported again" with scen
 test "6: forgetting takes a lead and a name, even one that no build has reported" with scenarios {
   with_new_driver((team, _) => {
     _ = report(team, 2, [(sky_552, 0.0)])
-    expect studio.forget(team.pat, "551").status() == 403
+    expect api.request_forgetting(team.pat, "551").status() == 403
     expect team.lee.post("/combinations/forget", "\{}").status() == 400
-    expect studio.forget(team.lee, "D 1").status() == 400
+    expect api.request_forgetting(team.lee, "D 1").status() == 400
     expect clear_away(team, "550") == 0
     expect standing(team, sky_551) == "retired 0"
   })
@@ -93,7 +96,7 @@ test "6: forgetting takes a lead and a name, even one that no build has reported
 
 test "a waiver that has ended stops listing what's forgotten, and keeps its status" with scenarios {
   with_new_driver((team, expired) => {
-    (withdrawn, recovered) = (waive(team, fog_551), waive(team, sky_551))
+    (withdrawn, recovered) = (waive(team, [fog_551]), waive(team, [sky_551]))
     _ = team.pat.delete("/waivers/{withdrawn}")
     for build in 2..=3 { _ = report(team, build, [(sky_551, 0.0)]) }
     wait_days(edit team, 83)
@@ -128,13 +131,13 @@ test "a waiver whose day has come isn't withdrawn, though its expiry isn't saved
 test "retiring and forgetting a combination loses its waivers, and none of its days"
     with scenarios {
   with_new_driver((team, a) => {
-    _ = retire(team, [fog_551])
+    retire(team, [fog_551])
     expect clear_away(team, "551") == 1
     wait_days(edit team, 2)
     _ = report(team, 2, [(fog_551, 0.04)])
     expect standing(team, fog_551) == "no_waiver 10" and shown(team, a) == "withdrawn []"
 
-    _ = waive(team, fog_551)
+    _ = waive(team, [fog_551])
     wait_days(edit team, 4)
     expect standing(team, fog_551) == "out_of_days 14"
   })
@@ -142,7 +145,7 @@ test "retiring and forgetting a combination loses its waivers, and none of its d
 
 test "forgetting a predecessor gives its successor no fresh days" with scenarios {
   with_new_driver((team, _) => {
-    _ = retire(team, [fog_551, sky_551])
+    retire(team, [fog_551, sky_551])
     expect clear_away(team, "551") == 2
     _ = report(team, 2, [(fog_552, 0.04), (fog_553, 0.04)])
     expect standing(team, fog_552) == "no_waiver 10" and replaces(team, fog_552) == [fog_551]
@@ -168,7 +171,7 @@ test "5: after a rollback, a forgotten combination takes over as it's reported a
     with scenarios {
   with_new_driver((team, _) => {
     _ = report(team, 2, [(sky_552, 0.04)])
-    b = waive(team, sky_552)
+    b = waive(team, [sky_552])
     expect clear_away(team, "551") == 1
     wait_days(edit team, 2)
     expect replace(team, "driver", "552", "551") == 0
@@ -183,7 +186,7 @@ test "5: after a rollback, a forgotten combination takes over as it's reported a
 test "one that's reported again takes over a second time by the same replacement" with scenarios {
   with_new_driver((team, a) => {
     _ = report(team, 2, [(fog_552, 0.04)])
-    _ = retire(team, [fog_552])
+    retire(team, [fog_552])
     expect clear_away(team, "552") == 1
     _ = report(team, 3, [(fog_551, 0.04)])
     wait_days(edit team, 3)
@@ -200,7 +203,7 @@ test "one that's reported again may join a waiver that once trimmed it, with its
     _ = report(team, 2, [(fog_552, 0.04)])
     wait_days(edit team, 2)
     for build in 3..=5 { _ = report(team, build, [(fog_552, 0.0)]) }
-    _ = retire(team, [fog_552])
+    retire(team, [fog_552])
     expect clear_away(team, "552") == 1 and shown(team, a) == "open [fog/551 held]"
 
     _ = report(team, 6, [(fog_552, 0.04)])

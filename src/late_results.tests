@@ -2,7 +2,10 @@
 // cases are those of the ticket on five faults around a driver switch.
 import json
 import server/scenarios { Reply }
-import ./drivers { blockers, clear_away, listed, replace, report, retire, standing, waive, waivers }
+import ./farm {
+  blockers, clear_away, consecutive_passes, listed, replace, report, retire, standing, waive,
+  waivers,
+}
 import ./samples { fog_551, fog_552, on_rtx, sky_551 }
 import ./studio { Team, with_team }
 
@@ -19,7 +22,8 @@ fn abandon_552(team: Team, score: F64) {
   _ = replace(team, "driver", "551", "552")
   _ = report(team, 2, [(sky_551, 0.0)])
   _ = report(team, 3, [(fog_552, score)])
-  expect retire(team, [fog_552]).status() == 204 and clear_away(team, "552") == 1
+  retire(team, [fog_552])
+  expect clear_away(team, "552") == 1
 }
 
 test "1: a late batch is saved, though it names what's forgotten and its predecessor"
@@ -48,7 +52,7 @@ test "2: a late pass on a forgotten driver unblocks nothing" with scenarios {
 test "7: a retry leaves a combination forgotten, and a worse score brings it back" with scenarios {
   with_team(team => {
     _ = report(team, 1, [(fog_551, 0.04)])
-    a = waive(team, fog_551)
+    a = waive(team, [fog_551])
     _ = replace(team, "driver", "551", "552")
     _ = report(team, 2, [(fog_552, 0.04)])
     expect clear_away(team, "551") == 1
@@ -66,7 +70,7 @@ test "8: what's retired by hand stays so until a later build reports it" with sc
   with_team(team => {
     _ = report(team, 1, [(sky_551, 0.0)])
     _ = report(team, 2, [(fog_551, 0.04)])
-    _ = retire(team, [fog_551])
+    retire(team, [fog_551])
     expect counts(report(team, 1, [(fog_551, 0.0)])) == [1, 0, 1]
     expect standing(team, fog_551) == "retired 0"
 
@@ -78,10 +82,10 @@ test "8: what's retired by hand stays so until a later build reports it" with sc
 test "a late pass trims what's retired, and leaves it retired" with scenarios {
   with_team(team => {
     _ = report(team, 1, [(fog_551, 0.04)])
-    a = waive(team, fog_551)
+    a = waive(team, [fog_551])
     _ = report(team, 2, [(sky_551, 0.0)])
     for build in 3..=4 { _ = report(team, build, [(fog_551, 0.0)]) }
-    expect retire(team, [fog_551]).status() == 204
+    retire(team, [fog_551])
 
     receipt = report(team, 2, [(fog_551, 0.0)])
     expect receipt.int_at("superseded") == 1
@@ -95,20 +99,20 @@ test "a late failure is saved for what stays forgotten, and breaks its run of pa
     with scenarios {
   with_team(team => {
     for build in 1..=3 { _ = report(team, build, [(fog_551, 0.0)]) }
-    _ = retire(team, [fog_551])
+    retire(team, [fog_551])
     _ = clear_away(team, "551")
     _ = report(team, 2, [(fog_551, 0.9)])
     expect listed(team) == ""
 
     _ = report(team, 4, [(fog_551, 0.0)])
-    expect drivers.look_up(team, fog_551).int_at("items.0.consecutive_passes") == 2
+    expect consecutive_passes(team, fog_551) == 2
   })
 }
 
 test "a repeat is worse if it now fails by a lower tolerance, whatever its score" with scenarios {
   with_team(team => {
     _ = report(team, 1, [(fog_551, 0.01)])
-    _ = retire(team, [fog_551])
+    retire(team, [fog_551])
     _ = report(team, 1, [(fog_551, 0.01)])
     expect standing(team, fog_551) == "retired 0"
 

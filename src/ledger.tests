@@ -1,10 +1,11 @@
 // Runs generated stories on the server and on model.tests, and compares them after each step.
 import json
 import server/scenarios { Reply }
-import ./drivers
+import ./api
+import ./farm
 import ./model { End, Level, Model, Target }
 import ./samples { Third }
-import ./studio { Scored, Team }
+import ./studio { Team }
 
 type Days = Int where 1 <= it <= 6
 type Pick = Int where 0 <= it <= 3
@@ -83,21 +84,16 @@ fn end_after(day: Int, days: Days?) -> End {
   if days is some(count) { :day(day + count) } else { :release }
 }
 
-fn until(end: End) -> json.Writer {
+fn until(end: End) -> api.End {
   match end {
-    :day(day) => json.object().put("date", date_of(day))
-    :release => json.object().put("milestone", "gold")
+    :day(day) => :date(date_of(day))
+    :release => :milestone("gold")
   }
 }
 
 fn waive(team: Team, edit plain: Model, targets: [Target], limit: F64, end: End) {
   if targets.is_empty() or plain.waivers.size >= 10 { return }  // The model has no quotas.
-  wanted = json.object()
-    .put("title", "Banding")
-    .put("limit", limit)
-    .object("until", until(end))
-    .put("combinations", combinations(targets))
-  id = team.pat.post("/waivers", wanted.finish()).text_at("id")
+  id = api.request_waiver(team.pat, combinations(targets), until(end), limit).text_at("id")
   plain.waivers.push(model.Waiver { id, targets, limit, end, allowed_days: plain.policy.free_days })
 }
 
@@ -105,8 +101,7 @@ fn split(team: Team, edit plain: Model, at: Int, chosen: [Target]) {
   source = plain.waivers[at]
   moved = chosen.filter(target => source.targets.has(target))
   if moved.is_empty() { return }
-  part = json.object().put("title", "Part").put("combinations", combinations(moved))
-  reply = team.pat.post("/waivers/{source.id}/split", part.finish())
+  reply = api.request_split(team.pat, source.id, combinations(moved))
   if source.targets.all(target => moved.has(target)) {
     expect reply.text_at("error") == "nothing_left"
   } else {
@@ -124,8 +119,7 @@ fn split(team: Team, edit plain: Model, at: Int, chosen: [Target]) {
 fn ask(team: Team, edit plain: Model, at: Int, days: Days?) {
   waiver = plain.waivers[at]
   end = end_after(plain.day_of(waiver.end), days)
-  wanted = json.object().put("reason", "Late").object("until", until(end))
-  reply = team.pat.post("/waivers/{waiver.id}/extensions", wanted.finish())
+  reply = api.request_extension(team.pat, waiver.id, until(end))
   if plain.day_of(end) < plain.day_of(waiver.end) {
     expect reply.text_at("error") == "ends_sooner"
   } else if waiver.pending is not none {
@@ -174,12 +168,8 @@ fn change_waiver(team: Team, edit plain: Model, at: Int, change: Change) {
 }
 
 fn report(team: Team, edit plain: Model, build: Int, batch: [(Target, Level)]) {
-  results = batch.map(((target, level)) => Scored {
-    combination: combination_of(target),
-    score: level.score,
-  })
-
-  receipt = studio.submit(team.machine, build, results)
+  scores = batch.map(((target, level)) => (combination_of(target), level.score))
+  receipt = farm.report(team, build, scores)
   plain.build = max(plain.build, build)
   trimmed = plain.report(build, batch)
   failed = batch.count(((_, level)) => level.score > plain.policy.tolerance)
@@ -194,7 +184,7 @@ fn declare(team: Team, edit plain: Model, wanted: Declaration) {
 
   (from, to) = (names[wanted.from], names[(wanted.from + if wanted.skips_one { 2 } else { 1 }) % 3])
   gpu: Str? = if wanted.card == 3 { "xe" } else { none }
-  reply = studio.replace(team.lee, field, from, to, gpu)
+  reply = api.request_replacement(team.lee, field, from, to, gpu)
   match plain.declare(model.Replacement { from, to, gpu }) {
     some(handed_over) => expect reply.int_at("handed_over") == handed_over
     none => expect reply.text_at("error") == "unknown_combination"
@@ -209,7 +199,7 @@ fn blocker_lists(team: Team) -> List<Text> {
 
 fn forget(team: Team, edit plain: Model, driver: Str) {
   blockers = blocker_lists(team)
-  expect studio.forget(team.lee, driver).int_at("forgotten") == plain.forget(driver)
+  expect farm.clear_away(team, driver) == plain.forget(driver)
   expect blocker_lists(team) == blockers
 
   for waiver in plain.waivers {
@@ -222,7 +212,7 @@ fn forget(team: Team, edit plain: Model, driver: Str) {
 }
 
 fn move_release(team: Team, edit plain: Model, day: Int) {
-  expect studio.set_release(team.lee, "gold", date_of(day)).status() == 200
+  expect api.set_release(team.lee, "gold", date_of(day)).status() == 200
   plain.release = day
 }
 
@@ -252,8 +242,7 @@ fn take_step(edit team: Team, edit plain: Model, step: Step) {
     :retire(choice) => {
       targets = choice.listed(plain)
       if targets.is_empty() { return }
-      chosen = json.object().put("combinations", combinations(targets))
-      expect team.lee.post("/combinations/retire", chosen.finish()).status() == 204
+      farm.retire(team, combinations(targets))
       plain.retired += targets
     }
     :forget(driver) => forget(team, edit plain, driver_names[driver])
@@ -276,16 +265,8 @@ fn take_step(edit team: Team, edit plain: Model, step: Step) {
       },
     )
     :wait(more) => {
-      scenarios.wait((1 + more) * scenarios.day)
+      studio.wait_days(edit team, 1 + more)
       plain.wait_until(plain.day + 1 + more)
-
-      // Sessions end.
-      team = Team {
-        ..team,
-        root: studio.log_in("root"),
-        pat: studio.log_in("pat"),
-        lee: studio.log_in("lee"),
-      }
     }
     :crash => {
       scenarios.kill()
@@ -495,17 +476,13 @@ fn take_hop(edit team: Team, edit plain: Model, hop: Hop) {
 // Whatever has happened, giving each scene a new name leaves it in just the waivers that it was in.
 fn expect_renaming_changes_no_waiver(team: Team, plain: Model) {
   for scene in Set.of(plain.listed().map(target => target.scene)) {
-    expect studio.replace(team.lee, "scene", scene, "new-{scene}").status() == 201
+    _ = farm.replace(team, "scene", scene, "new-{scene}")
   }
 
-  results = plain.listed().map(target => Scored {
-    combination: Combination { ..combination_of(target), scene: "new-{target.scene}" },
-    score: Level.slight.score,
-  })
-
-  expect studio.submit(team.machine, plain.build + 1, results).status() == 200
+  renamed = combinations(plain.listed()).map(it => Combination { ..it, scene: "new-{it.scene}" })
+  _ = farm.report(team, plain.build + 1, renamed.map(it => (it, Level.slight.score)))
   for at, target in plain.listed() {
-    expect drivers.waivers(team, results[at].combination).sorted()
+    expect farm.waivers(team, renamed[at]).sorted()
       == plain.waivers_for(target).map(waiver => waiver.id).sorted()
   }
 }

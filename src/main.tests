@@ -4,22 +4,24 @@ import tasks
 import server/access_test { Customer }
 import server/request_search
 import server/scenarios { Reply, day, wait }
-import ./samples { fog_552, on_rtx }
-import ./studio { Team, report, standing, waive, with_failures, with_server }
+import ./api
+import ./farm { consecutive_passes, excused_days, report, retire, status, waive, with_failures }
+import ./samples { fog_551, fog_552, on_rtx, water_551 }
+import ./studio { Team, with_server }
 
 fn act(team: Team, id: Str, turn: Int) -> Reply {
   pat = team.pat.with_header("idempotency-key", "key-{turn}")
   match turn {
-    0 => studio.split(pat, id, ["fog"])
-    1 => studio.request_waiver(pat, ["fog"], `{"date":"2027-04-01"}`)
-    else => report(team.machine, 2, [("fog", 0.15), ("water", 0.0)])
+    0 => api.request_split(pat, id, [fog_551])
+    1 => api.request_waiver(pat, [fog_551], :date("2027-04-01"))
+    else => api.submit(team.machine, 2, [(fog_551, 0.045), (water_551, 0.0)])
   }
 }
 
 test "whatever fails or races, retries leave one of each change and the same count" with scenarios {
   set_time_limit(5m)
   with_failures(team => {
-    id = waive(team.pat, ["fog", "water"], "2027-03-20")
+    id = waive(team, [fog_551, water_551], "2027-03-20")
     wait(2 * day)
     replies = simulate(() => tasks.map_index(3, turn => act(team, id, turn)))
     saved = team.pat.get("/waivers")
@@ -29,16 +31,16 @@ test "whatever fails or races, retries leave one of each change and the same cou
 
     expect tasks.map_index(3, turn => act(team, id, turn).status()) == [201, 201, 200]
     expect team.pat.get("/waivers").int_at("items.size") == 3
-    expect standing(team.pat, "water", "consecutive_passes") == "1"
-    for scene in ["fog", "water"] { expect standing(team.pat, scene, "excused_days") == "3" }
+    expect consecutive_passes(team, water_551) == 1
+    for combination in [fog_551, water_551] { expect excused_days(team, combination) == 3 }
   })
 }
 
 fn switch_driver(team: Team, turn: Int) -> Reply {
   if turn == 0 {
-    studio.replace(team.lee.with_header("idempotency-key", "key"), "driver", "551", "552")
+    api.request_replacement(team.lee.with_header("idempotency-key", "key"), "driver", "551", "552")
   } else {
-    studio.submit(team.machine, 2, [studio.Scored { combination: fog_552, score: 0.1 }])
+    api.submit(team.machine, 2, [(fog_552, 0.04)])
   }
 }
 
@@ -46,7 +48,7 @@ test "a replacement that races with the new driver's first batch ends the same e
     with scenarios {
   set_time_limit(5m)
   with_failures(team => {
-    id = waive(team.pat, ["fog"], "2027-03-20")
+    id = waive(team, [fog_551], "2027-03-20")
     wait(2 * day)
     _ = simulate(() => tasks.map_index(2, turn => switch_driver(team, turn)))
     expect tasks.map_index(2, turn => switch_driver(team, turn).status()) == [201, 200]
@@ -63,21 +65,18 @@ test "a replacement that races with the new driver's first batch ends the same e
 
 fn forget_or_report(team: Team, turn: Int) -> Reply {
   if turn == 0 {
-    studio.forget(team.lee.with_header("idempotency-key", "key"), "551")
+    api.request_forgetting(team.lee.with_header("idempotency-key", "key"), "551")
   } else {
-    report(team.machine, 2, [("fog", 0.1)])
+    api.submit(team.machine, 2, [(fog_551, 0.04)])
   }
 }
 
 test "forgetting that races with a result never hides it, and takes all or nothing" with scenarios {
   set_time_limit(5m)
   with_failures(team => {
-    id = waive(team.pat, ["fog", "water"], "2027-03-20")
+    id = waive(team, [fog_551, water_551], "2027-03-20")
     wait(2 * day)
-    _ = team.lee.post(
-      "/combinations/retire",
-      "\{\"combinations\":{studio.choice(["fog", "water"])}}",
-    )
+    retire(team, [fog_551, water_551])
     _ = simulate(() => tasks.map_index(2, turn => forget_or_report(team, turn)))
     replies = tasks.map_index(2, turn => forget_or_report(team, turn))
     expect replies.map(reply => reply.status()) == [200, 200]
@@ -85,14 +84,14 @@ test "forgetting that races with a result never hides it, and takes all or nothi
     shown = team.pat.get("/waivers/{id}")
     outcome = (
       replies[0].int_at("forgotten"),
-      studio.status(team.pat, "fog"),
+      status(team, fog_551),
       shown.text_at("status"),
       shown.int_at("combinations.size"),
     )
 
     expect outcome is (2, "no_waiver", "withdrawn", 0) | (1, "excused", "open", 1)
     expect team.pat.get("/combinations").int_at("items.size") == 1
-    expect standing(team.pat, "fog", "excused_days") == "3"
+    expect excused_days(team, fog_551) == 3
   })
 }
 
@@ -107,19 +106,19 @@ fn set_up_team(name: Str) -> Customer {
   _ = studio.log_in("{name}-spare").post("/password", unchanged.finish())
   machine = studio.add_machine(root)
 
-  (fog, water, old_scene) = ("{name}-fog", "{name}-water", "{name}-old")
-  _ = studio.set_release(lead, "{name}-beta", "2027-04-01")
-  older_scene = "{name}-older"
-  _ = report(machine, 1, [(fog, 0.1), (water, 0.1), (old_scene, 0.1), (older_scene, 0.1)])
-  _ = lead.post("/combinations/retire", "\{\"combinations\":{studio.choice([older_scene])}}")
-  _ = studio.forget(lead, "551")
-  _ = lead.post("/combinations/retire", "\{\"combinations\":{studio.choice([old_scene])}}")
-  id = waive(programmer, [fog, water], "2027-03-03")
-  part = studio.split(programmer, id, [fog]).text_at("id")
-  asked = studio.ask_to_extend(programmer, id, "2027-03-09").text_at("id")
+  (fog, water) = (on_rtx("{name}-fog"), on_rtx("{name}-water"))
+  (retired, forgotten) = (on_rtx("{name}-old"), on_rtx("{name}-older"))
+  _ = api.set_release(lead, "{name}-beta", "2027-04-01")
+  _ = api.submit(machine, 1, [(fog, 0.04), (water, 0.04), (retired, 0.04), (forgotten, 0.04)])
+  _ = api.request_retirement(lead, [forgotten])
+  _ = api.request_forgetting(lead, "551")
+  _ = api.request_retirement(lead, [retired])
+  id = api.request_waiver(programmer, [fog, water], :date("2027-03-03")).text_at("id")
+  part = api.request_split(programmer, id, [fog]).text_at("id")
+  asked = api.request_extension(programmer, id, :date("2027-03-09")).text_at("id")
   _ = lead.post("/extensions/{asked}/approve", "")
-  _ = studio.ask_to_extend(programmer, part, "2027-03-09")
-  _ = studio.replace(lead, "scene", fog, "{name}-mist", gpu: "rtx")
+  _ = api.request_extension(programmer, part, :date("2027-03-09"))
+  _ = api.request_replacement(lead, "scene", fog.scene, "{name}-mist", gpu: "rtx")
 
   // `leavers` may use whatever is shared, which here is everything, so these go in `refused`.
   leaver_id = studio.add_member(root, "{name}-leaver", "admin").text_at("id")
@@ -166,16 +165,15 @@ fn write_cheaply(by: scenarios.TestClient, route: Str, body: Str = "") -> Reply 
 
 test "a write's reply grows with what was sent, and not with what's stored" with scenarios {
   studio.with_team(team => {
-    scenes = List.filled_by(100, number => "scene-{number}")
+    many = List.filled_by(100, number => on_rtx("scene-{number}"))
     until = `{"milestone":"gold"}`
-    _ = report(team.machine, 1, scenes.map(scene => (scene[..], 0.1)))
-    _ = studio.set_release(team.lee, "gold", "2027-04-01")
-    id = studio.request_waiver(team.pat, scenes.map(scene => scene[..]), until).text_at("id")
+    _ = report(team, 1, many.map(combination => (combination, 0.04)))
+    _ = api.set_release(team.lee, "gold", "2027-04-01")
+    id = api.request_waiver(team.pat, many, :milestone("gold")).text_at("id")
 
-    one = "\"combinations\":{studio.choice(["scene-0"])}"
-    passing = json.object()
-      .put("results", [studio.Scored { combination: on_rtx("scene-0"), score: 0.0 }])
-      .finish()
+    one = "\"combinations\":{json.encode([many[0]])}"
+    passing =
+      json.object().put("results", [api.Scored { combination: many[0], score: 0.0 }]).finish()
     terms = "\"title\":\"t\",\"limit\":1,\"until\":{until}"
     _ = write_cheaply(team.pat, "POST /waivers", "\{{terms},{one}}")
     _ = write_cheaply(team.pat, "POST /waivers/{id}/split", "\{\"title\":\"t\",{one}}")

@@ -1,12 +1,15 @@
 import server/scenarios { anonymous, day, kill, start, wait }
-import ./studio { log_in, request_waiver, set_release, status, with_failures, with_server }
+import ./api
+import ./farm { status, with_failures }
+import ./samples { fog_551 }
+import ./studio { log_in, with_server }
 
 test "milestones are listed by date, and outlast a crash" with scenarios {
   with_server(() => {
     root = log_in("root")
-    expect set_release(root, "alpha", "2027-03-02").status() == 200
-    expect set_release(root, "beta", "2027-04-01").status() == 200
-    expect set_release(root, "alpha", "2027-05-01").status() == 200
+    expect api.set_release(root, "alpha", "2027-03-02").status() == 200
+    expect api.set_release(root, "beta", "2027-04-01").status() == 200
+    expect api.set_release(root, "alpha", "2027-05-01").status() == 200
 
     kill()
     start([])
@@ -21,31 +24,31 @@ test "milestones are listed by date, and outlast a crash" with scenarios {
 test "a milestone is set for a day after today" with scenarios {
   with_server(() => {
     root = log_in("root")
-    expect set_release(root, "beta", "2027-03-01").text_at("error") == "past_date"
-    expect set_release(root, "beta", "2027-02-30").status() == 400
+    expect api.set_release(root, "beta", "2027-03-01").text_at("error") == "past_date"
+    expect api.set_release(root, "beta", "2027-02-30").status() == 400
   })
 }
 
 test "a waiver follows its milestone, but a slip doesn't buy more days" with scenarios {
   with_failures(team => {
-    _ = set_release(team.lee, "beta", "2027-03-05")
-    id = request_waiver(team.pat, ["fog"], `{"milestone":"beta"}`).text_at("id")
-    _ = set_release(team.lee, "beta", "2027-06-01")
+    _ = api.set_release(team.lee, "beta", "2027-03-05")
+    id = api.request_waiver(team.pat, [fog_551], :milestone("beta")).text_at("id")
+    _ = api.set_release(team.lee, "beta", "2027-06-01")
     expect team.pat.get("/waivers/{id}").text_at("expires_on") == "2027-06-01"
     wait(13 * day)
-    expect status(team.pat, "fog") == "excused"
+    expect status(team, fog_551) == "excused"
     wait(day)
-    expect status(team.pat, "fog") == "out_of_days"
+    expect status(team, fog_551) == "out_of_days"
   })
 }
 
 test "moving a milestone doesn't revive the waivers that it ended" with scenarios {
   with_failures(team => {
-    _ = set_release(team.lee, "beta", "2027-06-01")
-    id = request_waiver(team.pat, ["fog"], `{"milestone":"beta"}`).text_at("id")
-    _ = set_release(team.lee, "beta", "2027-03-02")
+    _ = api.set_release(team.lee, "beta", "2027-06-01")
+    id = api.request_waiver(team.pat, [fog_551], :milestone("beta")).text_at("id")
+    _ = api.set_release(team.lee, "beta", "2027-03-02")
     wait(day)
-    expect set_release(team.lee, "beta", "2027-06-01").status() == 200
+    expect api.set_release(team.lee, "beta", "2027-06-01").status() == 200
     expect team.pat.get("/waivers/{id}").text_at("status") == "expired"
   })
 }

@@ -1,18 +1,17 @@
 // The numbered cases are those of the ticket that asked for replacements.
 import json
 import server/scenarios
-import ./drivers {
-  blockers, look_up, replace, replaces, report, standing, wait_days, waive, waivers,
-}
+import ./api
+import ./farm { blockers, excused_days, replace, replaces, report, standing, waive, waivers }
 import ./samples { fog_551, fog_552, fog_553, mist_552, on_rtx }
-import ./studio { Team }
+import ./studio { Team, wait_days }
 
 // Begins on 10 March, when fog/551 has had 10 days under the waiver whose id the scene is given.
 fn with_known_defect(scene: fn(edit Team, Str)) {
   studio.with_team(hired => {
     var team = copy hired
     _ = report(team, 1, [(fog_551, 0.04)])
-    id = waive(team, fog_551)
+    id = waive(team, [fog_551])
     wait_days(edit team, 9)
     scene(edit team, id)
   })
@@ -62,7 +61,7 @@ test "3: a replacement that's declared late takes back the fresh days" with scen
   with_known_defect((team, a) => {
     wait_days(edit team, 10)
     _ = report(team, 2, [(fog_552, 0.04)])
-    b = waive(team, fog_552)
+    b = waive(team, [fog_552])
     wait_days(edit team, 2)
     expect standing(team, fog_552) == "excused 3" and standing(team, fog_551) == "out_of_days 14"
 
@@ -149,7 +148,7 @@ test "a day that a predecessor only gains in the same batch isn't handed on" wit
 test "taking over may put a combination in more than ten waivers" with scenarios {
   with_known_defect((team, _) => {
     _ = report(team, 2, [(mist_552, 0.04)])
-    for _ in 0..10 { _ = waive(team, mist_552) }
+    for _ in 0..10 { _ = waive(team, [mist_552]) }
     _ = replace(team, "driver", "551", "552")
     _ = replace(team, "scene", "mist", "fog")
     _ = report(team, 3, [(fog_552, 0.04)])
@@ -171,7 +170,7 @@ test "a new combination takes the days of the nearest that was reported on each 
     _ = report(team, 3, [(fog_552, 0.06), (fog_553, 0.06)])
     for successor in [fog_552, fog_553] {
       expect replaces(team, successor) == [fog_551, mist_552]
-      expect look_up(team, successor).int_at("items.0.excused_days") == 10
+      expect excused_days(team, successor) == 10
     }
 
     // Now fog/553 ends that way back. The other goes through mist/554 and mist/553.
@@ -200,18 +199,18 @@ test "7: a replacement for one card leaves the others alone" with scenarios {
 
 test "7: a replacement takes a lead, two names, and something to replace" with scenarios {
   with_known_defect((team, _) => {
-    accepted = studio.replace(team.lee, "driver", "551", "552", gpu: "rtx")
+    accepted = api.request_replacement(team.lee, "driver", "551", "552", gpu: "rtx")
     expect accepted.status() == 201
 
-    expect studio.replace(team.pat, "driver", "551", "552").status() == 403
-    expect studio.replace(team.lee, "driver", "551", "551").status() == 400
-    expect studio.replace(team.lee, "driver", "550", "550").status() == 400
-    expect studio.replace(team.lee, "gpu", "rtx", "arc").status() == 400
-    expect studio.replace(team.lee, "scene", "fog", "Mist").status() == 400
+    expect api.request_replacement(team.pat, "driver", "551", "552").status() == 403
+    expect api.request_replacement(team.lee, "driver", "551", "551").status() == 400
+    expect api.request_replacement(team.lee, "driver", "550", "550").status() == 400
+    expect api.request_replacement(team.lee, "gpu", "rtx", "arc").status() == 400
+    expect api.request_replacement(team.lee, "scene", "fog", "Mist").status() == 400
     for unknown in [
-      studio.replace(team.lee, "driver", "550", "552"),
-      studio.replace(team.lee, "driver", "551", "552", gpu: "gtx"),
-      studio.replace(team.lee, "scene", "551", "552"),
+      api.request_replacement(team.lee, "driver", "550", "552"),
+      api.request_replacement(team.lee, "driver", "551", "552", gpu: "gtx"),
+      api.request_replacement(team.lee, "scene", "551", "552"),
     ] {
       expect unknown.status() == 409 and unknown.text_at("error") == "unknown_combination"
     }
@@ -222,7 +221,7 @@ test "7: a replacement takes a lead, two names, and something to replace" with s
 
 test "replacements are listed as they were declared, oldest first, in pages" with scenarios {
   with_known_defect((team, _) => {
-    first = studio.replace(team.lee, "scene", "fog", "mist", gpu: "rtx")
+    first = api.request_replacement(team.lee, "scene", "fog", "mist", gpu: "rtx")
     expect first.body
       == json.object()
         .put("id", first.text_at("id"))
@@ -234,8 +233,8 @@ test "replacements are listed as they were declared, oldest first, in pages" wit
         .put("handed_over", 0)
         .finish()
 
-    second = studio.replace(team.lee, "driver", "551", "552")
-    again = studio.replace(team.lee, "driver", "551", "552")
+    second = api.request_replacement(team.lee, "driver", "551", "552")
+    again = api.request_replacement(team.lee, "driver", "551", "552")
     page = team.pat.get("/replacements?limit=2")
     expect page.json_at("items") == "[{first.body},{second.body}]"
     rest = team.pat.get("/replacements?limit=2&from={page.text_at("next")}")

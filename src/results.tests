@@ -1,61 +1,59 @@
 import server/scenarios
-import ./drivers
+import ./api
+import ./farm {
+  consecutive_passes, excused_days, latest_score, listed, report, status, waive, with_failures,
+}
 import ./forgetting
 import ./replacements
-import ./samples { Spot, Third, fog_551, on_rtx, water_551 }
-import ./studio { add_machine, log_in, report, standing, status, waive, with_failures, with_server }
+import ./samples { Spot, Third, fog_551, on_rtx, sky_551, water_551 }
+import ./studio { with_team }
 
 test "a score at the tolerance passes, and one above it fails" with scenarios {
-  with_server(() => {
-    machine = add_machine(log_in("root"))
-    receipt = report(machine, 1, [("fog", 0.01), ("water", 0.010001), ("sky", 0.0)])
+  with_team(team => {
+    receipt = report(team, 1, [(fog_551, 0.01), (water_551, 0.010001), (sky_551, 0.0)])
     expect receipt.int_at("passed") == 2 and receipt.int_at("failed") == 1
-    expect standing(machine, "fog", "consecutive_passes") == "1"
-    expect standing(machine, "water", "consecutive_passes") == "0"
-    expect report(machine, 2, [("fog", -1.0)]).status() == 400
+    expect consecutive_passes(team, fog_551) == 1
+    expect consecutive_passes(team, water_551) == 0
+    expect api.submit(team.machine, 2, [(fog_551, -1.0)]).status() == 400
   })
 }
 
 test "builds are ordered by when they first reported, and not by name" with scenarios {
-  with_server(() => {
-    machine = add_machine(log_in("root"))
-    _ = report(machine, 999_999, [("fog", 0.0)])
-    _ = report(machine, 2, [("fog", 0.5), ("water", 0.5)])
-    expect report(machine, 999_999, [("water", 0.0)]).int_at("superseded") == 1
-    for scene in ["fog", "water"] { expect standing(machine, scene, "score") == "0.5" }
+  with_team(team => {
+    _ = report(team, 999_999, [(fog_551, 0.0)])
+    _ = report(team, 2, [(fog_551, 0.5), (water_551, 0.5)])
+    expect report(team, 999_999, [(water_551, 0.0)]).int_at("superseded") == 1
+    for combination in [fog_551, water_551] { expect latest_score(team, combination) == 0.5 }
   })
 }
 
 test "a batch that's refused takes no place among the builds" with scenarios {
-  studio.with_team(team => {
-    refusal = report(team.machine, 1, [("fog", 0.0), ("sky", -1.0)])
+  with_team(team => {
+    refusal = api.submit(team.machine, 1, [(fog_551, 0.0), (sky_551, -1.0)])
     expect refusal.status() == 400 and refusal.text_at("field") == "results[1].score"
-    expect drivers.listed(team) == ""
+    expect listed(team) == ""
 
-    expect report(team.machine, 2, [("fog", 0.04)]).status() == 200
-    expect report(team.machine, 1, [("fog", 0.0)]).int_at("superseded") == 0
-    expect status(team.pat, "fog") == "passing"
+    _ = report(team, 2, [(fog_551, 0.04)])
+    expect report(team, 1, [(fog_551, 0.0)]).int_at("superseded") == 0
+    expect status(team, fog_551) == "passing"
   })
 }
 
 test "only a machine with a live key reports scores" with scenarios {
-  with_server(() => {
-    root = log_in("root")
-    machine = add_machine(root)
-    expect report(root, 1, [("fog", 0.0)]).status() == 401
-    _ = root.delete("/machines/{root.get("/machines").text_at("machines.0.id")}")
-    expect report(machine, 1, [("fog", 0.0)]).status() == 401
+  with_team(team => {
+    expect api.submit(team.root, 1, [(fog_551, 0.0)]).status() == 401
+    _ = team.root.delete("/machines/{team.root.get("/machines").text_at("machines.0.id")}")
+    expect api.submit(team.machine, 1, [(fog_551, 0.0)]).status() == 401
   })
 }
 
 test "combinations are filtered and paged" with scenarios {
-  with_server(() => {
-    machine = add_machine(log_in("root"))
-    _ = report(machine, 1, [("water", 0.0), ("fog", 0.0)])
-    expect machine.get("/combinations?gpu=arc").int_at("items.size") == 0
-    first = machine.get("/combinations?gpu=rtx&driver=551&quality=high&limit=1")
+  with_team(team => {
+    _ = report(team, 1, [(water_551, 0.0), (fog_551, 0.0)])
+    expect team.machine.get("/combinations?gpu=arc").int_at("items.size") == 0
+    first = team.machine.get("/combinations?gpu=rtx&driver=551&quality=high&limit=1")
     expect first.text_at("items.0.combination.scene") == "fog"
-    second = machine.get("/combinations?limit=1&from={first.text_at("next")}")
+    second = team.machine.get("/combinations?limit=1&from={first.text_at("next")}")
     expect second.text_at("items.0.combination.scene") == "water"
       and second.json_at("next") == "null"
   })
@@ -64,14 +62,14 @@ test "combinations are filtered and paged" with scenarios {
 test "three passes in a row trim a combination from every waiver, and leave the others"
     with scenarios {
   with_failures(team => {
-    both = waive(team.pat, ["fog", "water"], "2027-03-20")
-    only_fog = waive(team.pat, ["fog"], "2027-03-20")
-    for at, score in [0.0, 0.0, 0.1, 0.0, 0.0] {
-      expect report(team.machine, 2 + at, [("fog", score)]).int_at("trimmed.size") == 0
+    both = waive(team, [fog_551, water_551], "2027-03-20")
+    only_fog = waive(team, [fog_551], "2027-03-20")
+    for at, score in [0.0, 0.0, 0.04, 0.0, 0.0] {
+      expect report(team, 2 + at, [(fog_551, score)]).int_at("trimmed.size") == 0
     }
 
-    receipt = report(team.machine, 7, [("fog", 0.0), ("water", 0.0)])
-    expect receipt.json_at("trimmed") == studio.choice(["fog"])
+    receipt = report(team, 7, [(fog_551, 0.0), (water_551, 0.0)])
+    expect receipt.json_at("trimmed") == json.encode([fog_551])
     expect team.pat.get("/waivers/{only_fog}").text_at("status") == "recovered"
     shown = team.pat.get("/waivers/{both}")
     expect shown.text_at("status") == "open"
@@ -79,47 +77,46 @@ test "three passes in a row trim a combination from every waiver, and leave the 
     expect shown.text_at("combinations.1.hold") == "held"
 
     // A relapse blocks at once, and the earlier days still count.
-    _ = report(team.machine, 8, [("fog", 0.1)])
-    expect status(team.pat, "fog") == "no_waiver"
-    expect standing(team.pat, "fog", "excused_days") == "1"
+    _ = report(team, 8, [(fog_551, 0.04)])
+    expect status(team, fog_551) == "no_waiver"
+    expect excused_days(team, fog_551) == 1
   })
 }
 
 test "repeats of one build, or a build that also failed, trim nothing" with scenarios {
   with_failures(team => {
-    _ = waive(team.pat, ["fog"], "2027-03-20")
-    for build in [2, 3, 3, 3] { _ = report(team.machine, build, [("fog", 0.0)]) }
-    _ = report(team.machine, 4, [("fog", 0.0), ("fog", 0.1)])
-    expect status(team.pat, "fog") == "excused"
+    _ = waive(team, [fog_551], "2027-03-20")
+    for build in [2, 3, 3, 3] { _ = report(team, build, [(fog_551, 0.0)]) }
+    _ = report(team, 4, [(fog_551, 0.0), (fog_551, 0.04)])
+    expect status(team, fog_551) == "excused"
   })
 }
 
 test "a retired combination doesn't block until it's reported again, and keeps its count"
     with scenarios {
   with_failures(team => {
-    _ = waive(team.pat, ["fog"], "2027-03-05")
+    _ = waive(team, [fog_551], "2027-03-05")
     scenarios.wait(scenarios.day)
-    both = "\{\"combinations\":{studio.choice(["fog", "water"])}}"
-    expect team.pat.post("/combinations/retire", both).status() == 403
-    expect team.lee.post("/combinations/retire", both).status() == 204
-    expect status(team.pat, "water") == "retired"
+    expect api.request_retirement(team.pat, [fog_551, water_551]).status() == 403
+    expect api.request_retirement(team.lee, [fog_551, water_551]).status() == 204
+    expect status(team, water_551) == "retired"
     expect team.pat.get("/blockers/today").int_at("blocking") == 0
 
     scenarios.wait(5 * scenarios.day)
-    _ = report(team.machine, 2, [("fog", 0.1)])
-    expect status(team.pat, "fog") == "no_waiver"
-    expect standing(team.pat, "fog", "excused_days") == "2"
+    _ = report(team, 2, [(fog_551, 0.04)])
+    expect status(team, fog_551) == "no_waiver"
+    expect excused_days(team, fog_551) == 2
   })
 }
 
 test "a score that its own batch overrules doesn't use up a day" with scenarios {
   with_failures(team => {
-    _ = report(team.machine, 2, [("fog", 0.9)])
-    _ = waive(team.pat, ["fog"], "2027-03-20")
-    (first, second) = each((0.1, 0.9), (0.9, 0.1))
-    expect report(team.machine, 3, [("fog", first), ("fog", second)]).status() == 200
-    expect status(team.pat, "fog") == "over_limit"
-    expect standing(team.pat, "fog", "excused_days") == "0"
+    _ = report(team, 2, [(fog_551, 0.9)])
+    _ = waive(team, [fog_551], "2027-03-20")
+    (first, second) = each((0.04, 0.9), (0.9, 0.04))
+    _ = report(team, 3, [(fog_551, first), (fog_551, second)])
+    expect status(team, fog_551) == "over_limit"
+    expect excused_days(team, fog_551) == 0
   })
 }
 

@@ -2,13 +2,14 @@
 // the ticket on five faults around a driver switch.
 import json
 import server/scenarios
-import ./drivers {
-  clear_away, listed, replace, replaces, report, retire, standing, wait_days, waive, waivers,
+import ./api
+import ./farm {
+  clear_away, listed, name_at, replace, replaces, report, retire, standing, waive, waivers,
 }
 import ./forgetting
 import ./history
 import ./samples { Spot, Third, fog_551, fog_552, fog_553, mist_551, mist_552, on_rtx, sky_551 }
-import ./studio { Team, with_team }
+import ./studio { Team, wait_days, with_team }
 import ./tally
 import ./terms
 
@@ -18,9 +19,10 @@ fn with_forgotten_trial(scene: fn(Team, Str)) {
   with_team(hired => {
     var team = copy hired
     _ = report(team, 1, [(fog_552, 0.04)])
-    expect retire(team, [fog_552]).status() == 204 and clear_away(team, "552") == 1
+    retire(team, [fog_552])
+    expect clear_away(team, "552") == 1
     _ = report(team, 2, [(fog_551, 0.04)])
-    id = waive(team, fog_551)
+    id = waive(team, [fog_551])
     wait_days(edit team, 20)
     scene(team, id)
   })
@@ -35,7 +37,7 @@ test "4: the way back goes on past a forgotten driver" with scenarios {
     expect replaces(team, fog_553) == [fog_551, fog_552]
     expect standing(team, fog_551) == "retired 14" and listed(team) == "fog/551, fog/553"
 
-    expect drivers.request_waiver(team, fog_553).status() == 201
+    expect api.request_waiver(team.pat, [fog_553]).status() == 201
     expect standing(team, fog_553) == "out_of_days 14"
   })
 }
@@ -54,7 +56,7 @@ test "a replacement that's declared late leads past a forgotten driver too" with
 fn with_new_driver(scene: fn(Team, Str)) {
   with_team(team => {
     _ = report(team, 1, [(fog_551, 0.04)])
-    id = waive(team, fog_551)
+    id = waive(team, [fog_551])
     _ = replace(team, "driver", "551", "552")
     scene(team, id)
   })
@@ -106,24 +108,18 @@ test "a trim keeps a successor out of that waiver, but not out of a part that's 
     with scenarios {
   with_team(team => {
     _ = report(team, 1, [(fog_551, 0.04), (sky_551, 0.04)])
-    wanted = json.object()
-      .put("title", "Banding")
-      .put("limit", 0.05)
-      .object("until", json.object().put("date", "2027-06-01"))
-      .put("combinations", [fog_551, sky_551])
-    a = team.pat.post("/waivers", wanted.finish()).text_at("id")
+    a = waive(team, [fog_551, sky_551])
     _ = replace(team, "driver", "551", "552")
     receipts = [2, 3, 4].map(build => report(team, build, [(fog_552, 0.0)]))
     expect receipts[2].json_at("trimmed") == json.encode([fog_552])
 
-    part = json.object().put("title", "Part").put("combinations", [fog_551])
-    b = team.pat.post("/waivers/{a}/split", part.finish()).text_at("id")
+    b = api.request_split(team.pat, a, [fog_551]).text_at("id")
     expect replace(team, "driver", "551", "552") == 1
     _ = report(team, 5, [(fog_552, 0.04)])
     expect standing(team, fog_552) == "excused 1" and waivers(team, fog_552) == [b]
 
     shown = team.pat.get("/waivers/{a}")
-    expect drivers.name_at(shown, "combinations.0") == "fog/552"
+    expect name_at(shown, "combinations.0") == "fog/552"
     expect shown.text_at("combinations.0.hold") == "trimmed"
   })
 }
@@ -132,7 +128,7 @@ test "a trim keeps a successor out of that waiver, but not out of a part that's 
 test "a trim doesn't keep a successor out once what was trimmed is forgotten" with scenarios {
   with_new_driver((team, a) => {
     fix_and_rename(team)
-    _ = retire(team, [fog_552])
+    retire(team, [fog_552])
     expect clear_away(team, "552") == 1
     _ = report(team, 5, [(mist_552, 0.04)])
     expect standing(team, mist_552) == "excused 1" and waivers(team, mist_552) == [a]

@@ -5,7 +5,7 @@ import server/scenarios { Reply }
 import ./api
 import ./combination { Combination }
 import ./samples { fog_551, water_551 }
-import ./studio { Team, with_team }
+import ./studio { Team, wait_days, with_team }
 
 // ---- Steps
 
@@ -97,5 +97,25 @@ pub fn with_failures(scene: fn(Team)) {
   with_team(team => {
     _ = report(team, 1, [(fog_551, 0.04), (water_551, 0.04)])
     scene(team)
+  })
+}
+
+// Fog/551 has failed build 1 with a score of 0.04, and has had this many days, counting today,
+// under the waiver whose id the scene is given. So with 10 days, it's 10 March.
+pub fn with_known_defect(days: Int, scene: fn(edit Team, Str)) {
+  with_team(hired => {
+    var team = copy hired
+    _ = report(team, 1, [(fog_551, 0.04)])
+    id = waive(team, [fog_551])
+    wait_days(edit team, days - 1)
+    scene(edit team, id)
+  })
+}
+
+// The same, just after Lee has declared that 552 replaces 551.
+pub fn with_new_driver(days: Int, scene: fn(edit Team, Str)) {
+  with_known_defect(days, (team, id) => {
+    _ = replace(team, "driver", "551", "552")
+    scene(edit team, id)
   })
 }

@@ -3,21 +3,17 @@ import server/scenarios
 import ./api
 import ./farm {
   clear_away, listed, name_at, replace, replaces, report, retire, standing, waive, waivers,
+  with_new_driver,
 }
 import ./history
 import ./samples { fog_551, fog_552, fog_553, sky_551, sky_552 }
 import ./studio { Team, wait_days }
 import ./terms
 
-// Begins on 10 March, just after 551 is replaced by 552. Sky/551 passes, and fog/551 has had 10
-// days under the waiver whose id the scene is given.
-fn with_new_driver(scene: fn(edit Team, Str)) {
-  studio.with_team(hired => {
-    var team = copy hired
-    _ = report(team, 1, [(fog_551, 0.04), (sky_551, 0.0)])
-    id = waive(team, [fog_551])
-    wait_days(edit team, 9)
-    _ = replace(team, "driver", "551", "552")
+// As `with_new_driver` on 10 March, and sky/551 has passed build 1.
+fn with_passing_sky(scene: fn(edit Team, Str)) {
+  with_new_driver(days: 10, (team, id) => {
+    _ = report(team, 1, [(sky_551, 0.0)])
     scene(edit team, id)
   })
 }
@@ -33,7 +29,7 @@ fn shown(team: Team, id: Str) -> Text {
 }
 
 test "1: after a switch, the old driver is gone from the lists" with scenarios {
-  with_new_driver((team, a) => {
+  with_passing_sky((team, a) => {
     _ = report(team, 2, [(fog_552, 0.04), (sky_552, 0.0)])
     expect api.request_forgetting(team.lee, "551").body == `{"forgotten":2}`
     scenarios.kill()
@@ -46,7 +42,7 @@ test "1: after a switch, the old driver is gone from the lists" with scenarios {
 }
 
 test "2: what's still tested on the old driver is left alone" with scenarios {
-  with_new_driver((team, a) => {
+  with_passing_sky((team, a) => {
     _ = report(team, 2, [(sky_552, 0.0)])
     expect clear_away(team, "551") == 1
     expect listed(team) == "fog/551, sky/552"
@@ -55,7 +51,7 @@ test "2: what's still tested on the old driver is left alone" with scenarios {
 }
 
 test "3: a waiver that's left holding nothing is withdrawn" with scenarios {
-  with_new_driver((team, a) => {
+  with_passing_sky((team, a) => {
     for build in 2..=4 { _ = report(team, build, [(fog_552, 0.0)]) }
     expect shown(team, a) == "open [fog/551 held, fog/552 trimmed]"
     expect api.request_extension(team.pat, a, :date("2027-07-01")).status() == 201
@@ -68,7 +64,7 @@ test "3: a waiver that's left holding nothing is withdrawn" with scenarios {
 }
 
 test "4: a forgotten combination is unknown until it's reported again" with scenarios {
-  with_new_driver((team, _) => {
+  with_passing_sky((team, _) => {
     _ = report(team, 2, [(sky_552, 0.0)])
     expect clear_away(team, "551") == 1
     for refusal in [
@@ -84,7 +80,7 @@ test "4: a forgotten combination is unknown until it's reported again" with scen
 }
 
 test "6: forgetting takes a lead and a name, even one that no build has reported" with scenarios {
-  with_new_driver((team, _) => {
+  with_passing_sky((team, _) => {
     _ = report(team, 2, [(sky_552, 0.0)])
     expect api.request_forgetting(team.pat, "551").status() == 403
     expect team.lee.post("/combinations/forget", "\{}").status() == 400
@@ -95,7 +91,7 @@ test "6: forgetting takes a lead and a name, even one that no build has reported
 }
 
 test "a waiver that has ended stops listing what's forgotten, and keeps its status" with scenarios {
-  with_new_driver((team, expired) => {
+  with_passing_sky((team, expired) => {
     (withdrawn, recovered) = (waive(team, [fog_551]), waive(team, [sky_551]))
     _ = team.pat.delete("/waivers/{withdrawn}")
     for build in 2..=3 { _ = report(team, build, [(sky_551, 0.0)]) }
@@ -130,7 +126,7 @@ test "a waiver whose day has come isn't withdrawn, though its expiry isn't saved
 
 test "retiring and forgetting a combination loses its waivers, and none of its days"
     with scenarios {
-  with_new_driver((team, a) => {
+  with_passing_sky((team, a) => {
     retire(team, [fog_551])
     expect clear_away(team, "551") == 1
     wait_days(edit team, 2)
@@ -144,7 +140,7 @@ test "retiring and forgetting a combination loses its waivers, and none of its d
 }
 
 test "forgetting a predecessor gives its successor no fresh days" with scenarios {
-  with_new_driver((team, _) => {
+  with_passing_sky((team, _) => {
     retire(team, [fog_551, sky_551])
     expect clear_away(team, "551") == 2
     _ = report(team, 2, [(fog_552, 0.04), (fog_553, 0.04)])
@@ -157,7 +153,7 @@ test "forgetting a predecessor gives its successor no fresh days" with scenarios
 }
 
 test "pages pass over what's forgotten" with scenarios {
-  with_new_driver((team, _) => {
+  with_passing_sky((team, _) => {
     _ = report(team, 2, [(fog_552, 0.04), (sky_552, 0.0)])
     _ = clear_away(team, "551")
     first = team.machine.get("/combinations?limit=1")
@@ -169,7 +165,7 @@ test "pages pass over what's forgotten" with scenarios {
 
 test "5: after a rollback, a forgotten combination takes over as it's reported again"
     with scenarios {
-  with_new_driver((team, _) => {
+  with_passing_sky((team, _) => {
     _ = report(team, 2, [(sky_552, 0.04)])
     b = waive(team, [sky_552])
     expect clear_away(team, "551") == 1
@@ -184,7 +180,7 @@ test "5: after a rollback, a forgotten combination takes over as it's reported a
 }
 
 test "one that's reported again takes over a second time by the same replacement" with scenarios {
-  with_new_driver((team, a) => {
+  with_passing_sky((team, a) => {
     _ = report(team, 2, [(fog_552, 0.04)])
     retire(team, [fog_552])
     expect clear_away(team, "552") == 1
@@ -199,7 +195,7 @@ test "one that's reported again takes over a second time by the same replacement
 
 test "one that's reported again may join a waiver that once trimmed it, with its own days"
     with scenarios {
-  with_new_driver((team, a) => {
+  with_passing_sky((team, a) => {
     _ = report(team, 2, [(fog_552, 0.04)])
     wait_days(edit team, 2)
     for build in 3..=5 { _ = report(team, build, [(fog_552, 0.0)]) }
@@ -213,7 +209,7 @@ test "one that's reported again may join a waiver that once trimmed it, with its
 }
 
 test "a late pass leaves a combination forgotten, and a worse failure doesn't" with scenarios {
-  with_new_driver((team, _) => {
+  with_passing_sky((team, _) => {
     _ = report(team, 2, [(sky_551, 0.04)])
     _ = report(team, 3, [(sky_552, 0.0)])
     expect clear_away(team, "551") == 1

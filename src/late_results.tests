@@ -3,8 +3,8 @@
 import json
 import server/scenarios { Reply }
 import ./farm {
-  blockers, clear_away, consecutive_passes, listed, replace, report, retire, standing, waive,
-  waivers,
+  blockers, clear_away, consecutive_passes, listed, replace, report, retire, standing, waivers,
+  with_known_defect, with_new_driver,
 }
 import ./samples { fog_551, fog_552, on_rtx, sky_551 }
 import ./studio { Team, with_team }
@@ -50,10 +50,7 @@ test "2: a late pass on a forgotten driver unblocks nothing" with scenarios {
 }
 
 test "7: a retry leaves a combination forgotten, and a worse score brings it back" with scenarios {
-  with_team(team => {
-    _ = report(team, 1, [(fog_551, 0.04)])
-    a = waive(team, [fog_551])
-    _ = replace(team, "driver", "551", "552")
+  with_new_driver(days: 1, (team, a) => {
     _ = report(team, 2, [(fog_552, 0.04)])
     expect clear_away(team, "551") == 1
 
@@ -80,9 +77,7 @@ test "8: what's retired by hand stays so until a later build reports it" with sc
 }
 
 test "a late pass trims what's retired, and leaves it retired" with scenarios {
-  with_team(team => {
-    _ = report(team, 1, [(fog_551, 0.04)])
-    a = waive(team, [fog_551])
+  with_known_defect(days: 1, (team, a) => {
     _ = report(team, 2, [(sky_551, 0.0)])
     for build in 3..=4 { _ = report(team, build, [(fog_551, 0.0)]) }
     retire(team, [fog_551])

@@ -2,23 +2,15 @@
 import json
 import server/scenarios
 import ./api
-import ./farm { blockers, excused_days, replace, replaces, report, standing, waive, waivers }
-import ./samples { fog_551, fog_552, fog_553, mist_552, on_rtx }
-import ./studio { Team, wait_days }
-
-// Begins on 10 March, when fog/551 has had 10 days under the waiver whose id the scene is given.
-fn with_known_defect(scene: fn(edit Team, Str)) {
-  studio.with_team(hired => {
-    var team = copy hired
-    _ = report(team, 1, [(fog_551, 0.04)])
-    id = waive(team, [fog_551])
-    wait_days(edit team, 9)
-    scene(edit team, id)
-  })
+import ./farm {
+  blockers, excused_days, replace, replaces, report, standing, waive, waivers, with_known_defect,
+  with_new_driver,
 }
+import ./samples { fog_551, fog_552, fog_553, mist_552, on_rtx }
+import ./studio { wait_days }
 
 test "1: a replacement that's declared ahead carries a known defect over" with scenarios {
-  with_known_defect((team, a) => {
+  with_known_defect(days: 10, (team, a) => {
     expect replace(team, "driver", "551", "552") == 0
     expect standing(team, fog_551) == "excused 10"
     scenarios.kill()
@@ -42,8 +34,7 @@ test "1: a replacement that's declared ahead carries a known defect over" with s
 }
 
 test "2: a successor is judged and trimmed on its own results, and stays trimmed" with scenarios {
-  with_known_defect((team, a) => {
-    _ = replace(team, "driver", "551", "552")
+  with_new_driver(days: 10, (team, a) => {
     _ = report(team, 2, [(fog_552, 0.06)])
     expect standing(team, fog_552) == "over_limit 10"
     receipts = [3, 4, 5].map(build => report(team, build, [(fog_552, 0.0)]))
@@ -58,7 +49,7 @@ test "2: a successor is judged and trimmed on its own results, and stays trimmed
 }
 
 test "3: a replacement that's declared late takes back the fresh days" with scenarios {
-  with_known_defect((team, a) => {
+  with_known_defect(days: 10, (team, a) => {
     wait_days(edit team, 10)
     _ = report(team, 2, [(fog_552, 0.04)])
     b = waive(team, [fog_552])
@@ -73,8 +64,7 @@ test "3: a replacement that's declared late takes back the fresh days" with scen
 }
 
 test "4: two drivers run side by side, until declaring again finishes the switch" with scenarios {
-  with_known_defect((team, _) => {
-    _ = replace(team, "driver", "551", "552")
+  with_new_driver(days: 10, (team, _) => {
     _ = report(team, 2, [(fog_552, 0.04), (fog_551, 0.04)])
     expect standing(team, fog_551) == "excused 10" and standing(team, fog_552) == "excused 10"
     _ = report(team, 3, [(fog_552, 0.04)])
@@ -85,8 +75,7 @@ test "4: two drivers run side by side, until declaring again finishes the switch
 }
 
 test "5: a scene that's renamed as the driver changes finds its predecessor" with scenarios {
-  with_known_defect((team, a) => {
-    _ = replace(team, "driver", "551", "552")
+  with_new_driver(days: 10, (team, a) => {
     _ = replace(team, "scene", "fog", "mist")
     _ = report(team, 2, [(mist_552, 0.04)])
     expect standing(team, mist_552) == "excused 10" and waivers(team, mist_552) == [a]
@@ -95,8 +84,7 @@ test "5: a scene that's renamed as the driver changes finds its predecessor" wit
 }
 
 test "6: a rollback takes the days that were used on the newer driver" with scenarios {
-  with_known_defect((team, _) => {
-    _ = replace(team, "driver", "551", "552")
+  with_new_driver(days: 10, (team, _) => {
     _ = report(team, 2, [(fog_552, 0.04)])
     wait_days(edit team, 3)
     _ = report(team, 3, [(fog_551, 0.04)])
@@ -107,7 +95,7 @@ test "6: a rollback takes the days that were used on the newer driver" with scen
 }
 
 test "a loop of replacements doesn't make a combination its own predecessor" with scenarios {
-  with_known_defect((team, _) => {
+  with_known_defect(days: 10, (team, _) => {
     _ = report(team, 2, [(mist_552, 0.04)])
     expect replace(team, "driver", "551", "552") == 0
     expect replace(team, "driver", "552", "551") == 0
@@ -116,8 +104,7 @@ test "a loop of replacements doesn't make a combination its own predecessor" wit
 }
 
 test "a successor's late result retires nothing newer" with scenarios {
-  with_known_defect((team, _) => {
-    _ = replace(team, "driver", "551", "552")
+  with_new_driver(days: 10, (team, _) => {
     _ = report(team, 2, [(fog_551, 0.06)])
     _ = report(team, each(1, 2), [(fog_552, 0.0)])
     expect standing(team, fog_551) == "over_limit 10" and standing(team, fog_552) == "passing 10"
@@ -125,8 +112,7 @@ test "a successor's late result retires nothing newer" with scenarios {
 }
 
 test "a batch that trims a predecessor still hands on its waiver" with scenarios {
-  with_known_defect((team, a) => {
-    _ = replace(team, "driver", "551", "552")
+  with_new_driver(days: 10, (team, a) => {
     for build in 2..=3 { _ = report(team, build, [(fog_551, 0.0)]) }
     receipt = report(team, 4, [(fog_551, 0.0), (fog_552, 0.04)])
     expect receipt.json_at("trimmed") == json.encode([fog_551])
@@ -136,7 +122,7 @@ test "a batch that trims a predecessor still hands on its waiver" with scenarios
 }
 
 test "a day that a predecessor only gains in the same batch isn't handed on" with scenarios {
-  with_known_defect((team, _) => {
+  with_known_defect(days: 10, (team, _) => {
     _ = report(team, 2, [(fog_551, 0.06)])
     wait_days(edit team, 1)
     _ = replace(team, "driver", "551", "552")
@@ -146,7 +132,7 @@ test "a day that a predecessor only gains in the same batch isn't handed on" wit
 }
 
 test "taking over may put a combination in more than ten waivers" with scenarios {
-  with_known_defect((team, _) => {
+  with_known_defect(days: 10, (team, _) => {
     _ = report(team, 2, [(mist_552, 0.04)])
     for _ in 0..10 { _ = waive(team, [mist_552]) }
     _ = replace(team, "driver", "551", "552")
@@ -158,7 +144,7 @@ test "taking over may put a combination in more than ten waivers" with scenarios
 
 test "a new combination takes the days of the nearest that was reported on each way back"
     with scenarios {
-  with_known_defect((team, _) => {
+  with_known_defect(days: 10, (team, _) => {
     _ = report(team, 2, [(mist_552, 0.04)])
     for (from, to) in [("551", "552"), ("552", "553"), ("552", "551")] {
       _ = replace(team, "driver", from, to)
@@ -182,7 +168,7 @@ test "a new combination takes the days of the nearest that was reported on each 
 }
 
 test "7: a replacement for one card leaves the others alone" with scenarios {
-  with_known_defect((team, _) => {
+  with_known_defect(days: 10, (team, _) => {
     (arc_551, arc_552) =
       (Combination { ..fog_551, gpu: "arc" }, Combination { ..fog_552, gpu: "arc" })
     _ = report(team, 2, [(arc_551, 0.04)])
@@ -198,7 +184,7 @@ test "7: a replacement for one card leaves the others alone" with scenarios {
 }
 
 test "7: a replacement takes a lead, two names, and something to replace" with scenarios {
-  with_known_defect((team, _) => {
+  with_known_defect(days: 10, (team, _) => {
     accepted = api.request_replacement(team.lee, "driver", "551", "552", gpu: "rtx")
     expect accepted.status() == 201
 
@@ -220,7 +206,7 @@ test "7: a replacement takes a lead, two names, and something to replace" with s
 }
 
 test "replacements are listed as they were declared, oldest first, in pages" with scenarios {
-  with_known_defect((team, _) => {
+  with_known_defect(days: 10, (team, _) => {
     first = api.request_replacement(team.lee, "scene", "fog", "mist", gpu: "rtx")
     expect first.body
       == json.object()

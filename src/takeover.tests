@@ -5,6 +5,7 @@ import server/scenarios
 import ./api
 import ./farm {
   clear_away, listed, name_at, replace, replaces, report, retire, standing, waive, waivers,
+  with_new_driver,
 }
 import ./forgetting
 import ./history
@@ -52,16 +53,6 @@ test "a replacement that's declared late leads past a forgotten driver too" with
   })
 }
 
-// Fog/551 failed build 1, and has the waiver whose id the scene is given. Then 552 replaced 551.
-fn with_new_driver(scene: fn(Team, Str)) {
-  with_team(team => {
-    _ = report(team, 1, [(fog_551, 0.04)])
-    id = waive(team, [fog_551])
-    _ = replace(team, "driver", "551", "552")
-    scene(team, id)
-  })
-}
-
 // Fog/552 passes builds 2 to 4, which trims it, and then fog is renamed.
 fn fix_and_rename(team: Team) {
   receipts = [2, 3, 4].map(build => report(team, build, [(fog_552, 0.0)]))
@@ -70,7 +61,7 @@ fn fix_and_rename(team: Team) {
 }
 
 test "5: a scene that's renamed after a fix blocks when it regresses" with scenarios {
-  with_new_driver((team, _) => {
+  with_new_driver(days: 1, (team, _) => {
     fix_and_rename(team)
     _ = report(team, 5, [(mist_552, 0.04)])
     expect standing(team, mist_552) == "no_waiver 1" and waivers(team, mist_552).is_empty()
@@ -80,7 +71,7 @@ test "5: a scene that's renamed after a fix blocks when it regresses" with scena
 }
 
 test "5: it blocks even if the waiver holds another predecessor that's as near" with scenarios {
-  with_new_driver((team, a) => {
+  with_new_driver(days: 1, (team, a) => {
     fix_and_rename(team)
     _ = report(team, 5, [(mist_551, 0.04)])
     expect standing(team, mist_551) == "excused 1" and waivers(team, mist_551) == [a]
@@ -93,7 +84,7 @@ test "5: it blocks even if the waiver holds another predecessor that's as near" 
 
 test "6: a scene that's renamed while it fails keeps a waiver that trimmed an older driver"
     with scenarios {
-  with_new_driver((team, a) => {
+  with_new_driver(days: 1, (team, a) => {
     _ = report(team, 2, [(fog_552, 0.04)])
     for build in 3..=5 { _ = report(team, build, [(fog_551, 0.0)]) }
     expect waivers(team, fog_551).is_empty()
@@ -126,7 +117,7 @@ test "a trim keeps a successor out of that waiver, but not out of a part that's 
 
 // These three show the rule's limit, which README.md gives.
 test "a trim doesn't keep a successor out once what was trimmed is forgotten" with scenarios {
-  with_new_driver((team, a) => {
+  with_new_driver(days: 1, (team, a) => {
     fix_and_rename(team)
     retire(team, [fog_552])
     expect clear_away(team, "552") == 1
@@ -136,7 +127,7 @@ test "a trim doesn't keep a successor out once what was trimmed is forgotten" wi
 }
 
 test "a replacement that's declared again only weighs those that it leads back to" with scenarios {
-  with_new_driver((team, a) => {
+  with_new_driver(days: 1, (team, a) => {
     fix_and_rename(team)
     _ = report(team, 5, [(mist_552, 0.04)])
     expect replace(team, "scene", "fog", "mist") == 1 and waivers(team, mist_552).is_empty()
@@ -146,7 +137,7 @@ test "a replacement that's declared again only weighs those that it leads back t
 }
 
 test "a trim doesn't keep a successor out if the waiver holds one that's nearer" with scenarios {
-  with_new_driver((team, a) => {
+  with_new_driver(days: 1, (team, a) => {
     fix_and_rename(team)
     _ = report(team, 5, [(mist_551, 0.04)])
     for from in ["551", "552"] { _ = replace(team, "driver", from, "553") }

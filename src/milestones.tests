@@ -2,6 +2,7 @@ import server/scenarios { anonymous, day, kill, start, wait }
 import ./api
 import ./farm { status, with_failures }
 import ./samples { fog_551 }
+import ./stories { play }
 import ./studio { log_in, with_server }
 
 test "milestones are listed by date, and outlast a crash" with scenarios {
@@ -51,4 +52,26 @@ test "moving a milestone doesn't revive the waivers that it ended" with scenario
     expect api.set_release(team.lee, "beta", "2027-06-01").status() == 200
     expect team.pat.get("/waivers/{id}").text_at("status") == "expired"
   })
+}
+
+// Generated stories seldom have the steps of the next three in the right order.
+test "both parts of a split follow the milestone" with scenarios {
+  play([:waive(:all, true, none), :change(0, :split(:only(:fog))), :move_release(1), :wait(0)])
+}
+
+test "a waiver follows the milestone that it's extended to, until it's extended to a date"
+    with scenarios {
+  play([
+    :waive(:all, true, 1),
+    :change(0, :extend(none)),
+    :move_release(1),
+    :change(0, :extend(1)),
+    :move_release(6),
+    :wait(1),
+  ])
+}
+
+test "an extension isn't approved once its milestone has moved before the waiver's end"
+    with scenarios {
+  play([:waive(:all, true, 2), :change(0, :ask(none)), :move_release(1), :change(0, :decide(true))])
 }

@@ -1,23 +1,26 @@
-// Runs generated stories on the server and on model.tests, and compares them after each step.
+// Takes a story's steps on the server and on model.tests, and compares the two. agreement.tests
+// generates the stories.
 import json
+import time
 import server/scenarios { Reply }
 import ./api
+import ./combination { Combination }
 import ./farm
 import ./model { End, Level, Model, Target }
 import ./samples { Third }
 import ./studio { Team }
 
-type Days = Int where 1 <= it <= 6
-type Pick = Int where 0 <= it <= 3
-type Choice = all | only(Target) | all_but(Target) | two(Target, Target)
+pub type Days = Int where 1 <= it <= 6
+pub type Pick = Int where 0 <= it <= 3
+pub type Choice = all | only(Target) | all_but(Target) | two(Target, Target)
 
 // This isn't a list with a `where`, since the generator fails to fill one of those inside a Story.
-data Batch { results: [(Target, Level); 4], last: Pick }
+pub data Batch { results: [(Target, Level); 4], last: Pick }
 
 // Where `Days?` is none, the end is the release.
-type Change = rename | split(Choice) | withdraw | ask(Days?) | decide(Bool) | extend(Days?)
+pub type Change = rename | split(Choice) | withdraw | ask(Days?) | decide(Bool) | extend(Days?)
 
-type Step =
+pub type Step =
   | report(Batch)
   | report_late(Batch, Pick)
   | report_alike(Choice, Level)
@@ -31,25 +34,19 @@ type Step =
   | wait(Pick)
   | crash
 
-type Story = List<Step> where 25 <= it.size <= 50
-
-const driver_names = ["551.23", "560.94", "572.16"]
-const scene_names = ["fog", "water", "mist"]
+pub const driver_names = ["551.23", "560.94", "572.16"]
+pub const scene_names = ["fog", "water", "mist"]
 
 // `to` is the next name after `from`, or the one after that. Most are for every card.
-data Declaration { is_driver: Bool, from: Third, skips_one: Bool, card: Pick }
-
-// One step in four follows a declaration.
-data Turn { declares: Pick, declaration: Declaration, step: Step }
-type Turns = List<Turn> where 15 <= it.size <= 30
+pub data Declaration { is_driver: Bool, from: Third, skips_one: Bool, card: Pick }
 
 fn in_play(target: Target, plain: Model) -> Target { Target.all[Int(target) % plain.in_play] }
 
-fn Batch.sent(self, plain: Model) -> List<(Target, Level)> {
+pub fn Batch.sent(self, plain: Model) -> List<(Target, Level)> {
   @results[..@last + 1].map(((target, level)) => (in_play(target, plain), level))
 }
 
-fn Choice.targets(self, plain: Model) -> List<Target> {
+pub fn Choice.targets(self, plain: Model) -> List<Target> {
   match self {
     :all => plain.reported()
     :only(target) => [in_play(target, plain)]
@@ -72,7 +69,7 @@ fn combination_of(target: Target) -> Combination {
   }
 }
 
-fn combinations(targets: [Target]) -> List<Combination> {
+pub fn combinations(targets: [Target]) -> List<Combination> {
   targets.map(target => combination_of(target))
 }
 
@@ -91,7 +88,7 @@ fn until(end: End) -> api.End {
   }
 }
 
-fn waive(team: Team, edit plain: Model, targets: [Target], limit: F64, end: End) {
+fn open_waiver(team: Team, edit plain: Model, targets: [Target], limit: F64, end: End) {
   if targets.is_empty() or plain.waivers.size >= 10 { return }  // The model has no quotas.
   id = api.request_waiver(team.pat, combinations(targets), until(end), limit).text_at("id")
   plain.waivers.push(model.Waiver { id, targets, limit, end, allowed_days: plain.policy.free_days })
@@ -167,7 +164,7 @@ fn change_waiver(team: Team, edit plain: Model, at: Int, change: Change) {
   }
 }
 
-fn report(team: Team, edit plain: Model, build: Int, batch: [(Target, Level)]) {
+pub fn send_batch(team: Team, edit plain: Model, build: Int, batch: [(Target, Level)]) {
   scores = batch.map(((target, level)) => (combination_of(target), level.score))
   receipt = farm.report(team, build, scores)
   plain.build = max(plain.build, build)
@@ -179,7 +176,7 @@ fn report(team: Team, edit plain: Model, build: Int, batch: [(Target, Level)]) {
   expect receipt.json_at("trimmed") == json.encode(combinations(trimmed))
 }
 
-fn declare(team: Team, edit plain: Model, wanted: Declaration) {
+pub fn declare(team: Team, edit plain: Model, wanted: Declaration) {
   (field, names) = if wanted.is_driver { ("driver", driver_names) } else { ("scene", scene_names) }
 
   (from, to) = (names[wanted.from], names[(wanted.from + if wanted.skips_one { 2 } else { 1 }) % 3])
@@ -226,18 +223,18 @@ fn set_policy(team: Team, edit plain: Model, policy: model.Policy) {
   plain.policy = policy
 }
 
-fn take_step(edit team: Team, edit plain: Model, step: Step) {
+pub fn take_step(edit team: Team, edit plain: Model, step: Step) {
   next_build = plain.build + 1
   match step {
-    :report(batch) => report(team, edit plain, next_build, batch.sent(plain))
+    :report(batch) => send_batch(team, edit plain, next_build, batch.sent(plain))
     :report_late(batch, back) =>
-      report(team, edit plain, max(plain.build - back, 1), batch.sent(plain))
+      send_batch(team, edit plain, max(plain.build - back, 1), batch.sent(plain))
     :report_alike(choice, level) =>
-      report(team, edit plain, next_build, choice.targets(plain).map(target => (target, level)))
+      send_batch(team, edit plain, next_build, choice.targets(plain).map(target => (target, level)))
     :report_twice(choice, first, second) => {
       batch =
         [first, second].flat_map(level => choice.targets(plain).map(target => (target, level)))
-      report(team, edit plain, next_build, batch)
+      send_batch(team, edit plain, next_build, batch)
     }
     :retire(choice) => {
       targets = choice.listed(plain)
@@ -248,7 +245,7 @@ fn take_step(edit team: Team, edit plain: Model, step: Step) {
     :forget(driver) => forget(team, edit plain, driver_names[driver])
     :waive(choice, is_loose, days) => {
       limit = if is_loose { 0.5 } else { 0.1 }
-      waive(team, edit plain, choice.listed(plain), limit, end_after(plain.day, days))
+      open_waiver(team, edit plain, choice.listed(plain), limit, end_after(plain.day, days))
     }
     :change(pick, change) => if not plain.waivers.is_empty() {
       change_waiver(team, edit plain, pick % plain.waivers.size, change)
@@ -309,7 +306,7 @@ fn expect_blockers(reply: Reply, plain: Model) {
   expect_items(reply, blocking, plain)
 }
 
-fn expect_agreement(team: Team, plain: Model) {
+pub fn expect_agreement(team: Team, plain: Model) {
   expect_items(team.machine.get("/combinations"), plain.listed(), plain)
   expect_blockers(team.machine.get("/blockers/today"), plain)
   var future = copy plain
@@ -321,7 +318,7 @@ fn begin(team: Team, in_play: Int) -> Model {
   var plain = Model { release: 3, in_play }
   set_policy(team, edit plain, model.Policy {})
   move_release(team, edit plain, 3)
-  report(
+  send_batch(
     team,
     edit plain,
     1,
@@ -330,7 +327,8 @@ fn begin(team: Team, in_play: Int) -> Model {
   plain
 }
 
-fn play(story: [Step]) {
+// Compares the two after each step of a story about the first few targets.
+pub fn play(story: [Step]) {
   studio.with_team(hired => {
     var team = copy hired, plain = begin(hired, model.first_targets)
     for step in story {
@@ -340,190 +338,12 @@ fn play(story: [Step]) {
   })
 }
 
-test "the server agrees with a calendar that's marked by hand" (story: Story) with scenarios {
-  set_time_limit(5m)
-  play(story)
-}
-
-test "it still agrees as drivers and scenes are replaced" (
-  ahead: [Declaration; 3],
-  waived: Choice,
-  turns: Turns,
-) with scenarios {
-  set_time_limit(5m)
+// Begins a story about all the targets. These have a waiver, and then these are declared.
+pub fn with_replacements(waived: Choice, ahead: [Declaration], story: fn(edit Team, edit Model)) {
   studio.with_team(hired => {
     var team = copy hired, plain = begin(hired, Target.all.size)
     take_step(edit team, edit plain, :waive(waived, true, 6))
     for declaration in ahead { declare(team, edit plain, declaration) }
-    for turn in turns {
-      if turn.declares == 0 {
-        declare(team, edit plain, turn.declaration)
-        expect_agreement(team, plain)
-      }
-
-      take_step(edit team, edit plain, turn.step)
-      expect_agreement(team, plain)
-    }
+    story(edit team, edit plain)
   })
-}
-
-// Some targets are retired and a driver is forgotten, and then they're all reported again.
-data Return {
-  chosen: Choice,
-  driver: Third,
-  meanwhile: [Step; 2],
-  declaration: Declaration?,
-  level: Level,
-}
-
-test "it still agrees as forgotten combinations come back" (
-  ahead: [Declaration; 3],
-  returns: [Return; 5],
-) with scenarios {
-  set_time_limit(5m)
-  studio.with_team(hired => {
-    var team = copy hired, plain = begin(hired, Target.all.size)
-    take_step(edit team, edit plain, :waive(:all, true, 6))
-    for declaration in ahead { declare(team, edit plain, declaration) }
-    for round in returns {
-      steps: List<Step> = [:retire(round.chosen), :forget(round.driver)]
-      for step in steps + round.meanwhile[..] {
-        take_step(edit team, edit plain, step)
-        expect_agreement(team, plain)
-      }
-
-      if round.declaration is some(declaration) { declare(team, edit plain, declaration) }
-      take_step(edit team, edit plain, :report_alike(round.chosen, round.level))
-      expect_agreement(team, plain)
-    }
-  })
-}
-
-// A batch for one of the last few builds, which may be all that the build has sent so far.
-type Straggler = again | mixed(Batch) | alike(Choice, Level)
-
-fn Straggler.sent(self, plain: Model, build: Int) -> List<(Target, Level)> {
-  match self {
-    :again => plain.results.filter(result => result.build == build).map(result => {
-      level = Level.all.first_where(it => it.score == result.score) else panic("it was sent so")
-      (result.target, level)
-    })
-    :mixed(batch) => batch.sent(plain)
-    :alike(choice, level) => choice.targets(plain).map(target => (target, level))
-  }
-}
-
-// A build reports, some targets are retired, a driver is forgotten, and then old batches arrive.
-data Lag {
-  fresh: Batch,
-  retired: Choice,
-  driver: Third,
-  meanwhile: Step,
-  stragglers: [(Straggler, Pick); 2],
-}
-
-test "it still agrees as late and repeated batches name what's retired or forgotten" (
-  ahead: [Declaration; 3],
-  lags: [Lag; 5],
-) with scenarios {
-  set_time_limit(5m)
-  studio.with_team(hired => {
-    var team = copy hired, plain = begin(hired, Target.all.size)
-    take_step(edit team, edit plain, :waive(:all, true, 6))
-    for declaration in ahead { declare(team, edit plain, declaration) }
-    for lag in lags {
-      steps: List<Step> = [
-        :report(lag.fresh),
-        :retire(lag.retired),
-        :forget(lag.driver),
-        lag.meanwhile,
-      ]
-      for step in steps { take_step(edit team, edit plain, step) }
-      for (straggler, back) in lag.stragglers {
-        build = max(plain.build - back, 1)
-        report(team, edit plain, build, straggler.sent(plain, build))
-        plain.drop_ended_waivers()
-        plain.mark_today()
-        expect_agreement(team, plain)
-      }
-    }
-  })
-}
-
-// One of the nine targets on one card is reported, perhaps after a declaration. With so few, the
-// ways back often cross.
-data Hop { declaration: Declaration?, scene: Third, driver: Third, sequel: Sequel }
-type Sequel = stays | is_waived | recovers | is_abandoned
-
-fn take_hop(edit team: Team, edit plain: Model, hop: Hop) {
-  wanted = (scene_names[hop.scene], "rtx", driver_names[hop.driver], "high")
-  target = Target.all.first_where(it => (it.scene, it.gpu, it.driver, it.quality) == wanted)
-    else panic("all nine are targets")
-
-  if hop.declaration is some(declaration) { declare(team, edit plain, declaration) }
-  only = Choice.only(target)
-  take_step(edit team, edit plain, :report_alike(only, :slight))
-  steps: List<Step> = match hop.sequel {
-    :stays => []
-    :is_waived => [:waive(only, true, 6), :wait(0)]
-    :recovers => [:report_alike(only, :clean), :report_alike(only, :clean)]
-    :is_abandoned => [:retire(only), :forget(hop.driver)]
-  }
-
-  for step in steps { take_step(edit team, edit plain, step) }
-}
-
-// Whatever has happened, giving each scene a new name leaves it in just the waivers that it was in.
-fn expect_renaming_changes_no_waiver(team: Team, plain: Model) {
-  for scene in Set.of(plain.listed().map(target => target.scene)) {
-    _ = farm.replace(team, "scene", scene, "new-{scene}")
-  }
-
-  renamed = combinations(plain.listed()).map(it => Combination { ..it, scene: "new-{it.scene}" })
-  _ = farm.report(team, plain.build + 1, renamed.map(it => (it, Level.slight.score)))
-  for at, target in plain.listed() {
-    expect farm.waivers(team, renamed[at]).sorted()
-      == plain.waivers_for(target).map(waiver => waiver.id).sorted()
-  }
-}
-
-test "it still agrees as the ways back cross what has recovered or is forgotten" (hops: [Hop; 12])
-    with scenarios {
-  set_time_limit(5m)
-  studio.with_team(hired => {
-    var team = copy hired, plain = begin(hired, Target.all.size)
-    take_step(edit team, edit plain, :waive(:only(:fog), true, 6))
-    for (is_driver, from) in [(true, 0), (true, 1), (false, 0), (false, 1)] {
-      declare(team, edit plain, Declaration { is_driver, from, skips_one: false, card: 0 })
-    }
-
-    for hop in hops {
-      take_hop(edit team, edit plain, hop)
-      expect_agreement(team, plain)
-    }
-
-    expect_renaming_changes_no_waiver(team, plain)
-  })
-}
-
-// Generated stories seldom have the steps of the next three in the right order.
-test "both parts of a split follow the milestone" with scenarios {
-  play([:waive(:all, true, none), :change(0, :split(:only(:fog))), :move_release(1), :wait(0)])
-}
-
-test "a waiver follows the milestone that it's extended to, until it's extended to a date"
-    with scenarios {
-  play([
-    :waive(:all, true, 1),
-    :change(0, :extend(none)),
-    :move_release(1),
-    :change(0, :extend(1)),
-    :move_release(6),
-    :wait(1),
-  ])
-}
-
-test "an extension isn't approved once its milestone has moved before the waiver's end"
-    with scenarios {
-  play([:waive(:all, true, 2), :change(0, :ask(none)), :move_release(1), :change(0, :decide(true))])
 }

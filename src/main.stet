@@ -20,6 +20,7 @@ import ./policy
 import ./replacements
 import ./reports
 import ./results
+import ./retiring
 import ./state { database }
 import ./waiver_routes
 
@@ -44,6 +45,7 @@ fn add_routes(edit router: http.Router<Text>) {
     forgetting.add_routes(edit group)
     replacements.add_routes(edit group)
     results.add_routes(edit group)
+    retiring.add_routes(edit group)
     waiver_routes.add_routes(edit group)
   })
 

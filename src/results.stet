@@ -1,4 +1,4 @@
-// Build machines report their difference scores here, and leads say what is no longer tested.
+// Build machines report their difference scores here.
 import error
 import json { Json }
 import time { DayNumber }
@@ -20,9 +20,6 @@ const max_combinations = 200_000
 pub fn add_routes(edit router: http.Router<Text>) {
   // allow(mass-assignment): a Combination is only a key, and the sender chooses all of it.
   router.with(access.machines_only, group => group.write("POST /builds/:name/results", submit))
-
-  // allow(mass-assignment): as above.
-  router.write("POST /combinations/retire", retire)
 }
 
 data Result is Json { combination: Combination, score: Score }
@@ -188,16 +185,4 @@ fn build_number(edit state: State, name: Str) -> Int {
   next = state.builds.size()
   state.builds.insert(name, next)
   next
-}
-
-data Retirement is Json { combinations: waiver.Choice }
-
-// Without this, the last failure on a card that has left the farm would block every build. The next
-// build's result brings a combination back, so it can't be used in place of a waiver.
-fn retire(lead: access.Lead, request: Request, sent: Retirement) -> Response {
-  database.write(request, lead.caller, (state, tx) => {
-    ledger.check_listed(state, sent.combinations)
-    ledger.retire(edit state, sent.combinations, ledger.day_of(tx.now))
-    http.empty(204)
-  })
 }

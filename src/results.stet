@@ -1,5 +1,4 @@
 // Build machines report their difference scores here.
-import error
 import json { Json }
 import time { DayNumber }
 import server/http { Request, Response, SignedIn }
@@ -11,24 +10,23 @@ import ./history { Outcome }
 import ./ledger
 import ./name { Name }
 import ./policy { Score }
+import ./quota
 import ./state { State, database }
 import ./takeover
 import ./waiver
-
-const max_combinations = 200_000
 
 pub fn add_routes(edit router: http.Router<Text>) {
   // allow(mass-assignment): a Combination is only a key, and the sender chooses all of it.
   router.with(access.machines_only, group => group.write("POST /builds/:name/results", submit))
 }
 
-data Result is Json { combination: Combination, score: Score }
+pub data Result is Json { combination: Combination, score: Score }
 type Batch = List<Result> where 1 <= it.size <= 1_000
 data Submission is Json { results: Batch }
 
 // `superseded` counts the results that a later build had already overtaken. It's how a machine that
 // reuses an old build's name finds out.
-data Receipt is Json {
+pub data Receipt is Json {
   passed: Int = 0,
   failed: Int = 0,
   superseded: Int = 0,
@@ -38,40 +36,28 @@ data Receipt is Json {
 fn submit(machine: SignedIn<Text>, request: Request, name: Name, sent: Submission) -> Response {
   database.write(request, machine, (state, tx) => {
     today = ledger.day_of(tx.now)
-    http.json_of(200, receive(edit state, name, sent.results, today, max_combinations))
+    http.json_of(200, receive(edit state, name, sent.results, today, quota.max_combinations))
   })
 }
 
-fn receive(
+// `limit` is the quota, which tests make small.
+pub fn receive(
   edit state: State,
   name: Str,
   results: [Result],
   today: DayNumber,
-  quota: Int,
+  limit: Int,
 ) -> Receipt {
   before = copy state
   named = results.map(result => result.combination)
   build = build_number(edit state, name)
   var receipt = save(edit state, build, results, today)
-  added = newly_listed(before, state, named)
-  with_results = count_tested(state)
-  takeover.after_batch(before, edit state, added, today)
-
-  // One that's only retired may always come back, so a farm can be past the quota. It may then
-  // still swap old combinations for new ones.
-  tested = count_tested(state)
-  retired = with_results - tested
-  if tested > quota and added.size > retired {
-    fail error.conflict("there may be {quota} combinations that aren't retired", code: "quota")
-  }
+  takeover.after_batch(before, edit state, newly_listed(before, state, named), today)
+  quota.check_batch(before, state, limit)
 
   // This waits for the whole batch, which may name a combination twice.
   receipt.trimmed = waiver.trim(edit state, named, today)
   receipt
-}
-
-fn count_tested(state: State) -> Int {
-  state.records.size() - state.records.count_by(it => it.is_retired, true)
 }
 
 // Those that are new, or are back from being forgotten, once each.

@@ -1,4 +1,3 @@
-// The numbered cases are those of the ticket that asked for forgetting.
 import server/scenarios
 import ./api
 import ./farm {
@@ -28,7 +27,7 @@ fn shown(team: Team, id: Str) -> Text {
   "{reply.text_at("status")} [{entries.join(", ")}]"
 }
 
-test "1: after a switch, the old driver is gone from the lists" with scenarios {
+test "after a switch, the old driver is gone from the lists" with scenarios {
   with_passing_sky((team, a) => {
     _ = report(team, 2, [(fog_552, 0.04), (sky_552, 0.0)])
     expect api.request_forgetting(team.lee, "551").body == `{"forgotten":2}`
@@ -41,7 +40,7 @@ test "1: after a switch, the old driver is gone from the lists" with scenarios {
   })
 }
 
-test "2: what's still tested on the old driver is left alone" with scenarios {
+test "what's still tested on the old driver is left alone" with scenarios {
   with_passing_sky((team, a) => {
     _ = report(team, 2, [(sky_552, 0.0)])
     expect clear_away(team, "551") == 1
@@ -50,7 +49,7 @@ test "2: what's still tested on the old driver is left alone" with scenarios {
   })
 }
 
-test "3: a waiver that's left holding nothing is withdrawn" with scenarios {
+test "a waiver that's left holding nothing is withdrawn" with scenarios {
   with_passing_sky((team, a) => {
     for build in 2..=4 { _ = report(team, build, [(fog_552, 0.0)]) }
     expect shown(team, a) == "open [fog/551 held, fog/552 trimmed]"
@@ -63,7 +62,7 @@ test "3: a waiver that's left holding nothing is withdrawn" with scenarios {
   })
 }
 
-test "4: a forgotten combination is unknown until it's reported again" with scenarios {
+test "a forgotten combination is unknown until it's reported again" with scenarios {
   with_passing_sky((team, _) => {
     _ = report(team, 2, [(sky_552, 0.0)])
     expect clear_away(team, "551") == 1
@@ -79,7 +78,7 @@ test "4: a forgotten combination is unknown until it's reported again" with scen
   })
 }
 
-test "6: forgetting takes a lead and a name, even one that no build has reported" with scenarios {
+test "forgetting takes a lead and a name, even one that no build has reported" with scenarios {
   with_passing_sky((team, _) => {
     _ = report(team, 2, [(sky_552, 0.0)])
     expect api.request_forgetting(team.pat, "551").status() == 403
@@ -163,8 +162,7 @@ test "pages pass over what's forgotten" with scenarios {
   })
 }
 
-test "5: after a rollback, a forgotten combination takes over as it's reported again"
-    with scenarios {
+test "after a rollback, a forgotten combination takes over as it's reported again" with scenarios {
   with_passing_sky((team, _) => {
     _ = report(team, 2, [(sky_552, 0.04)])
     b = waive(team, [sky_552])
@@ -179,7 +177,8 @@ test "5: after a rollback, a forgotten combination takes over as it's reported a
   })
 }
 
-test "one that's reported again takes over a second time by the same replacement" with scenarios {
+test "a forgotten combination that comes back takes over again by the same replacement"
+    with scenarios {
   with_passing_sky((team, a) => {
     _ = report(team, 2, [(fog_552, 0.04)])
     retire(team, [fog_552])
@@ -193,7 +192,7 @@ test "one that's reported again takes over a second time by the same replacement
   })
 }
 
-test "one that's reported again may join a waiver that once trimmed it, with its own days"
+test "a forgotten combination comes back with its own days, even to a waiver that once trimmed it"
     with scenarios {
   with_passing_sky((team, a) => {
     _ = report(team, 2, [(fog_552, 0.04)])
@@ -205,18 +204,5 @@ test "one that's reported again may join a waiver that once trimmed it, with its
     _ = report(team, 6, [(fog_552, 0.04)])
     expect shown(team, a) == "open [fog/551 held, fog/552 held]"
     expect standing(team, fog_552) == "excused 12" and standing(team, fog_551) == "retired 10"
-  })
-}
-
-test "a late pass leaves a combination forgotten, and a worse failure doesn't" with scenarios {
-  with_passing_sky((team, _) => {
-    _ = report(team, 2, [(sky_551, 0.04)])
-    _ = report(team, 3, [(sky_552, 0.0)])
-    expect clear_away(team, "551") == 1
-    expect report(team, 1, [(sky_551, 0.0)]).int_at("superseded") == 1
-    expect listed(team) == "fog/551, sky/552"
-
-    _ = report(team, 2, [(sky_551, 0.05)])
-    expect standing(team, sky_551) == "no_waiver 0"
   })
 }

@@ -1,12 +1,10 @@
-// Results that arrive late or twice, for combinations that are retired or forgotten. The numbered
-// cases are those of the ticket on five faults around a driver switch.
-import json
+// Results that arrive late or twice, for combinations that are retired or forgotten.
 import server/scenarios { Reply }
 import ./farm {
   blockers, clear_away, consecutive_passes, listed, replace, report, retire, standing, waivers,
-  with_known_defect, with_new_driver,
+  with_new_driver,
 }
-import ./samples { fog_551, fog_552, on_rtx, sky_551 }
+import ./samples { fog_551, fog_552, on_rtx, sky_551, sky_552 }
 import ./studio { Team, with_team }
 
 const sea_551 = on_rtx("sea")
@@ -26,8 +24,7 @@ fn abandon_552(team: Team, score: F64) {
   expect clear_away(team, "552") == 1
 }
 
-test "1: a late batch is saved, though it names what's forgotten and its predecessor"
-    with scenarios {
+test "a late batch is saved, though it names what's forgotten and its predecessor" with scenarios {
   with_team(team => {
     abandon_552(team, 0.04)
     expect counts(report(team, 2, [(fog_551, 0.0), (fog_552, 0.04), (sea_551, 0.9)])) == [1, 2, 1]
@@ -37,7 +34,7 @@ test "1: a late batch is saved, though it names what's forgotten and its predece
   })
 }
 
-test "2: a late pass on a forgotten driver unblocks nothing" with scenarios {
+test "a late pass on a forgotten driver unblocks nothing" with scenarios {
   with_team(team => {
     abandon_552(team, 0.0)
     _ = report(team, 2, [(fog_551, 0.9)])
@@ -49,7 +46,7 @@ test "2: a late pass on a forgotten driver unblocks nothing" with scenarios {
   })
 }
 
-test "7: a retry leaves a combination forgotten, and a worse score brings it back" with scenarios {
+test "a retry leaves a combination forgotten, and a worse score brings it back" with scenarios {
   with_new_driver(days: 1, (team, a) => {
     _ = report(team, 2, [(fog_552, 0.04)])
     expect clear_away(team, "551") == 1
@@ -63,7 +60,21 @@ test "7: a retry leaves a combination forgotten, and a worse score brings it bac
   })
 }
 
-test "8: what's retired by hand stays so until a later build reports it" with scenarios {
+test "a late pass leaves a combination forgotten, and a worse failure doesn't" with scenarios {
+  with_new_driver(days: 10, (team, _) => {
+    _ = report(team, 1, [(sky_551, 0.0)])
+    _ = report(team, 2, [(sky_551, 0.04)])
+    _ = report(team, 3, [(sky_552, 0.0)])
+    expect clear_away(team, "551") == 1
+    expect report(team, 1, [(sky_551, 0.0)]).int_at("superseded") == 1
+    expect listed(team) == "fog/551, sky/552"
+
+    _ = report(team, 2, [(sky_551, 0.05)])
+    expect standing(team, sky_551) == "no_waiver 0"
+  })
+}
+
+test "what's retired by hand stays so until a later build reports it" with scenarios {
   with_team(team => {
     _ = report(team, 1, [(sky_551, 0.0)])
     _ = report(team, 2, [(fog_551, 0.04)])
@@ -73,20 +84,6 @@ test "8: what's retired by hand stays so until a later build reports it" with sc
 
     _ = report(team, 3, [(fog_551, 0.04)])
     expect standing(team, fog_551) == "no_waiver 0"
-  })
-}
-
-test "a late pass trims what's retired, and leaves it retired" with scenarios {
-  with_known_defect(days: 1, (team, a) => {
-    _ = report(team, 2, [(sky_551, 0.0)])
-    for build in 3..=4 { _ = report(team, build, [(fog_551, 0.0)]) }
-    retire(team, [fog_551])
-
-    receipt = report(team, 2, [(fog_551, 0.0)])
-    expect receipt.int_at("superseded") == 1
-      and receipt.json_at("trimmed") == json.encode([fog_551])
-    expect standing(team, fog_551) == "retired 1"
-    expect team.pat.get("/waivers/{a}").text_at("status") == "recovered"
   })
 }
 

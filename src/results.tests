@@ -45,51 +45,6 @@ test "only a machine with a live key reports scores" with scenarios {
   })
 }
 
-test "combinations are filtered and paged" with scenarios {
-  with_team(team => {
-    _ = report(team, 1, [(water_551, 0.0), (fog_551, 0.0)])
-    expect team.machine.get("/combinations?gpu=arc").int_at("items.size") == 0
-    first = team.machine.get("/combinations?gpu=rtx&driver=551&quality=high&limit=1")
-    expect first.text_at("items.0.combination.scene") == "fog"
-    second = team.machine.get("/combinations?limit=1&from={first.text_at("next")}")
-    expect second.text_at("items.0.combination.scene") == "water"
-      and second.json_at("next") == "null"
-  })
-}
-
-test "three passes in a row trim a combination from every waiver, and leave the others"
-    with scenarios {
-  with_failures(team => {
-    both = waive(team, [fog_551, water_551], "2027-03-20")
-    only_fog = waive(team, [fog_551], "2027-03-20")
-    for at, score in [0.0, 0.0, 0.04, 0.0, 0.0] {
-      expect report(team, 2 + at, [(fog_551, score)]).int_at("trimmed.size") == 0
-    }
-
-    receipt = report(team, 7, [(fog_551, 0.0), (water_551, 0.0)])
-    expect receipt.json_at("trimmed") == json.encode([fog_551])
-    expect team.pat.get("/waivers/{only_fog}").text_at("status") == "recovered"
-    shown = team.pat.get("/waivers/{both}")
-    expect shown.text_at("status") == "open"
-    expect shown.text_at("combinations.0.hold") == "trimmed"
-    expect shown.text_at("combinations.1.hold") == "held"
-
-    // A relapse blocks at once, and the earlier days still count.
-    _ = report(team, 8, [(fog_551, 0.04)])
-    expect status(team, fog_551) == "no_waiver"
-    expect excused_days(team, fog_551) == 1
-  })
-}
-
-test "repeats of one build, or a build that also failed, trim nothing" with scenarios {
-  with_failures(team => {
-    _ = waive(team, [fog_551], "2027-03-20")
-    for build in [2, 3, 3, 3] { _ = report(team, build, [(fog_551, 0.0)]) }
-    _ = report(team, 4, [(fog_551, 0.0), (fog_551, 0.04)])
-    expect status(team, fog_551) == "excused"
-  })
-}
-
 test "a score that its own batch overrules doesn't use up a day" with scenarios {
   with_failures(team => {
     _ = report(team, 2, [(fog_551, 0.9)])

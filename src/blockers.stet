@@ -22,7 +22,7 @@ pub fn add_routes(edit router: http.Router<Text>) {
 data Wanted is http.Query { from: Text = "", limit: PageSize = paging.usual_size }
 
 // The counts are of the whole list, and `items` is one page of it.
-data Report {
+data BlockerList {
   release: Text?,
   date: Date,
   is_blocked: Bool,
@@ -32,19 +32,19 @@ data Report {
   next: Text?,
 }
 
-Report is Json { writes_null = true }
+BlockerList is Json { writes_null = true }
 
-fn for_today(_: SignedIn<Text>, request: Request, wanted: Wanted) -> Report {
+fn for_today(_: SignedIn<Text>, request: Request, wanted: Wanted) -> BlockerList {
   today = day_of(Clock.now())
-  database.read(request, state => report_on(state, today, wanted))
+  database.read(request, state => blockers_on(state, today, wanted))
 }
 
-fn for_release(_: SignedIn<Text>, request: Request, wanted: Wanted) -> Report {
+fn for_release(_: SignedIn<Text>, request: Request, wanted: Wanted) -> BlockerList {
   today = day_of(Clock.now())
   database.read(request, state => {
     (name, release) = milestones.next_release(state, today)
       else fail error.conflict("no release is planned", code: "no_release")
-    Report { ..report_on(state, release.date.day_number(), wanted), release: name }
+    BlockerList { ..blockers_on(state, release.date.day_number(), wanted), release: name }
   })
 }
 
@@ -52,7 +52,7 @@ spec fn blocks(state: State, key: Combination, day: DayNumber) -> Bool {
   state.records.row(key) is some(record) and standing.blocks(state, key, record, day)
 }
 
-fn report_on(state: State, day: DayNumber, wanted: Wanted) -> Report {
+fn blockers_on(state: State, day: DayNumber, wanted: Wanted) -> BlockerList {
   // **A build is blocked exactly when some combination blocks it,** whichever page is asked for.
   claim result.is_blocked == any key: Combination { blocks(state, key, day) }
 
@@ -77,7 +77,7 @@ fn report_on(state: State, day: DayNumber, wanted: Wanted) -> Report {
     some(standing.of(state, combination, record, day))
   })
 
-  Report {
+  BlockerList {
     release: none,
     date: Date.from_day_number(day),
     is_blocked: blocking > 0,

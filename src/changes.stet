@@ -62,7 +62,7 @@ pub fn is_forgotten(state: State, combination: Combination) -> Bool {
 // A waiver that's in force takes on only the successor of a combination that it holds, and not one
 // that it has trimmed. A new one takes on any, but a part that's split off takes it from its
 // source.
-pub fn may_take_on(
+pub fn waiver_may_hold(
   before: State,
   after: State,
   id: Str,
@@ -154,9 +154,8 @@ pub fn grants_more_time(before: State, id: Str, waiver: Waiver) -> Bool {
 }
 
 // Whether the path leads from the successor back to the predecessor, past no other combination that
-// was listed, and either the successor is newly listed or the path's first replacement is
-// new.
-pub fn may_take_over(
+// was listed, and either the successor is newly listed or the path's first replacement is new.
+pub fn path_justifies_takeover(
   before: State,
   after: State,
   successor: Combination,
@@ -182,28 +181,29 @@ pub fn may_take_over(
 }
 
 // A predecessor, and how many replacements away it is.
-pub data Taken { predecessor: Combination, distance: Int }
+pub data PredecessorDistance { predecessor: Combination, distance: Int }
 
 // Each combination that takes over in a change, with those that it takes over from.
-pub type Takeovers = Map<Combination, List<Taken>>
+pub type PredecessorsBySuccessor = Map<Combination, List<PredecessorDistance>>
 
-pub fn new_takeovers(before: State, after: State) -> Takeovers {
-  var taken = Takeovers()
+pub fn new_predecessors(before: State, after: State) -> PredecessorsBySuccessor {
+  var found = PredecessorsBySuccessor()
   _ = after.takeovers.all_changes(before.takeovers, ((successor, predecessor), _, now) => {
     if now is some(takeover) {
-      taken.get_or_insert(successor, []).push(Taken { predecessor, distance: takeover.path.size })
+      found.get_or_insert(successor, [])
+        .push(PredecessorDistance { predecessor, distance: takeover.path.size })
     }
 
     true
   })
 
-  taken
+  found
 }
 
 // Whether the waiver held one of the nearest of these, and had trimmed none of the nearest. Those
 // that were forgotten are left out.
-pub fn follows_nearest(before: State, id: Str, taken: [Taken]) -> Bool {
-  listed = taken.filter(it => is_listed(before, it.predecessor))
+pub fn follows_nearest(before: State, id: Str, predecessors: [PredecessorDistance]) -> Bool {
+  listed = predecessors.filter(it => is_listed(before, it.predecessor))
   fewest = listed.map(it => it.distance).min()
   holds =
     listed.filter(it => it.distance == fewest).map(it => before.holds.get((id, it.predecessor)))
@@ -211,11 +211,11 @@ pub fn follows_nearest(before: State, id: Str, taken: [Taken]) -> Bool {
 }
 
 // Each combination that's taken over in this change by one that has a result from a later build.
-pub fn overtaken(after: State, takeovers: Takeovers) -> Set<Combination> {
+pub fn overtaken(after: State, taken_over: PredecessorsBySuccessor) -> Set<Combination> {
   var found = Set<Combination>()
-  for successor, taken in takeovers {
+  for successor, predecessors in taken_over {
     newest = latest_build(after, successor) else continue
-    for it in taken {
+    for it in predecessors {
       if latest_build(after, it.predecessor) is some(build) and build < newest {
         found.add(it.predecessor)
       }
@@ -231,9 +231,14 @@ fn latest_build(state: State, combination: Combination) -> Int? {
 
 // The days since a count was saved are worked out from the current score and waivers. This catches
 // a change that edits those without `ledger.settle`, or that settles halfway through its edits.
-pub fn counts_exactly(before: State, after: State, takeovers: Takeovers, today: DayNumber) -> Bool {
+pub fn counts_exactly(
+  before: State,
+  after: State,
+  taken_over: PredecessorsBySuccessor,
+  today: DayNumber,
+) -> Bool {
   var touched = touched_combinations(before, after, today)
-  touched.extend(takeovers.keys())
+  touched.extend(taken_over.keys())
   touched.all(combination => {
     earlier = before.records.get(combination) else Record { tally: Tally(today) }
     later = after.records.get(combination) else return false
@@ -247,8 +252,8 @@ pub fn counts_exactly(before: State, after: State, takeovers: Takeovers, today: 
 
     // Its own count before the change, and those that it takes over.
     var counts: List<Tally> = [ledger.tally_on(before, combination, earlier, today)]
-    if takeovers.get(combination) is some(taken) {
-      counts += taken.map(it => ledger.count_on(before, it.predecessor, today))
+    if taken_over.get(combination) is some(predecessors) {
+      counts += predecessors.map(it => ledger.count_on(before, it.predecessor, today))
     }
 
     counts.map(was => was.days_before).max() == now.days_before

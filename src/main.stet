@@ -12,13 +12,13 @@ import server/saved_state
 import ./access { Role }
 import ./accounts
 import ./blockers
+import ./combination_routes
 import ./extensions
 import ./forgetting
 import ./machines
 import ./milestones
 import ./policy
 import ./replacements
-import ./reports
 import ./results
 import ./retiring
 import ./state { database }
@@ -33,7 +33,7 @@ fn add_routes(edit router: http.Router<Text>) {
   // These may walk every combination, which takes longer than a request's usual share of a core.
   router.with(http.Options { slow: :finish }, group => {
     blockers.add_routes(edit group)
-    reports.add_routes(edit group)
+    combination_routes.add_routes(edit group)
   })
 
   // These are sent up to 1,000 combinations at a time. But one request may hand over or forget the

@@ -230,9 +230,8 @@ fn Model.predecessors(self, target: Target, first: [Replacement]) -> Map<Target,
 }
 
 fn Model.take_over(edit self, before: Model, target: Target, predecessors: Map<Target, Int>) {
-  remembered = predecessors.filter((other, _) => not before.forgotten.has(other))
-  nearest =
-    remembered.filter((_, distance) => remembered.all((_, other) => distance <= other)).keys()
+  listed = predecessors.filter((other, _) => not before.forgotten.has(other))
+  nearest = listed.filter((_, distance) => listed.all((_, other) => distance <= other)).keys()
   for at, waiver in before.waivers {
     has_trimmed = waiver.trimmed.any(other => other == target or nearest.has(other))
     if nearest.any(other => waiver.targets.has(other)) and not has_trimmed {

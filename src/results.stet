@@ -24,8 +24,8 @@ pub data Result is Json { combination: Combination, score: Score }
 type Batch = List<Result> where 1 <= it.size <= 1_000
 data Submission is Json { results: Batch }
 
-// `superseded` counts the results that a later build had already overtaken. It's how a machine that
-// reuses an old build's name finds out.
+// `superseded` counts the results whose combination already had one from a later build. It's how a
+// machine that reuses an old build's name finds out.
 pub data Receipt is Json {
   passed: Int = 0,
   failed: Int = 0,

@@ -3,7 +3,7 @@
 import time { DayNumber }
 import server/saved_state { Tx }
 import ./access
-import ./changes { Takeovers }
+import ./changes { PredecessorsBySuccessor }
 import ./extensions { Extension }
 import ./ledger
 import ./state { State }
@@ -38,7 +38,9 @@ pub fn holds_end_for_cause(before: State, after: State) -> Bool {
 
 pub fn holds_stay_in_scope(before: State, after: State, today: DayNumber) -> Bool {
   after.holds.all_changes(before.holds, ((id, combination), was, now) => {
-    now != some(:held) or was == now or changes.may_take_on(before, after, id, combination, today)
+    now != some(:held)
+      or was == now
+      or changes.waiver_may_hold(before, after, id, combination, today)
   })
 }
 
@@ -60,7 +62,8 @@ pub fn lead_declares_once(before: State, after: State, tx: Tx) -> Bool {
 
 pub fn takeovers_have_paths(before: State, after: State) -> Bool {
   after.takeovers.all_changes(before.takeovers, ((successor, predecessor), _, now) => {
-    now is some(taken) and changes.may_take_over(before, after, successor, predecessor, taken.path)
+    now is some(takeover)
+      and changes.path_justifies_takeover(before, after, successor, predecessor, takeover.path)
   })
 }
 
@@ -71,10 +74,15 @@ pub fn successors_inherit_days(before: State, after: State, today: DayNumber) ->
   })
 }
 
-pub fn successors_follow_nearest(before: State, after: State, taken_over: Takeovers) -> Bool {
+pub fn successors_follow_nearest(
+  before: State,
+  after: State,
+  taken_over: PredecessorsBySuccessor,
+) -> Bool {
   after.holds.all_changes(before.holds, ((id, successor), was, _) => {
     if was is not none or not before.waivers.has(id) { return true }
-    taken_over.get(successor) is some(taken) and changes.follows_nearest(before, id, taken)
+    taken_over.get(successor) is some(predecessors)
+      and changes.follows_nearest(before, id, predecessors)
   })
 }
 
@@ -147,7 +155,12 @@ pub fn forgotten_are_in_no_waiver(before: State, after: State) -> Bool {
   in_no_waiver and joins_no_waiver
 }
 
-pub fn retired_for_cause(before: State, after: State, taken_over: Takeovers, tx: Tx) -> Bool {
+pub fn retired_for_cause(
+  before: State,
+  after: State,
+  taken_over: PredecessorsBySuccessor,
+  tx: Tx,
+) -> Bool {
   // A lead who's declaring a replacement retires only what that does.
   by_hand = access.is_lead(tx) and after.replacements.size() == before.replacements.size()
   overtaken = changes.overtaken(after, taken_over)

@@ -91,7 +91,7 @@ pub fn of(state: State, combination: Combination, record: Record, day: DayNumber
     score: record.history.outcomes.first()?.score,
     consecutive_passes: record.history.consecutive_passes(),
     excused_days: record.tally_on(day, terms).total(),
-    replaces: takeover.replaced_by(state, combination),
+    replaces: takeover.taken_over_from(state, combination),
     waivers,
   }
 }

@@ -51,7 +51,7 @@ pub State is saved_state.Stored {
     } = after
 
     today = day_of(tx.now)
-    taken_over = changes.new_takeovers(before, after)  // Read once, as it may be the whole farm.
+    taken_over = changes.new_predecessors(before, after)  // It may be the whole farm.
 
     // ---- The policy and the milestones
     tx.guard_rule("only an admin sets the policy", rules.admin_sets_policy(before, after, tx))

@@ -6,6 +6,7 @@ import ./replacements { Replacement }
 import ./state { State }
 import ./waiver
 
+// The row that's saved once a successor has taken over from a predecessor.
 pub data Takeover {
   // The ids of the replacements that lead from a successor back to a predecessor, in that order.
   // It's saved so that `State.rules` can check a takeover without searching again.
@@ -19,16 +20,15 @@ pub data Takeover {
 // `path` is one of the shortest.
 data Predecessor { combination: Combination, path: List<Text> }
 
-// All that one successor takes over from in a request.
-data Handover { successor: Combination, predecessors: List<Predecessor> }
+// A combination that's about to take over, with all that it takes over from in this request.
+data Successor { combination: Combination, predecessors: List<Predecessor> }
 
 // Has each combination that a batch adds, or brings back from being forgotten, take over from all
 // its predecessors. `before` is the state that the request found, and `state` has the batch's
 // results.
 pub fn after_batch(before: State, edit state: State, added: [Combination], today: DayNumber) {
-  handovers =
-    added.filter_map(successor => search(before, successor, steps_back(before, successor)))
-  hand_over(before, edit state, handovers, today)
+  successors = added.filter_map(it => search(before, it, steps_back(before, it)))
+  hand_over(before, edit state, successors, today)
 }
 
 // Has each listed combination take over from the predecessors that a replacement leads back to.
@@ -41,16 +41,16 @@ pub fn after_declaring(
   declared: Replacement,
   today: DayNumber,
 ) -> Int {
-  var handovers = List<Handover>()
+  var successors = List<Successor>()
   for row in before.records.all() {
-    successor = row.key()
-    reaches = declared.back_from(successor) else continue
+    combination = row.key()
+    reaches = declared.back_from(combination) else continue
     if row.value().is_forgotten { continue }
-    handovers.push(search(state, successor, [Step { replacement: id, reaches }]) else continue)
+    successors.push(search(state, combination, [Step { replacement: id, reaches }]) else continue)
   }
 
-  hand_over(before, edit state, handovers, today)
-  handovers.size
+  hand_over(before, edit state, successors, today)
+  successors.size
 }
 
 // One replacement, followed back. `previous` is the position of the step that led to it.
@@ -64,7 +64,7 @@ fn steps_back(state: State, combination: Combination, previous: Int? = none) -> 
 // Goes on from these first steps, stopping at each combination that's listed. One that's forgotten
 // is a predecessor too, as it has days of its own. But it's been handed none since, so the search
 // goes on past it. Returns none if there are no predecessors.
-fn search(state: State, successor: Combination, take steps: List<Step>) -> Handover? {
+fn search(state: State, successor: Combination, take steps: List<Step>) -> Successor? {
   var found = List<Predecessor>(), seen = Set.of([successor]), at = 0
   while at < steps.size {
     reached = steps[at].reaches
@@ -79,7 +79,7 @@ fn search(state: State, successor: Combination, take steps: List<Step>) -> Hando
     at += 1
   }
 
-  if found.is_empty() { none } else { Handover { successor, predecessors: found } }
+  if found.is_empty() { none } else { Successor { combination: successor, predecessors: found } }
 }
 
 fn path_to(steps: [Step], last: Int) -> List<Text> {
@@ -92,69 +92,68 @@ fn path_to(steps: [Step], last: Int) -> List<Text> {
   path.reversed()
 }
 
-fn hand_over(before: State, edit state: State, handovers: [Handover], today: DayNumber) {
+fn hand_over(before: State, edit state: State, successors: [Successor], today: DayNumber) {
   // **Nothing as new as its successor is retired,** and nothing but a predecessor.
   claim every key: Combination {
     if is_retired(state, key) and not is_retired(old state, key) {
-      any handover in handovers { handover.is_overtaken(old state, key) }
+      any successor in successors { successor.is_overtaken(old state, key) }
     }
   }
 
   claim only_hands_over(before, old state, state, today)
 
   // Both of these settle, which mustn't happen once a count or a hold has changed.
-  ledger.settle(edit state, handovers.map(handover => handover.successor), today)
-  outdated = handovers.flat_map(handover => handover.outdated(state))
-  ledger.retire(edit state, outdated, today)
+  ledger.settle(edit state, successors.map(successor => successor.combination), today)
+  overtaken = successors.flat_map(successor => successor.overtaken(state))
+  ledger.retire(edit state, overtaken, today)
 
   spec retired = state
-  for handover in handovers {
+  for successor in successors {
     invariant only_hands_over(before, old state, state, today)
     invariant every key: Combination { is_retired(state, key) == is_retired(retired, key) }
 
-    inherit(before, edit state, handover, today)
+    inherit(before, edit state, successor, today)
   }
 }
 
 // The predecessors that are still tested, though their successor has a result from a later build.
-fn Handover.outdated(self, state: State) -> List<Combination> {
+fn Successor.overtaken(self, state: State) -> List<Combination> {
   claim every key in result { @is_overtaken(state, key) }
 
-  newer = ledger.record_of(state, @successor).history
-  @predecessors.map(predecessor => predecessor.combination).filter(combination => {
-    record = ledger.record_of(state, combination)
+  newer = ledger.record_of(state, @combination).history
+  @predecessors.map(predecessor => predecessor.combination).filter(predecessor => {
+    record = ledger.record_of(state, predecessor)
     not record.is_retired and record.history.ends_before(newer)
   })
 }
 
-// Days and waivers come from `before`, so the order of a request's handovers makes no difference.
+// Days and waivers come from `before`, so the order of a request's successors makes no difference.
 // The successor's count has to be settled.
-fn inherit(before: State, edit state: State, handover: Handover, today: DayNumber) {
+fn inherit(before: State, edit state: State, successor: Successor, today: DayNumber) {
   claim only_hands_over(before, old state, state, today)
   claim every key: Combination { is_retired(state, key) == is_retired(old state, key) }
 
   // **It joins just the waivers that its nearest predecessors hand on,** and loses none.
   claim every key: (Text, Combination) {
     state.holds.row(key)
-      == if handover.joins(before, key, today) { some(:held) } else { (old state).holds.row(key) }
+      == if successor.joins(before, key, today) { some(:held) } else { (old state).holds.row(key) }
   }
 
-  successor = handover.successor
-  for at, predecessor in handover.predecessors {
+  for at, predecessor in successor.predecessors {
     invariant only_hands_over(before, old state, state, today)
     invariant every key: Combination { is_retired(state, key) == is_retired(old state, key) }
-    invariant every done in handover.predecessors[..at] {
-      state.takeovers.row((successor, done.combination)) is not none
+    invariant every done in successor.predecessors[..at] {
+      state.takeovers.row((successor.combination, done.combination)) is not none
     }
 
-    inherit_days(before, edit state, successor, predecessor, today)
+    inherit_days(before, edit state, successor.combination, predecessor, today)
   }
 
-  ids = handover.waivers(before)
+  ids = successor.waivers(before)
   for at, id in ids {
     invariant every key: (Text, Combination) {
       state.holds.row(key)
-        == if handover.joins(before, key, today) and ids[..at].has(key.0) {
+        == if successor.joins(before, key, today) and ids[..at].has(key.0) {
           some(:held)
         } else {
           (old state).holds.row(key)
@@ -162,8 +161,8 @@ fn inherit(before: State, edit state: State, handover: Handover, today: DayNumbe
     }
 
     // One that was trimmed from the waiver still has its row, and stays out.
-    if waiver.is_open(before, id, today) and not before.holds.has((id, successor)) {
-      state.holds.put((id, successor), :held)
+    if waiver.is_open(before, id, today) and not before.holds.has((id, successor.combination)) {
+      state.holds.put((id, successor.combination), :held)
     }
   }
 }
@@ -186,7 +185,7 @@ fn inherit_days(
 
 // The waivers that hold one of the nearest predecessors, and have trimmed none of them. One that's
 // further back may still be held for a defect that has been fixed since.
-fn Handover.waivers(self, state: State) -> List<Text> {
+fn Successor.waivers(self, state: State) -> List<Text> {
   claim every id: Text { result.has(id) == @hands_on(state, id) }
 
   nearest = @nearest(state)
@@ -203,32 +202,30 @@ fn Handover.waivers(self, state: State) -> List<Text> {
 }
 
 // Of the predecessors that aren't forgotten, those that are the fewest replacements away.
-fn Handover.nearest(self, state: State) -> List<Combination> {
+fn Successor.nearest(self, state: State) -> List<Combination> {
   claim every key: Combination { result.has(key) == @is_nearest(state, key) }
 
   listed = @predecessors.filter(predecessor => ledger.is_listed(state, predecessor.combination))
   closest = listed.min_by(predecessor => predecessor.path.size) else return []
   prove every other in @predecessors {
-    if is_remembered(state, other.combination) { closest.path.size <= other.path.size }
+    if is_listed(state, other.combination) { closest.path.size <= other.path.size }
   }
 
   nearest = listed.filter(predecessor => predecessor.path.size == closest.path.size)
-  prove every one in nearest {
-    @predecessors.has(one) and is_remembered(state, one.combination)
-  }
+  prove every one in nearest { @predecessors.has(one) and is_listed(state, one.combination) }
 
   nearest.map(predecessor => predecessor.combination)
 }
 
-spec fn Handover.is_nearest(self, state: State, key: Combination) -> Bool {
-  is_remembered(state, key) and any one in @predecessors {
+spec fn Successor.is_nearest(self, state: State, key: Combination) -> Bool {
+  is_listed(state, key) and any one in @predecessors {
     one.combination == key and every other in @predecessors {
-      if is_remembered(state, other.combination) { one.path.size <= other.path.size }
+      if is_listed(state, other.combination) { one.path.size <= other.path.size }
     }
   }
 }
 
-spec fn Handover.hands_on(self, state: State, id: Text) -> Bool {
+spec fn Successor.hands_on(self, state: State, id: Text) -> Bool {
   (any key: Combination {
     @is_nearest(state, key) and state.holds.row((id, key)) == some(:held)
   })
@@ -237,21 +234,21 @@ spec fn Handover.hands_on(self, state: State, id: Text) -> Bool {
     }
 }
 
-spec fn Handover.joins(self, before: State, key: (Text, Combination), today: DayNumber) -> Bool {
-  key.1 == @successor
+spec fn Successor.joins(self, before: State, key: (Text, Combination), today: DayNumber) -> Bool {
+  key.1 == @combination
     and @hands_on(before, key.0)
     and before.holds.row(key) is none
     and before.waivers.row(key.0) is some(joined)
     and joined.status_on(today) is :open
 }
 
-spec fn is_remembered(state: State, key: Combination) -> Bool {
+spec fn is_listed(state: State, key: Combination) -> Bool {
   state.records.row(key) is some(record) and not record.is_forgotten
 }
 
-spec fn Handover.is_overtaken(self, state: State, key: Combination) -> Bool {
+spec fn Successor.is_overtaken(self, state: State, key: Combination) -> Bool {
   (any predecessor in @predecessors { predecessor.combination == key })
-    and has_later_result(state, @successor, key)
+    and has_later_result(state, @combination, key)
 }
 
 spec fn is_retired(state: State, key: Combination) -> Bool {
@@ -302,6 +299,6 @@ spec fn has_joined(
 }
 
 // Every combination that this one has taken over from, in order.
-pub fn replaced_by(state: State, successor: Combination) -> List<Combination> {
+pub fn taken_over_from(state: State, successor: Combination) -> List<Combination> {
   state.takeovers.all().under(successor).keys().map(((_, predecessor)) => predecessor)
 }

@@ -1,4 +1,4 @@
-// How each combination stands.
+// Lists how each combination stands.
 import server/http { Request, SignedIn }
 import server/verbs { Verbs }
 import ./access

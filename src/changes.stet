@@ -12,8 +12,8 @@ import ./waiver { Waiver, held_by }
 
 // Whether the latest result is from a later build than it was, or else is no better.
 pub fn keeps_latest(earlier: History, later: History) -> Bool {
-  was = earlier.outcomes.first() else return true
-  now = later.outcomes.first() else return false
+  was = earlier.latest() else return true
+  now = later.latest() else return false
   now.build > was.build
     or (now.build == was.build and now.score >= was.score and (was.passed or not now.passed))
 }
@@ -22,7 +22,7 @@ pub fn keeps_latest(earlier: History, later: History) -> Bool {
 pub fn comes_back_for_cause(earlier: Record, later: Record) -> Bool {
   ((later.is_retired or not earlier.is_retired)
       and (later.is_forgotten or not earlier.is_forgotten))
-    or later.history.outcomes.first() != earlier.history.outcomes.first()
+    or later.history.latest() != earlier.history.latest()
 }
 
 // A pass that was saved earlier may have been judged by another tolerance.
@@ -226,7 +226,7 @@ pub fn overtaken(after: State, taken_over: PredecessorsBySuccessor) -> Set<Combi
 }
 
 fn latest_build(state: State, combination: Combination) -> Int? {
-  (try state.records.get(combination)).history.outcomes.first()?.build
+  (try state.records.get(combination)).history.latest()?.build
 }
 
 // The days since a count was saved are worked out from the current score and waivers. This catches

@@ -44,7 +44,7 @@ pub fn Record.blocking_reason(self, day: DayNumber, waivers: [Terms]) -> Verdict
   // **Nothing is hidden,** and nothing blocks without cause.
   claim (result is not none)
     == (not @is_retired
-      and @history.outcomes.first() is some(latest)
+      and @history.latest() is some(latest)
       and not latest.passed
       and not is_excused(waivers, latest.score, day, @tally_on(day, waivers).days_before))
 

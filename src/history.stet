@@ -13,21 +13,30 @@ pub History is store.Row
 
 pub fn History.new() -> History { History {} }
 
+// The result that says how the combination stands, or none if no build has reported it.
+pub fn History.latest(self) -> Outcome? {
+  // The rules and other claims call this too, so it's pinned down here.
+  claim (result is none) == @outcomes.is_empty()
+  claim if result is some(newest) {
+    @outcomes.has(newest) and every other in @outcomes { other.build <= newest.build }
+  }
+
+  @outcomes.first()
+}
+
 // Results may arrive late or twice. A build that reports twice keeps its worse result.
 pub fn History.record(edit self, outcome: Outcome) {
   // A result for the newest build always shows, and is never made to look better than it was.
   claim if (old @outcomes).all(earlier => earlier.build <= outcome.build) {
-    @outcomes.first() is some(latest)
+    @latest() is some(latest)
       and latest.build == outcome.build
       and latest.score >= outcome.score
       and (outcome.passed or not latest.passed)
   }
 
   // Only a later build can clear a failure or lower its score.
-  claim if (old @outcomes).first() is some(was) and outcome.build <= was.build {
-    @outcomes.first() is some(latest)
-      and latest.score >= was.score
-      and (was.passed or not latest.passed)
+  claim if (old self).latest() is some(was) and outcome.build <= was.build {
+    @latest() is some(latest) and latest.score >= was.score and (was.passed or not latest.passed)
   }
 
   // No pass is made up: each was there before, or is this result.
@@ -46,8 +55,8 @@ pub fn History.record(edit self, outcome: Outcome) {
   }
 
   // A late result doesn't displace the latest.
-  claim if (old @outcomes).first() is some(was) {
-    @outcomes.first() is some(latest) and latest.build == max(was.build, outcome.build)
+  claim if (old self).latest() is some(was) {
+    @latest() is some(latest) and latest.build == max(was.build, outcome.build)
   }
 
   // No failure is lost, however late it arrives.
@@ -74,15 +83,13 @@ pub spec fn History.accounts_for_failure(self, build: Int) -> Bool {
 
 // The latest score, if it was a failure.
 pub fn History.failing_score(self) -> Score? {
-  latest = try @outcomes.first()
+  latest = try @latest()
   if latest.passed { none } else { latest.score }
 }
 
 // Whether the latest result is from an earlier build than the other's latest.
 pub fn History.ends_before(self, other: History) -> Bool {
-  @outcomes.first() is some(own)
-    and other.outcomes.first() is some(theirs)
-    and own.build < theirs.build
+  @latest() is some(own) and other.latest() is some(theirs) and own.build < theirs.build
 }
 
 pub fn History.consecutive_passes(self) -> Int {

@@ -67,9 +67,9 @@ pub fn add_outcome(
   today: DayNumber,
 ) -> History {
   var record = state.records.get(combination) else Record { tally: Tally(today) }
-  latest = record.history.outcomes.first()
+  latest = record.history.latest()
   record.history.record(outcome)
-  if record.history.outcomes.first() != latest {
+  if record.history.latest() != latest {
     record.is_forgotten = false
     record.is_retired = false
   }

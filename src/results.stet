@@ -97,8 +97,9 @@ fn save(edit state: State, build: Int, results: [Result], today: DayNumber) -> R
     passed = result.score <= state.policy.tolerance
     outcome = Outcome { build, score: result.score, passed }
     history = ledger.add_outcome(edit state, result.combination, outcome, today)
+    latest = history.latest() else panic("it has just been given a result")
     if passed { receipt.passed += 1 } else { receipt.failed += 1 }
-    if history.outcomes[0].build > build { receipt.superseded += 1 }
+    if latest.build > build { receipt.superseded += 1 }
   }
 
   receipt
@@ -125,13 +126,13 @@ spec fn saves_fairly(before: State, after: State) -> Bool {
 spec fn records_failure(state: State, build: Int, sent: Result) -> Bool {
   state.records.row(sent.combination) is some(record)
     and record.history.accounts_for_failure(build)
-    and record.history.outcomes.first() is some(latest)
+    and record.history.latest() is some(latest)
     and (latest.build > build
       or (latest.build == build and not latest.passed and latest.score >= sent.score))
 }
 
 spec fn latest_of(state: State, key: Combination) -> Outcome? {
-  (try state.records.row(key)).history.outcomes.first()
+  (try state.records.row(key)).history.latest()
 }
 
 spec fn is_back_for_news(before: State, after: State, key: Combination) -> Bool {

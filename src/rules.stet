@@ -168,7 +168,7 @@ pub fn retired_for_cause(
     later = now else return true
     not later.is_retired
       or (was is some(earlier)
-        and later.history.outcomes.first() == earlier.history.outcomes.first()
+        and later.history.latest() == earlier.history.latest()
         and (earlier.is_retired or by_hand or overtaken.has(combination)))
   })
 }

@@ -25,7 +25,7 @@ pub Standing is Json { writes_null = true }
 
 // The rule for blocking, in terms of the stored rows.
 pub spec fn blocks(state: State, combination: Combination, record: Record, day: DayNumber) -> Bool {
-  latest = record.history.outcomes.first() else return false
+  latest = record.history.latest() else return false
   if record.is_retired or latest.passed { return false }
   days_used = ledger.tally_on(state, combination, record, day).days_before
   not any id: Text {
@@ -88,7 +88,7 @@ pub fn of(state: State, combination: Combination, record: Record, day: DayNumber
       :passing
     },
     reason,
-    score: record.history.outcomes.first()?.score,
+    score: record.history.latest()?.score,
     consecutive_passes: record.history.consecutive_passes(),
     excused_days: record.tally_on(day, terms).total(),
     replaces: takeover.taken_over_from(state, combination),

@@ -258,8 +258,8 @@ spec fn is_retired(state: State, key: Combination) -> Bool {
 spec fn has_later_result(state: State, one: Combination, other: Combination) -> Bool {
   state.records.row(one) is some(newer)
     and state.records.row(other) is some(older)
-    and newer.history.outcomes.first() is some(later)
-    and older.history.outcomes.first() is some(earlier)
+    and newer.history.latest() is some(later)
+    and older.history.latest() is some(earlier)
     and later.build > earlier.build
 }
 

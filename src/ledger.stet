@@ -47,10 +47,7 @@ pub fn check_listed(state: State, chosen: [Combination]) {
 // scores, their waivers or those waivers' terms, or the change would apply to the past as well.
 pub fn settle(edit state: State, chosen: [Combination], today: DayNumber) {
   for combination in chosen {
-    invariant keeps_counts(old state, state)
-    invariant keeps_histories(old state, state)
-    invariant forgets_nothing(old state, state)
-    invariant brings_nothing_back(old state, state)
+    invariant only_counts_or_retires(old state, state)
 
     var record = state.records.get(combination) else continue
     record.tally = tally_on(state, combination, record, today)
@@ -81,10 +78,7 @@ pub fn add_outcome(
 pub fn retire(edit state: State, chosen: [Combination], today: DayNumber) {
   settle(edit state, chosen, today)
   for combination in chosen {
-    invariant keeps_counts(old state, state)
-    invariant keeps_histories(old state, state)
-    invariant forgets_nothing(old state, state)
-    invariant brings_nothing_back(old state, state)
+    invariant only_counts_or_retires(old state, state)
 
     _ = state.records.update(combination, record => { record.is_retired = true })
   }
@@ -100,8 +94,22 @@ pub fn count_on(state: State, combination: Combination, day: DayNumber) -> Tally
   tally_on(state, combination, record, day)
 }
 
+// All that may have happened to the records is that counts have grown and combinations have been
+// retired. That's true of settling, retiring and taking over.
+pub spec fn only_counts_or_retires(before: State, after: State) -> Bool {
+  loses_nothing(before, after)
+    and keeps_histories(before, after)
+    and brings_nothing_back(before, after)
+}
+
+// The half of that which is also true of saving results. The other half isn't, since a result
+// changes a history, and may bring a combination back.
+pub spec fn loses_nothing(before: State, after: State) -> Bool {
+  keeps_counts(before, after) and forgets_nothing(before, after)
+}
+
 // Every combination still has its record, and a count that's at least what it was.
-pub spec fn keeps_counts(before: State, after: State) -> Bool {
+spec fn keeps_counts(before: State, after: State) -> Bool {
   every key: Combination {
     if before.records.row(key) is some(earlier) {
       after.records.row(key) is some(later) and later.tally.total() >= earlier.tally.total()
@@ -109,13 +117,13 @@ pub spec fn keeps_counts(before: State, after: State) -> Bool {
   }
 }
 
-pub spec fn keeps_histories(before: State, after: State) -> Bool {
+spec fn keeps_histories(before: State, after: State) -> Bool {
   every key: Combination {
     identical(after.records.row(key)?.history, before.records.row(key)?.history)
   }
 }
 
-pub spec fn forgets_nothing(before: State, after: State) -> Bool {
+spec fn forgets_nothing(before: State, after: State) -> Bool {
   every key: Combination {
     if after.records.row(key) is some(later) and later.is_forgotten {
       before.records.row(key) is some(earlier) and earlier.is_forgotten
@@ -123,7 +131,7 @@ pub spec fn forgets_nothing(before: State, after: State) -> Bool {
   }
 }
 
-pub spec fn brings_nothing_back(before: State, after: State) -> Bool {
+spec fn brings_nothing_back(before: State, after: State) -> Bool {
   every key: Combination {
     if before.records.row(key) is some(earlier) and after.records.row(key) is some(later) {
       (later.is_retired or not earlier.is_retired)

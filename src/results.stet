@@ -105,10 +105,10 @@ fn save(edit state: State, build: Int, results: [Result], today: DayNumber) -> R
   receipt
 }
 
-// What the stored rules need of a batch.
+// What the stored rules need of a batch: nothing is lost, only a later build improves on a result,
+// and each new pass is within the tolerance.
 spec fn saves_fairly(before: State, after: State) -> Bool {
-  ledger.keeps_counts(before, after)
-    and ledger.forgets_nothing(before, after)
+  ledger.loses_nothing(before, after)
     and (every key: Combination {
       if before.records.row(key) is some(earlier) {
         after.records.row(key) is some(later)

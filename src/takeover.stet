@@ -263,14 +263,10 @@ spec fn has_later_result(state: State, one: Combination, other: Combination) -> 
     and later.build > earlier.build
 }
 
-// Between `start` and `end`, no result has changed, no count has fallen, and nothing is forgotten
-// or brought back. Each new takeover has its predecessor's days, and each new hold comes from a
-// takeover.
+// Between `start` and `end`, the records have only gained days or been retired. Each new takeover
+// has its predecessor's days, and each new hold comes from a takeover.
 spec fn only_hands_over(before: State, start: State, end: State, today: DayNumber) -> Bool {
-  ledger.keeps_counts(start, end)
-    and ledger.keeps_histories(start, end)
-    and ledger.forgets_nothing(start, end)
-    and ledger.brings_nothing_back(start, end)
+  ledger.only_counts_or_retires(start, end)
     and (every pair: (Combination, Combination) {
       end.takeovers.row(pair) == start.takeovers.row(pair)
         or (end.takeovers.row(pair) is not none

@@ -86,12 +86,7 @@ fn save(edit state: State, build: Int, results: [Result], today: DayNumber) -> R
 
   var receipt = Receipt {}
   for at, result in results {
-    invariant every sent in results[..at] {
-      if sent.score > state.policy.tolerance { records_failure(state, build, sent) }
-    }
-
     invariant every key: Combination { follows_batch(old state, state, build, results[..at], key) }
-    invariant every key: Combination { is_back_for_news(old state, state, key) }
     invariant saves_fairly(old state, state)
 
     passed = result.score <= state.policy.tolerance

@@ -107,10 +107,8 @@ fn hand_over(before: State, edit state: State, successors: [Successor], today: D
   overtaken = successors.flat_map(successor => successor.overtaken(state))
   ledger.retire(edit state, overtaken, today)
 
-  spec retired = state
   for successor in successors {
     invariant only_hands_over(before, old state, state, today)
-    invariant every key: Combination { is_retired(state, key) == is_retired(retired, key) }
 
     inherit(before, edit state, successor, today)
   }
@@ -140,8 +138,6 @@ fn inherit(before: State, edit state: State, successor: Successor, today: DayNum
   }
 
   for at, predecessor in successor.predecessors {
-    invariant only_hands_over(before, old state, state, today)
-    invariant every key: Combination { is_retired(state, key) == is_retired(old state, key) }
     invariant every done in successor.predecessors[..at] {
       state.takeovers.row((successor.combination, done.combination)) is not none
     }

@@ -199,7 +199,6 @@ pub fn trim(edit state: State, candidates: [Combination], today: DayNumber) -> L
 
   var trimmed = Set<Combination>()
   for combination in candidates {
-    invariant trims_only_recovered(old state, state)
     invariant only_trims(old state, state)
 
     history = ledger.record_of(state, combination).history

@@ -74,14 +74,12 @@
 
 ### Retiring and forgetting
 - One lead can retire a failing combination, as often as they like.
-- A retired combination keeps its count. A late pass that leaves it retired can still trim it from its
-  waivers.
+- A late pass that leaves a combination retired can still trim it from its waivers.
 - A replacement can be declared from a forgotten combination.
 - A forgotten combination that comes back has its `replaces`, and its earlier passes count toward
   trimming it. Its trims are forgotten, so it may join a waiver that once trimmed it.
 
 ### Replacements
-- Without a replacement, a renamed scene or a new driver is a new combination, counted from 0.
 - A replacement can't be edited or withdrawn. Its `handed_over` stays as it was when it was declared,
   and includes successors that gained nothing.
 - A takeover goes by what was held, trimmed and forgotten before its request. So a successor joins a
